@@ -1,0 +1,158 @@
+// The rotor's ring of holes, and the weights that there are to put in it. Holes count from 0 here,
+// and from 1 on the page.
+import json { Json }
+
+pub const min_holes = 3
+pub const max_holes = 48
+pub const max_sizes = 10
+pub const max_in_tray = 99
+
+pub type HoleCount = Int where min_holes <= it <= max_holes
+pub type Grams = Decimal(2) where 0.01 <= it <= 999.99, "must be from 0.01 to 999.99"
+pub type TrayCount = Int where 0 <= it <= max_in_tray, "must be from 0 to 99"
+
+// A hole has just one of these, so it can't have two weights, or a weight while it's blocked. The
+// trial weight is a piece of its own, and is never counted in the tray.
+pub type Slot = empty | blocked | trial | weight(Grams)
+pub Slot is Json
+
+pub type Refusal = hole_is_blocked | hole_is_taken | none_left | size_is_in_use | too_many_sizes
+
+// `kit` says how many weights there are of each mass, on the rotor and in the tray together.
+pub type Rotor {
+  pub readonly holes: List<Slot>,
+  pub readonly kit: Map<Grams, Int>,
+  pub readonly trial_hole: Size,
+  pub readonly keeps_trial: Bool,
+}
+  claim min_holes <= @holes.size <= max_holes and @trial_hole < @holes.size
+  claim every _, count in @kit { count >= 0 }
+  // The rotor never has more weights of a mass than there are.
+  // allow(slow-guard): There are at most 48 holes.
+  claim every slot in @holes {
+    if slot is :weight(mass) { count_of(@holes, mass) <= (@kit.get(mass) else 0) }
+  }
+  // The trial weight is in its hole if it stays on, and otherwise it's nowhere on the rotor.
+  claim every hole in 0..@holes.size {
+    (@holes[hole] is :trial) == (@keeps_trial and hole == @trial_hole)
+  }
+
+pub Rotor is Json
+
+pub fn count_of(holes: [Slot], mass: Grams) -> Int { holes.count(slot => slot == :weight(mass)) }
+
+pub fn Rotor.new(hole_count: HoleCount) -> Rotor {
+  Rotor {
+    holes: List.filled(hole_count, Slot.empty),
+    kit: Map(),
+    trial_hole: 0,
+    keeps_trial: false,
+  }
+}
+
+// Every mass that the tray has a bin for, lightest first.
+pub fn Rotor.sizes(self) -> List<Grams> { @kit.keys().sorted() }
+
+pub fn Rotor.in_tray(self, mass: Grams) -> Int { (@kit.get(mass) else 0) - count_of(@holes, mass) }
+
+// Takes a weight from the tray, and bolts it into a hole.
+pub fn Rotor.fit(edit self, hole: Size, mass: Grams) {
+  require hole < @holes.size
+  claim succeeds == (old @holes[hole] is :empty and old @in_tray(mass) > 0)
+  claim if fails {
+    identical(self, old self)
+  } else {
+    @has_only_changed(old self, hole, :weight(mass))
+  }
+
+  @expect_empty(hole)
+  if @in_tray(mass) <= 0 { fail Refusal.none_left }
+  @holes[hole] = :weight(mass)
+}
+
+pub fn Rotor.block(edit self, hole: Size) {
+  require hole < @holes.size
+  claim succeeds == (old @holes[hole] is :empty)
+  claim if fails { identical(self, old self) } else { @has_only_changed(old self, hole, :blocked) }
+
+  @expect_empty(hole)
+  @holes[hole] = :blocked
+}
+
+// Returns a hole's weight to the tray, or unblocks it. Only `keep_trial` takes the trial weight
+// off.
+pub fn Rotor.clear(edit self, hole: Size) {
+  require hole < @holes.size
+  claim @has_only_changed(old self, hole, if old @holes[hole] is :trial { :trial } else { :empty })
+
+  if @holes[hole] is not :trial { @holes[hole] = :empty }
+}
+
+// Says whether the trial weight stays on. If another weight has its hole, that goes back to the
+// tray.
+pub fn Rotor.keep_trial(edit self, stays_on: Bool) {
+  claim fails == (stays_on and old @holes[@trial_hole] is :blocked)
+  claim if fails { identical(self, old self) } else { @keeps_trial == stays_on }
+
+  if stays_on {
+    if @holes[@trial_hole] is :blocked { fail Refusal.hole_is_blocked }
+    @holes[@trial_hole] = :trial
+  } else if @keeps_trial {
+    @holes[@trial_hole] = :empty
+  }
+
+  @keeps_trial = stays_on
+}
+
+// Says which hole the trial was run in. If the trial weight stays on, it displaces any weight
+// there.
+pub fn Rotor.move_trial(edit self, hole: Size) {
+  require hole < @holes.size
+  claim fails == (old @holes[hole] is :blocked)
+  claim if fails { identical(self, old self) } else { @trial_hole == hole }
+  claim @keeps_trial == old @keeps_trial
+
+  if @holes[hole] is :blocked { fail Refusal.hole_is_blocked }
+  if @keeps_trial {
+    @holes[@trial_hole] = :empty
+    @holes[hole] = :trial
+  }
+
+  @trial_hole = hole
+}
+
+// Says how many weights of a mass are lying in the tray, and adds a bin for them if there's none.
+pub fn Rotor.stock(edit self, mass: Grams, count: TrayCount) {
+  claim if fails { identical(self, old self) } else { @in_tray(mass) == count }
+  claim @holes == old @holes
+
+  if not @kit.has(mass) and @kit.size >= max_sizes { fail Refusal.too_many_sizes }
+  @kit[mass] = count_of(@holes, mass) + count
+}
+
+pub fn Rotor.drop_size(edit self, mass: Grams) {
+  if count_of(@holes, mass) > 0 { fail Refusal.size_is_in_use }
+  _ = @kit.swap_remove(mass)
+}
+
+fn Rotor.expect_empty(self, hole: Size) {
+  require hole < @holes.size
+
+  if @holes[hole] is :blocked { fail Refusal.hole_is_blocked }
+  if @holes[hole] is not :empty { fail Refusal.hole_is_taken }
+}
+
+// Whether this is `before` with `slot` in one hole, and nothing else changed.
+spec fn Rotor.has_only_changed(self, before: Rotor, hole: Int, slot: Slot) -> Bool {
+  @has_setup_of(before) and every other in 0..@holes.size {
+    @holes[other] == if other == hole { slot } else { before.holes[other] }
+  }
+}
+
+// Whether the two differ only in what's in their holes.
+pub spec fn Rotor.has_setup_of(self, other: Rotor) -> Bool {
+  @holes.size == other.holes.size
+    and identical(@kit, other.kit)
+    and @trial_hole == other.trial_hole
+    and @keeps_trial == other.keeps_trial
+}

@@ -1,0 +1,71 @@
+import json
+
+// It has six holes, of which the last is blocked, and two weights of 1 g.
+fn small_rotor() -> Rotor {
+  var rotor = Rotor(6)
+  rotor.stock(1.0, 2)
+  rotor.block(5)
+  rotor
+}
+
+test "a weight is either in the tray or on the rotor" {
+  var rotor = small_rotor()
+  rotor.fit(0, 1.0)
+  rotor.fit(1, 1.0)
+  expect rotor.in_tray(1.0) == 0
+  expect rotor.fit(2, 1.0) fails Refusal.none_left
+  expect rotor.fit(2, 3.0) fails Refusal.none_left
+  rotor.clear(0)
+  expect rotor.in_tray(1.0) == 1
+}
+
+test "a hole takes one weight, and a blocked hole takes none" {
+  var rotor = small_rotor()
+  rotor.fit(0, 1.0)
+  expect rotor.fit(0, 1.0) fails Refusal.hole_is_taken
+  expect rotor.block(0) fails Refusal.hole_is_taken
+  expect rotor.fit(5, 1.0) fails Refusal.hole_is_blocked
+  expect rotor.move_trial(5) fails Refusal.hole_is_blocked
+}
+
+test "a trial weight that stays on has its hole to itself" {
+  var rotor = small_rotor()
+  rotor.fit(0, 1.0)
+  rotor.keep_trial(true)
+  expect rotor.holes[0] == :trial and rotor.in_tray(1.0) == 2
+  expect rotor.fit(0, 1.0) fails Refusal.hole_is_taken
+  rotor.clear(0)
+  rotor.move_trial(2)
+  expect rotor.holes == [:empty, :empty, :trial, :empty, :empty, :blocked]
+
+  rotor.keep_trial(false)
+  rotor.block(2)
+  expect rotor.keep_trial(true) fails Refusal.hole_is_blocked
+}
+
+test "counting the tray leaves the rotor's weights alone" {
+  var rotor = small_rotor()
+  rotor.fit(0, 1.0)
+  rotor.stock(1.0, 0)
+  expect rotor.in_tray(1.0) == 0 and rotor.holes[0] == :weight(1.0)
+  expect rotor.drop_size(1.0) fails Refusal.size_is_in_use
+  rotor.clear(0)
+  expect rotor.in_tray(1.0) == 1
+  rotor.drop_size(1.0)
+  expect rotor.sizes().is_empty()
+}
+
+test "the tray has ten bins" {
+  var rotor = Rotor(6)
+  for hundredths in 1..=10 { rotor.stock(Grams.units(hundredths), 1) }
+  expect rotor.stock(5.0, 1) fails Refusal.too_many_sizes
+  rotor.stock(0.1, 7)
+}
+
+test "a saved rotor isn't read if it has a weight that the kit doesn't" {
+  var rotor = small_rotor()
+  rotor.fit(0, 1.0)
+  saved = json.encode(rotor)
+  expect json.try_decode<Rotor>(saved) == rotor
+  expect json.try_decode<Rotor>(saved.replace(`"empty"`, `{"weight":[1.00]}`)) is none
+}
