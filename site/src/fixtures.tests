@@ -1,0 +1,30 @@
+import ./job { Job }
+import ./reading { Entry }
+import ./response { Response, find_response }
+import ./rotor { Rotor }
+import ./vector { Vector }
+
+// A job that can be worked by hand. The rotor has 12 holes, and reads 4 at 0°. With 2 g in the
+// fourth hole, which is at 90°, it reads 5 at 36.9°, so those 2 g added 3 at 90°. Each gram thus
+// adds 1.5 in the direction of its own hole, and 2.67 g in the seventh hole would cancel the 4.
+pub fn simple_job() -> Job {
+  var rotor = Rotor(12)
+  rotor.move_trial(3)
+  rotor.stock(1.0, 2)
+  rotor.stock(2.0, 1)
+  Job {
+    rotor,
+    first: Entry { size: 4.0, angle: 0.0 },
+    trial_mass: 2.0,
+    second: Entry { size: 5.0, angle: 36.9 },
+  }
+}
+
+pub fn response_of(job: Job) -> Response {
+  :known(response) = find_response(job) else panic("the job has no response")
+  response
+}
+
+pub fn is_about(vector: Vector, size: F64, degrees: F64) -> Bool {
+  vector.minus(Vector.polar(size, degrees)).size() < 0.01
+}

@@ -1,0 +1,44 @@
+// Everything that's known about balancing one rotor. It's saved, and Undo brings it back.
+import json { Json }
+import ./reading { Amplitude, Direction, Entry, Reading }
+import ./rotor { Grams, HoleCount, Rotor, Slot }
+
+pub table Unit      | symbol: Str {
+  mm_per_second     | "mm/s"
+  inches_per_second | "in/s"
+  microns           | "µm"
+  mils              | "mils"
+}
+
+pub Unit is Json
+
+// A reading, and what was on the rotor when it was taken.
+pub data Run is Json { reading: Reading, holes: List<Slot> }
+
+// `first` is the reading with no weights on, and `second` is the one with only the trial weight.
+// `checks` are later runs, and a vibration of up to `limit` counts as balanced.
+pub data Job is Json {
+  rotor: Rotor,
+  first: Entry = Entry {},
+  trial_mass: Grams? = none,
+  second: Entry = Entry {},
+  checks: List<Run> = [],
+  limit: Amplitude? = none,
+  unit: Unit = :mm_per_second,
+  direction: Direction = :with_holes,
+} where checks.all(check => check.holes.size == rotor.holes.size)
+
+// What was on the real rotor when it was last run.
+pub fn Job.last_measured(self) -> List<Slot> {
+  claim result.size == @rotor.holes.size
+
+  if @checks.last() is some(check) { return check.holes }
+  var holes = List.filled(@rotor.holes.size, Slot.empty)
+  holes[@rotor.trial_hole] = :trial
+  holes
+}
+
+// Records a run of the rotor as it's drawn now.
+pub fn Job.add_check(edit self, reading: Reading) {
+  @checks.push(Run { reading, holes: @rotor.holes })
+}

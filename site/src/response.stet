@@ -1,0 +1,71 @@
+// How the rotor responds to weights, by the influence coefficient method. Vibration is taken to be
+// linear in unbalance, so what one trial weight did tells us what any weight will do in any hole.
+import ./job { Job }
+import ./reading { is_clear_change }
+import ./rotor { Grams, Slot }
+import ./vector { Vector }
+
+// `per_gram` is the vibration that a gram in the first hole adds, and `bare` is the vibration with
+// no weights on.
+pub type Response { pub readonly per_gram: Vector, pub readonly bare: Vector, trial_mass: Grams }
+
+pub type Finding = incomplete | weak_trial | known(Response)
+
+// This is the only way to get a Response, and so a prediction or a suggestion.
+pub fn find_response(job: Job) -> Finding {
+  claim match (job.first.reading(), job.trial_mass, job.second.reading()) {
+    (some(first), some(_), some(second)) => if is_clear_change(first, second) {
+      result is :known(_)
+    } else {
+      result is :weak_trial
+    }
+    else => result is :incomplete
+  }
+
+  first = job.first.reading() else return :incomplete
+  trial_mass = job.trial_mass else return :incomplete
+  second = job.second.reading() else return :incomplete
+  if not is_clear_change(first, second) { return :weak_trial }
+
+  bare = first.vector(job.direction)
+  trial = unbalance(trial_mass, job.rotor.trial_hole, job.rotor.holes.size)
+  per_gram = second.vector(job.direction).minus(bare).over(trial)
+  var response = Response { per_gram, bare, trial_mass }
+
+  // The latest run is the best guide, so whatever it differs by is put down to the rotor itself.
+  if job.checks.last() is some(check) {
+    surprise = check.reading.vector(job.direction).minus(response.predict(check.holes))
+    response.bare = bare.plus(surprise)
+  }
+
+  :known(response)
+}
+
+pub fn hole_degrees(hole: Int, hole_count: Int) -> F64 { 360.0 * F64(hole) / F64(hole_count) }
+
+pub fn in_grams(mass: Grams) -> F64 { F64(mass.units) / 100.0 }
+
+pub fn unbalance(mass: Grams, hole: Int, hole_count: Int) -> Vector {
+  Vector.polar(in_grams(mass), hole_degrees(hole, hole_count))
+}
+
+// The vibration that's added by what's in one of the holes.
+pub fn Response.effect(self, holes: [Slot], hole: Size) -> Vector {
+  match holes[hole] {
+    :weight(mass) => @per_gram.times(unbalance(mass, hole, holes.size))
+    :trial => @per_gram.times(unbalance(@trial_mass, hole, holes.size))
+    :empty | :blocked => Vector {}
+  }
+}
+
+pub fn Response.predict(self, holes: [Slot]) -> Vector {
+  var vibration = @bare
+  for hole in 0..holes.size { vibration = vibration.plus(@effect(holes, hole)) }
+
+  vibration
+}
+
+// The unbalance in grams that would exactly cancel the vibration, if it were added to these holes.
+pub fn Response.correction(self, holes: [Slot]) -> Vector {
+  @predict(holes).over(@per_gram).scaled(-1.0)
+}
