@@ -1,0 +1,112 @@
+// Looks for the few moves that best cancel an unbalance. It only proposes them. They're then made
+// on a Rotor, which would refuse one that broke a rule.
+import ./response { hole_degrees, in_grams }
+import ./rotor { Grams, Rotor }
+import ./vector { Vector }
+
+// No weight has exactly the mass that's stamped on it, so each gram that's moved counts as leaving
+// this much unbalance. That favors two light weights over two heavy ones that nearly cancel.
+pub const doubt_per_gram = 0.01
+
+pub type Move = remove(hole: Size) | add(hole: Size, mass: Grams)
+
+data Bin { mass: Grams, count: Int }
+
+// `bins` is heaviest first. It and `in_holes` are as they'd be after the moves in `path`.
+data Search {
+  directions: List<Vector>,
+  in_holes: List<Occupant>,
+  bins: List<Bin>,
+  path: List<Move> = [],
+  best: List<Move> = [],
+  best_cost: F64,
+}
+
+// A fixed hole is blocked, or has the trial weight or one that the search has just added.
+type Occupant = free | fixed | from_bin(Size)
+
+// Returns up to `most` moves, with the removals first, that come closest to adding `wanted` grams
+// of unbalance. It returns no moves if none would help.
+pub fn best_moves(rotor: Rotor, wanted: Vector, most: Int) -> List<Move> {
+  var search = Search(rotor, wanted)
+  search.try_removals(wanted, 0.0, most, 0)
+  search.best
+}
+
+fn Search.new(rotor: Rotor, wanted: Vector) -> Search {
+  masses = rotor.sizes().reversed()
+  hole_count = rotor.holes.size
+  Search {
+    directions: List.filled_by(
+      hole_count,
+      hole => Vector.polar(1.0, hole_degrees(hole, hole_count)),
+    ),
+    in_holes: rotor.holes.map(slot => match slot {
+      :empty => Occupant.free
+      :blocked | :trial => Occupant.fixed
+      :weight(mass) => Occupant.from_bin(masses.find(mass) else panic("a weight has no bin"))
+    }),
+    bins: masses.map(mass => Bin { mass, count: rotor.in_tray(mass) }),
+    best_cost: wanted.size(),
+  }
+}
+
+// Holes are emptied in order, from `from_hole` on, so that each set of removals is tried once.
+fn Search.try_removals(edit self, wanted: Vector, doubt: F64, moves_left: Int, from_hole: Int) {
+  @try_additions(wanted, doubt, moves_left, 0, 0)
+  if moves_left == 0 { return }
+
+  for hole in from_hole..@in_holes.size {
+    :from_bin(bin) = @in_holes[hole] else continue
+    grams = in_grams(@bins[bin].mass)
+    @in_holes[hole] = :free
+    @bins[bin].count += 1
+    @path.push(:remove(hole))
+    still_wanted = wanted.plus(@directions[hole].scaled(grams))
+    @try_removals(still_wanted, doubt + grams * doubt_per_gram, moves_left - 1, hole + 1)
+    _ = @path.pop()
+    @bins[bin].count -= 1
+    @in_holes[hole] = :from_bin(bin)
+  }
+}
+
+// Weights are added heaviest first, and equal ones in the order of their holes.
+fn Search.try_additions(
+  edit self,
+  wanted: Vector,
+  doubt: F64,
+  moves_left: Int,
+  from_bin: Int,
+  from_hole: Int,
+) {
+  distance = wanted.size()
+  @keep_if_best(distance + doubt)
+  if moves_left == 0 { return }
+
+  for bin in from_bin..@bins.size {
+    grams = in_grams(@bins[bin].mass)
+    more_doubt = doubt + grams * doubt_per_gram
+
+    // The later weights are no heavier than this one, which limits how close they can all get.
+    closest = max((distance - grams).abs() - F64(moves_left - 1) * grams, 0.0)
+    if @bins[bin].count == 0 or closest + more_doubt >= @best_cost { continue }
+
+    first_hole = if bin == from_bin { from_hole } else { 0 }
+    for hole in first_hole..@in_holes.size {
+      if @in_holes[hole] is not :free { continue }
+      @in_holes[hole] = :fixed
+      @bins[bin].count -= 1
+      @path.push(:add(hole, @bins[bin].mass))
+      still_wanted = wanted.minus(@directions[hole].scaled(grams))
+      @try_additions(still_wanted, more_doubt, moves_left - 1, bin, hole + 1)
+      _ = @path.pop()
+      @bins[bin].count += 1
+      @in_holes[hole] = :free
+    }
+  }
+}
+
+fn Search.keep_if_best(edit self, cost: F64) {
+  // Without this margin, rounding would pick between answers that are equally good.
+  if cost < @best_cost - 1e-9 { (@best, @best_cost) = (@path, cost) }
+}
