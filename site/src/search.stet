@@ -53,8 +53,7 @@ fn Search.new(rotor: Rotor, wanted: Vector) -> Search {
 
 // Holes are emptied in order, from `from_hole` on, so that each set of removals is tried once.
 fn Search.try_removals(edit self, wanted: Vector, doubt: F64, moves_left: Int, from_hole: Int) {
-  @try_additions(wanted, doubt, moves_left, 0, 0)
-  if moves_left == 0 { return }
+  if moves_left == 0 { return @keep_if_best(wanted.size() + doubt) }
 
   for hole in from_hole..@in_holes.size {
     :from_bin(bin) = @in_holes[hole] else continue
@@ -68,6 +67,9 @@ fn Search.try_removals(edit self, wanted: Vector, doubt: F64, moves_left: Int, f
     @bins[bin].count -= 1
     @in_holes[hole] = :from_bin(bin)
   }
+
+  // These come last to lose a tie, since taking a weight off beats putting its twin opposite it.
+  @try_additions(wanted, doubt, moves_left, 0, 0)
 }
 
 // Weights are added heaviest first, and equal ones in the order of their holes.

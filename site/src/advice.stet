@@ -1,0 +1,103 @@
+// Turns a job into suggestions. The brief's rules for them are the claims on `suggest`.
+import ./job { Job }
+import ./reading { is_clear_change }
+import ./response { Response, find_response }
+import ./rotor { Rotor, Slot, count_of }
+import ./search { Move, best_moves }
+import ./vector { Vector }
+
+pub const most_changes = 3
+
+// `rotor` is how the rotor would end up, after `changes` weights have been added or removed since
+// its last run. The trial weight isn't counted among those.
+pub data Suggestion { rotor: Rotor, changes: Size, vibration: Vector }
+
+// The first suggestion changes no weights. Each later one leaves less vibration than the one
+// before.
+pub fn suggest(job: Job) -> List<Suggestion> {
+  claim result.is_empty() == not has_clear_trial(job)
+  claim every suggestion in result { can_be_built(suggestion.rotor.holes, job.rotor) }
+  claim every suggestion in result {
+    find_response(job) is :known(response)
+      and identical(suggestion.vibration, response.predict(suggestion.rotor.holes))
+  }
+
+  // Following a suggestion is never expected to make things worse.
+  claim every i in 1..result.size { result[i].vibration.size() < result[i - 1].vibration.size() }
+
+  :known(response) = find_response(job) else return []
+  start = starting_point(job)
+  wanted = response.correction(start.holes)
+  var suggestions: List<Suggestion> = [make_moves(start, [], response)]
+  for most in 1..=most_changes {
+    next = make_moves(start, best_moves(start, wanted, most), response)
+    if next.vibration.size() < suggestions[suggestions.size - 1].vibration.size() {
+      suggestions.push(next)
+    }
+  }
+
+  suggestions
+}
+
+spec fn has_clear_trial(job: Job) -> Bool {
+  job.trial_mass is not none
+    and job.first.reading() is some(first)
+    and job.second.reading() is some(second)
+    and is_clear_change(first, second)
+}
+
+// The brief's rules, for an arrangement of weights that's suggested while the drawing shows `now`.
+spec fn can_be_built(holes: [Slot], now: Rotor) -> Bool {
+  holes.size == now.holes.size and every hole in 0..holes.size {
+    (holes[hole] is :blocked) == (now.holes[hole] is :blocked)
+      and (holes[hole] is :trial) == (now.keeps_trial and hole == now.trial_hole)
+      and if holes[hole] is :weight(mass) {
+        count_of(holes, mass) <= now.in_tray(mass) + count_of(now.holes, mass)
+      }
+  }
+}
+
+// Whether the two have the same weights to hand, the same blocked holes and the same trial.
+spec fn is_same_rotor(a: Rotor, b: Rotor) -> Bool {
+  a.has_setup_of(b)
+    and every hole in 0..a.holes.size { (a.holes[hole] is :blocked) == (b.holes[hole] is :blocked) }
+}
+
+// Suggestions start from the weights of the last run, and not from the drawing, so that they hold
+// still while someone follows them.
+fn starting_point(job: Job) -> Rotor {
+  claim is_same_rotor(result, job.rotor)
+
+  var rotor = job.rotor
+  for hole in 0..rotor.holes.size {
+    if rotor.holes[hole] is :weight(_) { rotor.clear(hole) }
+  }
+
+  for hole, slot in job.last_measured() {
+    // Since that run its hole may have been blocked, or the weight lost. Then it has to come off.
+    if slot is :weight(mass) {
+      rotor.fit(hole, mass) catch _ { continue }
+    }
+  }
+
+  rotor
+}
+
+fn make_moves(start: Rotor, moves: [Move], response: Response) -> Suggestion {
+  claim is_same_rotor(result.rotor, start)
+  claim identical(result.vibration, response.predict(result.rotor.holes))
+
+  var rotor = start
+  for move in moves {
+    match move {
+      :remove(hole) => if rotor.holes[hole] is :weight(_) {
+        rotor.clear(hole)
+      } else {
+        panic("the search emptied a hole that has no weight")
+      }
+      :add(hole, mass) => rotor.fit(hole, mass) catch _ { panic("the search broke a rule") }
+    }
+  }
+
+  Suggestion { changes: moves.size, vibration: response.predict(rotor.holes), rotor }
+}
