@@ -39,6 +39,8 @@ pub type Rotor {
 
 pub Rotor is Json
 
+pub fn Slot.has_mass(self) -> Bool { self is :trial | :weight(_) }
+
 pub fn count_of(holes: [Slot], mass: Grams) -> Int { holes.count(slot => slot == :weight(mass)) }
 
 pub fn Rotor.new(hole_count: HoleCount) -> Rotor {

@@ -1,0 +1,97 @@
+// Balances an imaginary rotor from end to end. It shares none of the page's arithmetic: it works
+// with the shaft's motion at two instants, and obeys the list of steps as a technician would.
+import ./advice { suggest }
+import ./job { Job }
+import ./reading { Amplitude, Degrees, Direction, Entry }
+import ./rotor { Grams, Rotor, Slot }
+import ./steps { Step, steps_to }
+
+type Angle = Int where 0 <= it < 360
+type Tenths = Int where 5 <= it <= 80
+type Holes = Int where 3 <= it <= 16
+
+// The rotor has a flaw of `flaw` tenths of a gram, and its vibration trails an unbalance by `lag`.
+data Rig { flaw: Tenths, flaw_angle: Angle, lag: Angle, gain: Tenths, direction: Direction }
+
+// This is at least half of any flaw. A trial of 3 g on a flaw of 8 g can fall just short of both
+// thresholds, and is then rightly refused.
+const trial_mass: Grams = 4.0
+
+fn Rig.motion(self, holes: [Slot], turned: F64) -> F64 {
+  var sum = F64(@flaw) / 10.0 * (F64(@flaw_angle + @lag) - turned).to_radians().cos()
+  for hole, slot in holes {
+    mass = match slot {
+      :weight(mass) => mass
+      :trial => trial_mass
+      else => continue
+    }
+
+    angle = F64(hole * 360) / F64(holes.size) + F64(@lag) - turned
+    sum += F64(mass.units) / 100.0 * angle.to_radians().cos()
+  }
+
+  sum * F64(@gain)
+}
+
+fn Rig.vibration(self, holes: [Slot]) -> F64 { @motion(holes, 0.0).hypot(@motion(holes, 90.0)) }
+
+fn Rig.meter(self, holes: [Slot]) -> Entry {
+  quarter_turn = if @direction is :with_holes { 90.0 } else { -90.0 }
+  angle = @motion(holes, quarter_turn).atan2(@motion(holes, 0.0)).to_degrees()
+  Entry {
+    size: Amplitude.units((@vibration(holes) * 1000.0).round().to_int_clamped(0, 9_999_999)),
+    angle: Degrees.units((angle * 10.0).round().to_int_clamped(-1800, 1800)),
+  }
+}
+
+// It fails the test if a step can't be done with the holes and the tray as they are by then.
+fn obey(steps: [Step], edit holes: List<Slot>, edit tray: List<Grams>) {
+  for step in steps {
+    if step.verb is :remove {
+      expect holes[step.hole] == step.piece
+      if step.piece is :weight(mass) { tray.push(mass) }
+      holes[step.hole] = :empty
+    } else {
+      expect holes[step.hole] == :empty
+      if step.piece is :weight(mass) {
+        _ = tray.remove(tray.find(mass) else panic("not in the tray"))
+      }
+
+      holes[step.hole] = step.piece
+    }
+  }
+}
+
+test "the real rotor ends up as predicted" (
+  rig: Rig,
+  hole_count: Holes,
+  trial_at: u8,
+  blocked: List<u8>,
+  stays_on: Bool,
+) {
+  var tray: List<Grams> = [0.5, 0.5, 1.0, 2.0, 2.0, 5.0]
+  var rotor = Rotor(hole_count)
+  for mass in tray { rotor.stock(mass, tray.count(other => other == mass)) }
+  rotor.move_trial(Int(trial_at) % hole_count)
+  for hole in blocked[..min(blocked.size, 4)].map(hole => Int(hole) % hole_count) {
+    if hole != rotor.trial_hole and rotor.holes[hole] is :empty { rotor.block(hole) }
+  }
+
+  var holes = copy rotor.holes
+  first = rig.meter(holes)
+  holes[rotor.trial_hole] = :trial
+  rotor.keep_trial(stays_on)
+  var job = Job { rotor, first, trial_mass, second: rig.meter(holes), direction: rig.direction }
+
+  // The second round goes on from a check run.
+  for _ in 0..2 {
+    best = suggest(job).last() else panic("the trial was refused")
+    obey(steps_to(best.rotor.holes, job.last_measured(), job.rotor.holes), edit holes, edit tray)
+    expect holes.has(:trial) == stays_on
+
+    // The meter rounds to a tenth of a degree, which is worth a few hundredths of a gram.
+    expect rig.vibration(holes).is_near(best.vibration.size(), 0.06 * F64(rig.gain))
+    job.rotor = best.rotor
+    job.add_check(rig.meter(holes).reading() else panic("the meter is blank"))
+  }
+}
