@@ -35,9 +35,11 @@ pub fn Entry.reading(self) -> Reading? {
   Reading { size: try @size, angle: try @angle }
 }
 
+pub fn in_units(size: Amplitude) -> F64 { F64(size.units) / 1000.0 }
+
 // The vector's angle goes up with the hole numbers, whichever way the meter's does.
 pub fn Reading.vector(self, direction: Direction) -> Vector {
-  Vector.polar(F64(@size.units) / 1000.0, direction.sign * F64(@angle.units) / 10.0)
+  Vector.polar(in_units(@size), direction.sign * F64(@angle.units) / 10.0)
 }
 
 // How far apart two angles are by the shorter way round, in tenths of a degree.

@@ -1,0 +1,58 @@
+.disc { position: relative; aspect-ratio: 1; user-select: none; -webkit-user-select: none }
+.disc > svg { position: absolute; inset: 0; width: 100%; height: 100% }
+
+/* Turned steel catches the light in fans, across fine rings that the lathe left. */
+.metal {
+  position: absolute;
+  inset: 4.7%;
+  border-radius: 50%;
+  background:
+    repeating-radial-gradient(circle, #ffffff14 0 1px, #0000000a 1px 3px),
+    conic-gradient(from 20deg, #e9edf1, #aab4be 11%, #d9dfe5 24%, #98a3af 37%, #e9edf1 50%,
+      #a5b0bb 62%, #d5dbe2 75%, #9aa5b1 88%, #e9edf1);
+  box-shadow: inset 0 0 0 1px #5c6875, inset 0 0 0 5px #ffffff70, 0 10px 28px #0c1a2240;
+}
+
+@media screen and (prefers-color-scheme: dark) {
+  .metal { filter: brightness(0.68) }
+}
+
+.groove { fill: none; stroke: #46525f; stroke-opacity: 0.45; stroke-dasharray: 10 4 2 4 }
+
+.hole-number {
+  fill: var(--muted-foreground);
+  font-size: 15px;
+  font-weight: 600;
+  text-anchor: middle;
+  dominant-baseline: central;
+}
+
+.hole {
+  position: absolute;
+  aspect-ratio: 1;
+  height: auto;
+  min-height: 0;
+  min-width: 0;
+  padding: 0;
+  border-radius: 50%;
+  background: none;
+  translate: -50% -50%;
+}
+
+.bore {
+  position: absolute;
+  inset: 24%;
+  border-radius: 50%;
+  background: radial-gradient(circle at 50% 62%, #2b3641, #090d11 70%);
+  box-shadow: 0 0 0 2px #6f7b87, 0 1.5px 0 2.5px #ffffffb0;
+}
+
+.seated { position: absolute; inset: 0; filter: drop-shadow(0 2px 2px #0006) }
+
+@media (prefers-reduced-motion: no-preference) {
+  .seated { animation: screw-in 260ms ease-out }
+}
+
+@keyframes screw-in {
+  from { scale: 1.35; rotate: -100deg }
+}

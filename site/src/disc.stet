@@ -1,0 +1,43 @@
+// The drawing of the rotor. Its holes are buttons that lie over the picture of the metal.
+import ./bench
+import ./figures { describe }
+import ./layout { coordinates, hole_center, hole_width, point_at }
+import ./piece { Piece }
+import ./response { hole_degrees }
+import ./rotor { Slot }
+
+pub view Disc() {
+  live hole_count = bench.rotor.holes.size
+
+  <div id="disc" class="disc">
+    <div class="metal"></div>
+    <svg viewBox="-320 -320 640 640" aria-hidden="true">
+      <circle class="groove" r={layout.ring_radius}/>
+      for hole in 0..@hole_count {
+        place = point_at(layout.number_radius, hole_degrees(hole, @hole_count))
+        <text class="hole-number" transform="translate({coordinates(place)})">"{hole + 1}"</text>
+      }
+    </svg>
+    <div role="group" aria-label="Bolt holes">
+      for hole, slot in bench.rotor.holes key hole { <Hole hole={hole} slot={slot}/> }
+    </div>
+  </div>
+}
+
+view Hole(hole: Size, slot: Slot) {
+  live center = hole_center(hole, bench.rotor.holes.size)
+
+  <button
+    id="hole-{hole + 1}"
+    class="plain hole"
+    aria-label="Hole {hole + 1}, {describe(slot)}"
+    style.left="{50.0 + percent(@center.x)}%"
+    style.top="{50.0 + percent(@center.y)}%"
+    style.width="{percent(hole_width(bench.rotor.holes.size))}%"
+  >
+    <span class="bore"></span>
+    if slot is not :empty { <Piece class="seated" slot={slot}/> }
+  </button>
+}
+
+fn percent(length: F64) -> F64 { 100.0 * length / layout.width }

@@ -1,0 +1,24 @@
+// The job that a first visit shows, so that there's something to try at once.
+import ./job { Job }
+import ./reading { Entry }
+import ./rotor { Grams, Rotor, TrayCount }
+
+const tray: List<(Grams, TrayCount)> = [(0.25, 2), (0.5, 4), (1.0, 3), (2.0, 2), (3.0, 1), (5.0, 1)]
+
+pub fn example_job() -> Job {
+  Job {
+    rotor: example_rotor() catch _ { panic("the example breaks a rule") },
+    first: Entry { size: 7.2, angle: 62.0 },
+    trial_mass: 2.5,
+    second: Entry { size: 5.9, angle: 101.0 },
+    limit: 0.5,
+  }
+}
+
+fn example_rotor() -> Rotor {
+  var rotor = Rotor(16)
+  for (mass, count) in tray { rotor.stock(mass, count) }
+  rotor.block(2)
+  rotor.block(11)
+  rotor
+}

@@ -1,0 +1,82 @@
+// How masses, angles and vibrations are written.
+import ./job { Job }
+import ./reading { Amplitude, Direction, in_units }
+import ./rotor { Grams, Slot }
+import ./vector { Vector }
+
+// Takes the zeros off the end of a number that has a decimal point.
+pub fn trimmed(number: Str) -> Text {
+  var text = Text(number)
+  while text.has('.') and (text.ends_with("0") or text.ends_with(".")) {
+    text.truncate(text.size - 1)
+  }
+
+  text
+}
+
+pub fn grams(mass: Grams) -> Text { "{trimmed("{mass}")} g" }
+
+pub fn describe(slot: Slot) -> Text {
+  match slot {
+    :empty => "empty"
+    :blocked => "blocked"
+    :trial => "trial weight"
+    :weight(mass) => grams(mass)
+  }
+}
+
+pub fn whole_degrees(degrees: F64) -> Text {
+  "{degrees.round().to_int_clamped(-720, 720).floor_mod(360)}°"
+}
+
+// Writes a vibration as the job's own meter would show it.
+pub type Meter { pub readonly unit: Text, places: Int, direction: Direction, limit: Amplitude? }
+
+// It shows three figures of the first reading, and at least two of the limit.
+pub fn Meter.new(job: Job) -> Meter {
+  for_limit = if job.limit is some(limit) {
+    max(places_for(limit) - 1, places_in(limit))
+  } else {
+    0
+  }
+
+  Meter {
+    unit: job.unit.symbol,
+    places: max(places_for(job.first.size else 1.0), for_limit),
+    direction: job.direction,
+    limit: job.limit,
+  }
+}
+
+// The decimal places that give this size three figures, as far as a reading has them.
+fn places_for(size: Amplitude) -> Int {
+  if size < 1.0 { 3 } else if size < 10.0 { 2 } else if size < 100.0 { 1 } else { 0 }
+}
+
+// The decimal places that it takes to write this size exactly.
+fn places_in(size: Amplitude) -> Int {
+  (_, fraction) = trimmed("{size}").cut('.')
+  fraction?.size else 0
+}
+
+pub fn Meter.number(self, vibration: Vector) -> Text { @rounded(vibration).to_fixed(@places) }
+
+pub fn Meter.size(self, vibration: Vector) -> Text { "{@number(vibration)} {@unit}" }
+
+// A vibration that shows as zero has no angle worth giving.
+pub fn Meter.angle(self, vibration: Vector) -> Text? {
+  if @rounded(vibration) == 0.0 { return none }
+  whole_degrees(vibration.degrees() * @direction.sign)
+}
+
+pub fn Meter.reading(self, vibration: Vector) -> Text {
+  angle = @angle(vibration) else return @size(vibration)
+  "{@size(vibration)} at {angle}"
+}
+
+// It goes by the figure that's shown, so the page never calls 0.50 more than a limit of 0.5.
+pub fn Meter.is_within_limit(self, vibration: Vector) -> Bool {
+  @limit is some(limit) and @rounded(vibration) <= in_units(limit) + 1e-9
+}
+
+fn Meter.rounded(self, vibration: Vector) -> F64 { vibration.size().round_to(@places) }

@@ -1,0 +1,25 @@
+import ./fixtures { simple_job }
+import ./reading { Entry }
+
+expect grams(10.0) == "10 g" and grams(0.5) == "0.5 g" and grams(100.25) == "100.25 g"
+expect whole_degrees(359.6) == "0°" and whole_degrees(-90.0) == "270°"
+
+test "a vibration is written as the meter would show it" {
+  job = simple_job()
+  vibration = Vector.polar(1.236, 30.0)
+  expect Meter(job).reading(vibration) == "1.24 mm/s at 30°"
+  expect Meter(Job { ..job, direction: :against_holes }).reading(vibration) == "1.24 mm/s at 330°"
+  expect Meter(job).reading(Vector.polar(0.004, 30.0)) == "0.00 mm/s"
+
+  large = Job { ..job, unit: :microns, first: Entry { size: 250.0 } }
+  expect Meter(large).size(vibration) == "1 µm"
+  expect Meter(Job { ..large, limit: 2.0 }).size(vibration) == "1.2 µm"
+  expect Meter(Job { ..large, limit: 1.235 }).size(vibration) == "1.236 µm"
+}
+
+test "the limit is judged by the figure that's shown" {
+  meter = Meter(Job { ..simple_job(), limit: 0.5 })
+  expect meter.is_within_limit(Vector.polar(0.504, 0.0))
+  expect not meter.is_within_limit(Vector.polar(0.506, 0.0))
+  expect not Meter(simple_job()).is_within_limit(Vector {})
+}
