@@ -21,3 +21,5 @@ main {
   justify-self: center;
   width: min(100%, max(420px, 100dvh - 230px));
 }
+
+.advice { grid-area: advice; display: grid; gap: 12px }

@@ -1,4 +1,6 @@
+import ./bench
 import ./disc { Disc }
+import ./readout { Readout }
 
 view Page() {
   <div class="app">
@@ -7,6 +9,7 @@ view Page() {
     </header>
     <main>
       <div class="stage"><Disc/></div>
+      <div class="advice"><Readout holes={bench.rotor.holes} is_preview={false}/></div>
     </main>
   </div>
 }

@@ -17,6 +17,8 @@
   .metal { filter: brightness(0.68) }
 }
 
+.zoom { position: absolute; top: 0; right: 0 }
+
 .groove { fill: none; stroke: #46525f; stroke-opacity: 0.45; stroke-dasharray: 10 4 2 4 }
 
 .hole-number {

@@ -1,5 +1,7 @@
 // The drawing of the rotor. Its holes are buttons that lie over the picture of the metal.
+import icons { Icon }
 import ./bench
+import ./dial { Dial }
 import ./figures { describe }
 import ./layout { coordinates, hole_center, hole_width, point_at }
 import ./piece { Piece }
@@ -7,6 +9,7 @@ import ./response { hole_degrees }
 import ./rotor { Slot }
 
 pub view Disc() {
+  var is_zoomed = false
   live hole_count = bench.rotor.holes.size
 
   <div id="disc" class="disc">
@@ -18,6 +21,18 @@ pub view Disc() {
         <text class="hole-number" transform="translate({coordinates(place)})">"{hole + 1}"</text>
       }
     </svg>
+    <Dial holes={bench.rotor.holes} is_zoomed={@is_zoomed}/>
+    <button
+      class="small zoom"
+      disabled={bench.response is none}
+      on.click={@is_zoomed = not @is_zoomed}
+    >
+      if @is_zoomed {
+        <Icon name={icons.zoom_out}/>"Zoom out"
+      } else {
+        <Icon name={icons.zoom_in}/>"Zoom in"
+      }
+    </button>
     <div role="group" aria-label="Bolt holes">
       for hole, slot in bench.rotor.holes key hole { <Hole hole={hole} slot={slot}/> }
     </div>

@@ -1,0 +1,20 @@
+// Helpers for the page's tests.
+import json
+import test_tabs { BrowserTab, css, open_blank_tab }
+import ./job { Job }
+
+pub fn open_job(job: Job) -> BrowserTab {
+  tab = open_blank_tab()
+  tab.store(:local, "job", json.encode(job))
+  tab.visit("/")
+  tab
+}
+
+pub fn predicted(tab: BrowserTab) -> Text { tab.texts(css("#predicted")).join("") }
+
+// Whether the tip of the arrow that `selector` finds is at this point of the drawing.
+pub fn points_to(tab: BrowserTab, selector: Str, x: F64, y: F64) -> Bool {
+  path = tab.attribute(css(selector), "d") else panic("there's no such arrow")
+  ["M", tip_x, tip_y, ..] = path.words().list() else panic("the path has another form")
+  tip_x.to_float() is some(a) and tip_y.to_float() is some(b) and (a - x).hypot(b - y) < 0.5
+}
