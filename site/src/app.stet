@@ -1,15 +1,30 @@
-import ./bench
+import widgets/shortcuts
+import widgets/toasts
+import widgets/tooltips
 import ./disc { Disc }
+import ./hand
 import ./readout { Readout }
+import ./toolbar { Toolbar }
+import ./tray { Tray }
 
 view Page() {
-  <div class="app">
+  var listener = shortcuts.Listener()
+
+  <div
+    class="app"
+    on.keydown={if @listener.press(event, toolbar.commands) is some(id) { toolbar.run(id) }}
+  >
     <header class="top">
       <h1>"Rotor Balance" <span class="wide-only">" Weight Placer"</span></h1>
+      <Toolbar/>
     </header>
     <main>
-      <div class="stage"><Disc/></div>
-      <div class="advice"><Readout holes={bench.rotor.holes} is_preview={false}/></div>
+      <div class="stage"><Disc/><Tray/></div>
+      <div class="advice">
+        <Readout holes={hand.shown_holes} is_preview={hand.preview is not none}/>
+      </div>
     </main>
+    <toasts.ToastList/>
+    <tooltips.Tooltips/>
   </div>
 }

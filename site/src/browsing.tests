@@ -18,3 +18,12 @@ pub fn points_to(tab: BrowserTab, selector: Str, x: F64, y: F64) -> Bool {
   ["M", tip_x, tip_y, ..] = path.words().list() else panic("the path has another form")
   tip_x.to_float() is some(a) and tip_y.to_float() is some(b) and (a - x).hypot(b - y) < 0.5
 }
+
+pub fn hole(number: Int) -> Text { css("#hole-{number}") }
+
+pub fn bin(mass: Str) -> Text { css(`.bin[aria-label^="` + mass + `,"]`) }
+
+pub fn place(tab: BrowserTab, mass: Str, number: Int) {
+  tab.click(bin(mass))
+  tab.click(hole(number))
+}

@@ -49,6 +49,13 @@
   box-shadow: 0 0 0 2px #6f7b87, 0 1.5px 0 2.5px #ffffffb0;
 }
 
+.hole:hover { background: #ffffff59 }
+.filled { cursor: grab }
+.helps .bore { box-shadow: 0 0 0 3px #15a34a }
+.best .bore { box-shadow: 0 0 0 5px #15a34a, 0 0 12px 8px #4ade80 }
+.lifted .seated { opacity: 0.35 }
+.ghost-piece { position: absolute; inset: 0; opacity: 0.7 }
+
 .seated { position: absolute; inset: 0; filter: drop-shadow(0 2px 2px #0006) }
 
 @media (prefers-reduced-motion: no-preference) {

@@ -3,6 +3,7 @@ import icons { Icon }
 import ./bench
 import ./dial { Dial }
 import ./figures { describe }
+import ./hand
 import ./layout { coordinates, hole_center, hole_width, point_at }
 import ./piece { Piece }
 import ./response { hole_degrees }
@@ -10,6 +11,7 @@ import ./rotor { Slot }
 
 pub view Disc() {
   var is_zoomed = false
+  var last_visited = 0
   live hole_count = bench.rotor.holes.size
 
   <div id="disc" class="disc">
@@ -21,7 +23,7 @@ pub view Disc() {
         <text class="hole-number" transform="translate({coordinates(place)})">"{hole + 1}"</text>
       }
     </svg>
-    <Dial holes={bench.rotor.holes} is_zoomed={@is_zoomed}/>
+    <Dial holes={hand.shown_holes} is_zoomed={@is_zoomed}/>
     <button
       class="small zoom"
       disabled={bench.response is none}
@@ -34,25 +36,64 @@ pub view Disc() {
       }
     </button>
     <div role="group" aria-label="Bolt holes">
-      for hole, slot in bench.rotor.holes key hole { <Hole hole={hole} slot={slot}/> }
+      for hole, slot in bench.rotor.holes key hole {
+        <Hole
+          hole={hole}
+          slot={slot}
+          is_tab_stop={hole == min(@last_visited, @hole_count - 1)}
+          on.visit={@last_visited = hole}
+        />
+      }
     </div>
   </div>
 }
 
-view Hole(hole: Size, slot: Slot) {
+view Hole(hole: Size, slot: Slot, is_tab_stop: Bool, on.visit) {
+  live hint = hand.hints.get(hole)
   live center = hole_center(hole, bench.rotor.holes.size)
 
   <button
     id="hole-{hole + 1}"
     class="plain hole"
+    class.helps={@hint is some(:helps | :best)}
+    class.best={@hint is some(:best)}
+    class.lifted={hand.held?.from == hole}
+    class.filled={slot is :blocked | :weight(_)}
+    tabindex={if is_tab_stop { 0 } else { -1 }}
+    on.click={hand.press_hole(hole)}
+    on.pointerenter={hand.aim(hole)}
+    on.pointerleave={hand.aim(none)}
+    on.focus={
+      hand.aim(hole)
+      on.visit()
+    }
+    on.blur={hand.aim(none)}
+    on.keydown={press_key(event, hole)}
     aria-label="Hole {hole + 1}, {describe(slot)}"
     style.left="{50.0 + percent(@center.x)}%"
     style.top="{50.0 + percent(@center.y)}%"
     style.width="{percent(hole_width(bench.rotor.holes.size))}%"
   >
     <span class="bore"></span>
-    if slot is not :empty { <Piece class="seated" slot={slot}/> }
+    if slot is not :empty {
+      <Piece class="seated" slot={slot}/>
+    } else if hand.aimed == hole and hand.held is some(held) {
+      <Piece class="ghost-piece" slot={held.piece}/>
+    }
   </button>
+}
+
+// The ring is one stop for Tab, and the arrow keys go round it.
+fn press_key(event: KeyEvent, hole: Size) {
+  hole_count = bench.rotor.holes.size
+  match event.key {
+    "ArrowRight" | "ArrowDown" => Window.focus("hole-{(hole + 1) % hole_count + 1}")
+    "ArrowLeft" | "ArrowUp" => Window.focus("hole-{(hole - 1).floor_mod(hole_count) + 1}")
+    "Delete" | "Backspace" => hand.empty_hole(hole)
+    else => return
+  }
+
+  event.prevent_default()
 }
 
 fn percent(length: F64) -> F64 { 100.0 * length / layout.width }

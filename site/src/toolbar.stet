@@ -1,0 +1,44 @@
+// The buttons along the top, and the keys that work anywhere on the page.
+import icons { Icon }
+import widgets/shortcuts { Command }
+import ./bench
+import ./hand
+
+pub type Shortcut = undo | redo | let_go
+
+pub live commands: List<Command<Shortcut>> = [
+  Command { id: Shortcut.undo, label: "Undo", keys: "mod+z" },
+  Command { id: Shortcut.redo, label: "Redo", keys: "mod+shift+z" },
+  Command { id: Shortcut.let_go, label: "Put the weight back", keys: "escape" },
+]
+
+pub fn run(shortcut: Shortcut) {
+  match shortcut {
+    :undo => bench.undo()
+    :redo => bench.redo()
+    :let_go => hand.let_go()
+  }
+}
+
+pub view Toolbar() {
+  <div class="row end" style.--gap="4px">
+    <button
+      class="ghost icon"
+      aria-label="Undo"
+      data-tip="Undo"
+      disabled={not bench.can_undo}
+      on.click={bench.undo()}
+    >
+      <Icon name={icons.undo_2}/>
+    </button>
+    <button
+      class="ghost icon"
+      aria-label="Redo"
+      data-tip="Redo"
+      disabled={not bench.can_redo}
+      on.click={bench.redo()}
+    >
+      <Icon name={icons.redo_2}/>
+    </button>
+  </div>
+}
