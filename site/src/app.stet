@@ -1,6 +1,7 @@
 import widgets/shortcuts
 import widgets/toasts
 import widgets/tooltips
+import ./carry { CarriedPiece }
 import ./disc { Disc }
 import ./hand
 import ./readout { Readout }
@@ -24,6 +25,7 @@ view Page() {
         <Readout holes={hand.shown_holes} is_preview={hand.preview is not none}/>
       </div>
     </main>
+    <CarriedPiece/>
     <toasts.ToastList/>
     <tooltips.Tooltips/>
   </div>

@@ -50,7 +50,7 @@
 }
 
 .hole:hover { background: #ffffff59 }
-.filled { cursor: grab }
+.filled { cursor: grab; touch-action: none }
 .helps .bore { box-shadow: 0 0 0 3px #15a34a }
 .best .bore { box-shadow: 0 0 0 5px #15a34a, 0 0 12px 8px #4ade80 }
 .lifted .seated { opacity: 0.35 }

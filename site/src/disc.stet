@@ -1,11 +1,13 @@
 // The drawing of the rotor. Its holes are buttons that lie over the picture of the metal.
 import icons { Icon }
 import ./bench
+import ./carry
 import ./dial { Dial }
 import ./figures { describe }
 import ./hand
 import ./layout { coordinates, hole_center, hole_width, point_at }
 import ./piece { Piece }
+import ./placing { Held }
 import ./response { hole_degrees }
 import ./rotor { Slot }
 
@@ -61,8 +63,11 @@ view Hole(hole: Size, slot: Slot, is_tab_stop: Bool, on.visit) {
     class.filled={slot is :blocked | :weight(_)}
     tabindex={if is_tab_stop { 0 } else { -1 }}
     on.click={hand.press_hole(hole)}
-    on.pointerenter={hand.aim(hole)}
-    on.pointerleave={hand.aim(none)}
+    on.pointerdown={
+      if slot is :blocked | :weight(_) { carry.begin(Held { piece: slot, from: hole }, event) }
+    }
+    on.pointerenter={if not carry.is_dragging { hand.aim(hole) }}
+    on.pointerleave={if not carry.is_dragging { hand.aim(none) }}
     on.focus={
       hand.aim(hole)
       on.visit()

@@ -39,6 +39,8 @@ fn is_in_reach(what: Held) -> Bool {
   bench.rotor.holes.get(from) == what.piece
 }
 
+pub fn pick_up(what: Held) { @held = what }
+
 pub fn let_go() { @held = none }
 
 pub fn aim(hole: Size?) { @aimed = hole }
@@ -59,7 +61,7 @@ pub fn press_hole(hole: Size) {
 }
 
 // If the hole refuses the piece, it stays in the hand.
-fn put_in(hole: Size) {
+pub fn put_in(hole: Size) {
   what = @held else return
   if bench.change(job => job.rotor = placed(job.rotor, what, hole)) { let_go() }
 }

@@ -15,6 +15,7 @@
   font-size: 0.9em;
   white-space: nowrap;
   cursor: grab;
+  touch-action: none;
   user-select: none;
   -webkit-user-select: none;
 }

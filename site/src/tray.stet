@@ -1,5 +1,6 @@
 // The tray of weights, and the line that says what can be done with them.
 import ./bench
+import ./carry
 import ./figures { describe }
 import ./hand
 import ./piece { Piece }
@@ -35,6 +36,7 @@ view Bin(piece: Slot, count: Int?) {
     aria-pressed={hand.held == Held { piece }}
     disabled={count == 0}
     on.click={hand.press_bin(piece)}
+    on.pointerdown={if count != 0 { carry.begin(Held { piece }, event) }}
   >
     <Piece class="sample" slot={piece}/>
     if count is some(left) {
