@@ -41,3 +41,7 @@ body { background: var(--sidebar) }
 
 .panel h2 { margin: 0; font-size: 1.05em; font-weight: 650 }
 .panel p { margin: 0 }
+.note { color: var(--muted-foreground); font-size: 0.93em }
+
+.pair { display: grid; grid-template-columns: repeat(2, minmax(0, 1fr)); gap: 10px; align-items: start }
+.pair input { min-width: 0; width: 100% }

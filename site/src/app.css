@@ -23,3 +23,4 @@ main {
 }
 
 .advice { grid-area: advice; display: grid; gap: 12px }
+.runs { grid-area: runs; display: grid; gap: 12px }

@@ -3,8 +3,10 @@ import widgets/toasts
 import widgets/tooltips
 import ./carry { CarriedPiece }
 import ./disc { Disc }
+import ./guidance { Guidance }
 import ./hand
 import ./readout { Readout }
+import ./runs { FirstRun, TrialRun }
 import ./toolbar { Toolbar }
 import ./tray { Tray }
 
@@ -20,9 +22,11 @@ view Page() {
       <Toolbar/>
     </header>
     <main>
+      <div class="runs"><FirstRun/><TrialRun/></div>
       <div class="stage"><Disc/><Tray/></div>
       <div class="advice">
         <Readout holes={hand.shown_holes} is_preview={hand.preview is not none}/>
+        <Guidance/>
       </div>
     </main>
     <CarriedPiece/>

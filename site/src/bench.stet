@@ -3,15 +3,19 @@ import storage
 import extra/undo { History }
 import widgets/toasts
 import ./example { example_job }
-import ./figures { Meter }
+import ./figures { Meter, grams }
 import ./job { Job }
 import ./response { Response, find_response }
-import ./rotor { Refusal, max_sizes }
+import ./rotor { Refusal, Rotor, max_sizes }
 
+// The parts of a job that are typed, for each of which a run of keys is one step of Undo.
+pub type Typed = first | trial_mass | second | limit
+
+var last_typed: Typed? = none
 var history = History<Job>.new(max_steps: 200)
 
 // Undo would otherwise erase what another tab has done.
-live store = storage.slot("job", example_job(), on.outside_change: @history.clear())
+live store = storage.slot("job", example_job(), on.outside_change: forget_history())
 
 pub live job = @store.value
 pub live rotor = @job.rotor
@@ -22,7 +26,7 @@ pub live can_undo = @history.can_undo()
 pub live can_redo = @history.can_redo()
 
 // Makes a change as one step of Undo. If it's refused, this says why and returns false.
-pub fn change(make_change: fn(edit Job) fails Refusal) -> ignorable Bool {
+pub fn change(make_change: fn(edit Job) fails Refusal, typed_in: Typed? = none) -> ignorable Bool {
   var next = copy @job
   make_change(edit next) catch refusal {
     toasts.show(explain(refusal))
@@ -30,21 +34,38 @@ pub fn change(make_change: fn(edit Job) fails Refusal) -> ignorable Bool {
   }
 
   if next != @job {
-    @history.record(@job)
+    if typed_in is none or typed_in != @last_typed { @history.record(@job) }
+    @last_typed = typed_in
     @store.set(next)
   }
 
   true
 }
 
+// Moves the trial weight, or puts it on or off, and says so if that displaces another weight.
+pub fn change_trial(make_change: fn(edit Rotor) fails Refusal) {
+  before = copy @rotor
+  if not change(job => make_change(edit job.rotor)) { return }
+  if @rotor.keeps_trial and before.holes[@rotor.trial_hole] is :weight(mass) {
+    toasts.show("The trial weight needs that hole, so {grams(mass)} went back to the tray.")
+  }
+}
+
 pub fn undo() {
+  @last_typed = none
   var restored = copy @job
   if @history.undo(edit restored) { @store.set(restored) }
 }
 
 pub fn redo() {
+  @last_typed = none
   var restored = copy @job
   if @history.redo(edit restored) { @store.set(restored) }
+}
+
+fn forget_history() {
+  @history.clear()
+  @last_typed = none
 }
 
 fn explain(refusal: Refusal) -> Text {

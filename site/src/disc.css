@@ -1,4 +1,11 @@
-.disc { position: relative; aspect-ratio: 1; user-select: none; -webkit-user-select: none }
+.disc {
+  position: relative;
+  container-type: inline-size;
+  aspect-ratio: 1;
+  user-select: none;
+  -webkit-user-select: none;
+}
+
 .disc > svg { position: absolute; inset: 0; width: 100%; height: 100% }
 
 /* Turned steel catches the light in fans, across fine rings that the lathe left. */
@@ -44,6 +51,11 @@
 .bore {
   position: absolute;
   inset: 24%;
+  display: grid;
+  place-content: center;
+  color: #93adba;
+  font-size: 2cqw;
+  line-height: 1;
   border-radius: 50%;
   background: radial-gradient(circle at 50% 62%, #2b3641, #090d11 70%);
   box-shadow: 0 0 0 2px #6f7b87, 0 1.5px 0 2.5px #ffffffb0;

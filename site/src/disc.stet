@@ -79,7 +79,9 @@ view Hole(hole: Size, slot: Slot, is_tab_stop: Bool, on.visit) {
     style.top="{50.0 + percent(@center.y)}%"
     style.width="{percent(hole_width(bench.rotor.holes.size))}%"
   >
-    <span class="bore"></span>
+    <span class="bore">
+      if hole == bench.rotor.trial_hole { "T" }
+    </span>
     if slot is not :empty {
       <Piece class="seated" slot={slot}/>
     } else if hand.aimed == hole and hand.held is some(held) {

@@ -14,6 +14,10 @@ pub fn trimmed(number: Str) -> Text {
   text
 }
 
+pub fn three_figures(number: F64) -> Text {
+  trimmed(number.to_fixed((2.0 - number.log10().floor()).to_int_clamped(0, 12)))
+}
+
 pub fn grams(mass: Grams) -> Text { "{trimmed("{mass}")} g" }
 
 pub fn describe(slot: Slot) -> Text {

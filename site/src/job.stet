@@ -42,3 +42,6 @@ pub fn Job.last_measured(self) -> List<Slot> {
 pub fn Job.add_check(edit self, reading: Reading) {
   @checks.push(Run { reading, holes: @rotor.holes })
 }
+
+// Check runs go too, since they may have had the old trial weight on.
+pub fn Job.forget_trial(edit self) { (@trial_mass, @second, @checks) = (none, Entry {}, []) }

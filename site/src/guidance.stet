@@ -1,0 +1,53 @@
+// What to do next: enter a reading, run another trial, or fit some weights.
+import ./bench
+import ./figures { grams }
+import ./reading { least_change_percent, least_turn_degrees }
+
+pub view Guidance() {
+  match bench.finding {
+    :incomplete => <MissingReading/>
+    :weak_trial => <WeakTrial/>
+    :known(_) => {}
+  }
+}
+
+view MissingReading() {
+  <section class="panel">
+    if bench.job.first.reading() is none {
+      <h2>"Start with a first run"</h2>
+      <p>"Run the rotor with no weights on, and enter the size and angle of its vibration."</p>
+      <button on.click={Window.focus("first-size")}>"Enter the first run"</button>
+    } else {
+      <h2>"Now fit a trial weight"</h2>
+      <p>
+        "Bolt one weight into any hole, and run the rotor at the same speed. Enter the weight's mass and hole, and the new reading."
+      </p>
+      <button
+        on.click={Window.focus(
+          if bench.job.trial_mass is none { "trial-mass" } else { "trial-size" }
+        )}
+      >
+        "Enter the trial run"
+      </button>
+    }
+  </section>
+}
+
+view WeakTrial() {
+  fn start_another() {
+    bench.change(job => job.forget_trial())
+    Window.focus("trial-mass")
+  }
+
+  <section class="panel weak">
+    <h2 role="alert">"The trial barely changed the reading"</h2>
+    <p>
+      "Advice from so small a change could make the vibration worse. The size has to change by "
+      "{least_change_percent}%, or the angle by {least_turn_degrees}°."
+    </p>
+    if bench.job.trial_mass is some(mass) {
+      <p>"Take the {grams(mass)} off, and run again with a heavier trial weight."</p>
+    }
+    <button class="primary" on.click={start_another()}>"Enter another trial"</button>
+  </section>
+}

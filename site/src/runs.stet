@@ -1,0 +1,95 @@
+// The forms for the first run and the trial run.
+import ./bench
+import ./entry { MassField, ReadingFields }
+import ./figures
+import ./response { Response }
+
+pub view RunHeading(number: Int, title: Str, hint: Str, is_done: Bool) {
+  <header class="run-heading">
+    <span class="step-number" class.done={is_done} aria-hidden="true">"{number}"</span>
+    <h2>{title}</h2>
+    <small>{hint}</small>
+  </header>
+}
+
+pub view FirstRun() {
+  <section class="panel" aria-label="First run">
+    <RunHeading
+      number={1}
+      title="First run"
+      hint="with no weights on"
+      is_done={bench.job.first.reading() is not none}
+    />
+    <ReadingFields
+      id="first-size"
+      run="First run"
+      entry={bench.job.first}
+      on.enter={bench.change(job => job.first = value, typed_in: :first)}
+    />
+  </section>
+}
+
+pub view TrialRun() {
+  <section class="panel" aria-label="Trial run">
+    <RunHeading
+      number={2}
+      title="Trial run"
+      hint="with one trial weight"
+      is_done={bench.response is not none}
+    />
+    <div class="pair">
+      <MassField
+        id="trial-mass"
+        label="Trial weight"
+        aria-label="Trial weight"
+        mass={bench.job.trial_mass}
+        on.enter={bench.change(job => job.trial_mass = value, typed_in: :trial_mass)}
+      />
+      <TrialHole/>
+    </div>
+    <ReadingFields
+      id="trial-size"
+      run="Trial run"
+      entry={bench.job.second}
+      on.enter={bench.change(job => job.second = value, typed_in: :second)}
+    />
+    <div class="segmented" role="group" aria-label="Afterward, the trial weight">
+      <TrialChoice label="Comes off" stays_on={false}/>
+      <TrialChoice label="Stays on" stays_on={true}/>
+    </div>
+    if bench.response is some(response) { <Sensitivity response={response}/> }
+  </section>
+}
+
+view TrialHole() {
+  <label>
+    "In hole"
+    <select
+      value={bench.rotor.trial_hole}
+      on.change={bench.change_trial(rotor => rotor.move_trial(value))}
+    >
+      for hole, slot in bench.rotor.holes key hole {
+        <option value="{hole}" disabled={slot is :blocked}>"{hole + 1}"</option>
+      }
+    </select>
+  </label>
+}
+
+view TrialChoice(label: Str, stays_on: Bool) {
+  <button
+    aria-pressed={bench.rotor.keeps_trial == stays_on}
+    on.click={bench.change_trial(rotor => rotor.keep_trial(stays_on))}
+  >
+    {label}
+  </button>
+}
+
+view Sensitivity(response: Response) {
+  live turn = (response.per_gram.degrees() + 180.0).floor_mod(360.0) - 180.0
+  live way = if @turn < 0.0 { "counterclockwise" } else { "clockwise" }
+
+  <p id="response" class="note">
+    "Each gram adds {figures.three_figures(response.per_gram.size())} {bench.meter.unit}, "
+    "{@turn.abs().to_fixed(0)}° {@way} of its hole."
+  </p>
+}
