@@ -45,6 +45,7 @@
   padding: 0;
   border-radius: 50%;
   background: none;
+  overflow: visible;
   translate: -50% -50%;
 }
 
@@ -67,6 +68,24 @@
 .best .bore { box-shadow: 0 0 0 5px #15a34a, 0 0 12px 8px #4ade80 }
 .lifted .seated { opacity: 0.35 }
 .ghost-piece { position: absolute; inset: 0; opacity: 0.7 }
+
+.advised { position: absolute; inset: 4%; border: 2px dashed #1c2833; border-radius: 50%; pointer-events: none }
+
+.tag {
+  position: absolute;
+  z-index: 1;
+  bottom: 82%;
+  left: 50%;
+  padding: 0 0.45em;
+  border: 1px solid #1c2833;
+  border-radius: 1em;
+  background: var(--tone);
+  color: #111a22;
+  font-size: max(10px, 2.1cqw);
+  font-weight: 700;
+  line-height: 1.35;
+  translate: -50% 0;
+}
 
 .seated { position: absolute; inset: 0; filter: drop-shadow(0 2px 2px #0006) }
 

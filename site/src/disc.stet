@@ -3,11 +3,12 @@ import icons { Icon }
 import ./bench
 import ./carry
 import ./dial { Dial }
-import ./figures { describe }
+import ./figures { describe, trimmed }
 import ./hand
 import ./layout { coordinates, hole_center, hole_width, point_at }
-import ./piece { Piece }
+import ./piece { Piece, tone }
 import ./placing { Held }
+import ./plan
 import ./response { hole_degrees }
 import ./rotor { Slot }
 
@@ -87,7 +88,18 @@ view Hole(hole: Size, slot: Slot, is_tab_stop: Bool, on.visit) {
     } else if hand.aimed == hole and hand.held is some(held) {
       <Piece class="ghost-piece" slot={held.piece}/>
     }
+    <Advised hole={hole}/>
   </button>
+}
+
+// Marks a hole in which the chosen suggestion wants a weight that isn't there yet.
+view Advised(hole: Size) {
+  step = plan.to_do.first_where(it => it.hole == hole and it.verb is :add and not it.is_drawn)
+    else return
+
+  if step.piece is :weight(mass) {
+    <span class="advised {tone(step.piece)}"><span class="tag">"+{trimmed("{mass}")}"</span></span>
+  }
 }
 
 // The ring is one stop for Tab, and the arrow keys go round it.

@@ -2,12 +2,13 @@
 import ./bench
 import ./figures { grams }
 import ./reading { least_change_percent, least_turn_degrees }
+import ./suggestions { Suggestions }
 
 pub view Guidance() {
   match bench.finding {
     :incomplete => <MissingReading/>
     :weak_trial => <WeakTrial/>
-    :known(_) => {}
+    :known(response) => <Suggestions response={response}/>
   }
 }
 

@@ -1,0 +1,34 @@
+// The suggestion that the person is looking at.
+import ./advice { Suggestion, suggest }
+import ./bench
+import ./offers { recommended, worth_offering }
+import ./steps { Step, steps_to }
+
+// It's known by its number of changes.
+var picked: Size? = none
+
+pub live suggestions = suggest(bench.job)
+pub live choices = worth_offering(@suggestions, bench.meter)
+
+pub live chosen: Suggestion? = match @choices.first_where(offer => offer.changes == @picked) {
+  some(offer) => offer
+  none => recommended(@choices, bench.meter)
+}
+
+pub live to_do: List<Step> = match @chosen {
+  some(offer) => steps_to(offer.rotor.holes, bench.job.last_measured(), bench.rotor.holes)
+  none => []
+}
+
+task forget_pick_after_a_run {
+  restart on bench.job.first, bench.job.second, bench.job.checks
+
+  @picked = none
+}
+
+pub fn pick(changes: Size) { @picked = changes }
+
+pub fn draw_chosen() {
+  offer = @chosen else return
+  bench.change(job => job.rotor = offer.rotor)
+}

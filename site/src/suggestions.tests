@@ -1,0 +1,83 @@
+import test_tabs { BrowserTab, css, role }
+import ./browsing { hole, open_job, place, predicted }
+import ./fixtures { simple_job }
+import ./job { Job }
+import ./reading { Entry }
+
+with test_tabs
+
+fn listed(tab: BrowserTab) -> List<Text> { tab.texts(css(".steps .words")) }
+
+// 2 g in hole 7 leaves 1 mm/s, and the two half grams, 60° to either side, take 0.75 off that.
+fn fine_job() -> Job {
+  var job = Job { ..simple_job(), limit: 0.4 }
+  job.rotor.stock(1.0, 0)
+  job.rotor.stock(0.5, 2)
+  job
+}
+
+test "the fewest weights that meet the limit are chosen, and fitting them does what was said" {
+  tab = open_job(fine_job())
+  expect tab.texts(css(".offer b")) == ["1 weight", "2 weights", "3 weights"]
+  expect tab.texts(css(".offer span")) == ["1.00 mm/s", "0.51 mm/s", "0.25 mm/s"]
+  expect listed(tab) == [
+    "Remove the 2 g trial weight from hole 4",
+    "Add 0.5 g to hole 5",
+    "Add 2 g to hole 7",
+    "Add 0.5 g to hole 9",
+  ]
+  expect tab.texts(css(".tag")) == ["+0.5", "+2", "+0.5"]
+  expect tab.is_visible("That should leave 0.25 mm/s at 0°, within the limit.")
+  expect tab.is_visible("The exact correction is 2.66 g in hole 7.")
+
+  tab.click("Fit on the drawing")
+  expect predicted(tab) == "0.25 mm/s at 0°" and tab.is_visible("Balanced")
+  expect tab.is_disabled("The drawing matches") and tab.is_disabled("0.5 g, 0 in the tray")
+  expect tab.count(css(".drawn")) == 3 and tab.count(css(".tag")) == 0
+}
+
+test "a simpler suggestion can be picked, and is the default if it's good enough" {
+  tab = open_job(fine_job())
+  tab.click(css(".offer b", text: "1 weight"))
+  expect listed(tab) == ["Remove the 2 g trial weight from hole 4", "Add 2 g to hole 7"]
+  expect tab.is_visible("That should leave 1.00 mm/s at 0°, over the limit.")
+  expect listed(open_job(Job { ..fine_job(), limit: 1.0 })).size == 2
+}
+
+test "a weight in the wrong hole is listed for removal, before it's needed again" {
+  tab = open_job(Job { ..fine_job(), limit: 1.0 })
+  place(tab, "2 g", 2)
+  expect listed(tab)
+    == ["Remove 2 g from hole 2", "Remove the 2 g trial weight from hole 4", "Add 2 g to hole 7"]
+  expect tab.count(css(".drawn")) == 0
+}
+
+test "the list follows the trial weight's switch, and steers round a blocked hole" {
+  tab = open_job(Job { ..fine_job(), limit: 3.0 })
+  tab.click("Stays on")
+  expect listed(tab) == ["Leave the 2 g trial weight in hole 4", "Add 2 g to hole 8"]
+  tab.click("Block a hole")
+  tab.click(hole(8))
+  expect listed(tab) == ["Leave the 2 g trial weight in hole 4", "Add 2 g to hole 9"]
+  expect tab.is_visible("That should leave 2.53 mm/s at 9°, within the limit.")
+}
+
+test "with an empty tray it says so, and still deals with the trial weight" {
+  var job = simple_job()
+  for mass in job.rotor.sizes() { job.rotor.stock(mass, 0) }
+  tab = open_job(job)
+  expect listed(tab) == ["Remove the 2 g trial weight from hole 4"]
+  expect tab.has_text(css("#outcome"), "4.00 mm/s at 0°. Nothing in the tray would lower it")
+}
+
+test "a rotor that's already within the limit needs no weights" {
+  tab = open_job(Job { ..simple_job(), limit: 4.0 })
+  expect tab.texts(css(`[aria-selected="true"] b`)) == ["No weights"]
+}
+
+test "there's no advice after a weak trial" {
+  tab = open_job(Job { ..simple_job(), second: Entry { size: 4.9, angle: 14.0 } })
+  expect tab.count(role(:tab)) == 0 and listed(tab).is_empty() and tab.count(css(".tag")) == 0
+  tab.type("Trial run angle", "15")
+  expect tab.count(role(:tab)) > 0
+}
