@@ -2,6 +2,7 @@ import widgets/shortcuts
 import widgets/toasts
 import widgets/tooltips
 import ./carry { CarriedPiece }
+import ./check_run { CheckRun }
 import ./disc { Disc }
 import ./guidance { Guidance }
 import ./hand
@@ -22,7 +23,7 @@ view Page() {
       <Toolbar/>
     </header>
     <main>
-      <div class="runs"><FirstRun/><TrialRun/></div>
+      <div class="runs"><FirstRun/><TrialRun/><CheckRun/></div>
       <div class="stage"><Disc/><Tray/></div>
       <div class="advice">
         <Readout holes={hand.shown_holes} is_preview={hand.preview is not none}/>

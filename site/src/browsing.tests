@@ -27,3 +27,5 @@ pub fn place(tab: BrowserTab, mass: Str, number: Int) {
   tab.click(bin(mass))
   tab.click(hole(number))
 }
+
+pub fn listed(tab: BrowserTab) -> List<Text> { tab.texts(css(".steps .words")) }

@@ -14,3 +14,4 @@
 .step-number.done { background: var(--primary); color: var(--primary-foreground) }
 
 .segmented { display: grid; grid-template-columns: 1fr 1fr; width: 100% }
+.caption { margin-bottom: -6px; font-weight: 500 }

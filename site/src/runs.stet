@@ -4,6 +4,10 @@ import ./entry { MassField, ReadingFields }
 import ./figures
 import ./response { Response }
 
+// A check run's record of the rotor would be wrong if the trial weight then changed its mass or
+// hole.
+live is_trial_settled = not bench.job.checks.is_empty()
+
 pub view RunHeading(number: Int, title: Str, hint: Str, is_done: Bool) {
   <header class="run-heading">
     <span class="step-number" class.done={is_done} aria-hidden="true">"{number}"</span>
@@ -42,6 +46,7 @@ pub view TrialRun() {
         id="trial-mass"
         label="Trial weight"
         aria-label="Trial weight"
+        disabled={@is_trial_settled}
         mass={bench.job.trial_mass}
         on.enter={bench.change(job => job.trial_mass = value, typed_in: :trial_mass)}
       />
@@ -53,10 +58,14 @@ pub view TrialRun() {
       entry={bench.job.second}
       on.enter={bench.change(job => job.second = value, typed_in: :second)}
     />
-    <div class="segmented" role="group" aria-label="Afterward, the trial weight">
+    <span id="afterward" class="caption">"Afterward, the trial weight"</span>
+    <div class="segmented" role="group" aria-labelledby="afterward">
       <TrialChoice label="Comes off" stays_on={false}/>
       <TrialChoice label="Stays on" stays_on={true}/>
     </div>
+    if @is_trial_settled {
+      <p class="note screen-only">"Discard the check runs to change its mass or hole."</p>
+    }
     if bench.response is some(response) { <Sensitivity response={response}/> }
   </section>
 }
@@ -65,6 +74,7 @@ view TrialHole() {
   <label>
     "In hole"
     <select
+      disabled={@is_trial_settled}
       value={bench.rotor.trial_hole}
       on.change={bench.change_trial(rotor => rotor.move_trial(value))}
     >

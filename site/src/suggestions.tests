@@ -1,12 +1,10 @@
-import test_tabs { BrowserTab, css, role }
-import ./browsing { hole, open_job, place, predicted }
+import test_tabs { css, role }
+import ./browsing { hole, listed, open_job, place, predicted }
 import ./fixtures { simple_job }
 import ./job { Job }
 import ./reading { Entry }
 
 with test_tabs
-
-fn listed(tab: BrowserTab) -> List<Text> { tab.texts(css(".steps .words")) }
 
 // 2 g in hole 7 leaves 1 mm/s, and the two half grams, 60° to either side, take 0.75 off that.
 fn fine_job() -> Job {

@@ -1,0 +1,5 @@
+form { display: grid; gap: 10px }
+form button { width: 100% }
+
+.checks { margin: 0; padding: 0; list-style: none }
+.checks li { display: flex; align-items: center; justify-content: space-between; margin: 0 }

@@ -1,0 +1,72 @@
+// The form for runs that are made after weights have been fitted.
+import icons { Icon }
+import ./bench
+import ./entry { ReadingFields }
+import ./job { Run }
+import ./reading { Entry }
+import ./rotor { Slot }
+import ./runs { RunHeading }
+
+pub view CheckRun() {
+  <section class="panel" aria-label="Check run">
+    <RunHeading
+      number={3}
+      title="Check run"
+      hint="with the weights as drawn"
+      is_done={not bench.job.checks.is_empty()}
+    />
+    if not bench.job.checks.is_empty() {
+      <ol class="checks" tabindex="-1">
+        for index, check in bench.job.checks key index { <Recorded index={index} check={check}/> }
+      </ol>
+    }
+    if bench.response is not none {
+      <CheckForm/>
+    } else {
+      <p class="note">"Once weights are fitted, a further run can refine the advice."</p>
+    }
+  </section>
+}
+
+view CheckForm() {
+  var typed = Entry {}
+
+  fn record() {
+    reading = @typed.reading() else return
+    bench.change(job => job.add_check(reading))
+    @typed = Entry {}
+  }
+
+  <form on.submit={record()}>
+    <ReadingFields id="check-size" run="Check run" entry={@typed} on.enter={@typed = value}/>
+    <button disabled={@typed.reading() is none}>
+      "Record with {weights_on(bench.rotor.holes)}"
+    </button>
+  </form>
+}
+
+view Recorded(index: Size, check: Run) {
+  live vibration = check.reading.vector(bench.job.direction)
+
+  <li>
+    <span>
+      <b class.success={bench.meter.is_within_limit(@vibration)}>
+        {bench.meter.reading(@vibration)}
+      </b>
+      <small class="muted">" with {weights_on(check.holes)}"</small>
+    </span>
+    <button
+      class="ghost icon small screen-only"
+      aria-label="Discard check run {index + 1}"
+      data-tip="Discard"
+      on.click={bench.change(job => _ = job.checks.remove(index))}
+    >
+      <Icon name={icons.x}/>
+    </button>
+  </li>
+}
+
+fn weights_on(holes: [Slot]) -> Text {
+  count = holes.count(slot => slot.has_mass())
+  if count == 0 { "no weights on" } else { "{count.with_noun("weight", "weights")} on" }
+}
