@@ -1,13 +1,16 @@
 import widgets/shortcuts
 import widgets/toasts
 import widgets/tooltips
+import ./bench
 import ./carry { CarriedPiece }
 import ./check_run { CheckRun }
 import ./disc { Disc }
+import ./example { is_example }
 import ./guidance { Guidance }
 import ./hand
 import ./readout { Readout }
 import ./runs { FirstRun, TrialRun }
+import ./setup { Setup }
 import ./toolbar { Toolbar }
 import ./tray { Tray }
 
@@ -20,10 +23,11 @@ view Page() {
   >
     <header class="top">
       <h1>"Rotor Balance" <span class="wide-only">" Weight Placer"</span></h1>
+      if is_example(bench.job) { <span class="badge warning">"Example readings"</span> }
       <Toolbar/>
     </header>
     <main>
-      <div class="runs"><FirstRun/><TrialRun/><CheckRun/></div>
+      <div class="runs"><FirstRun/><TrialRun/><CheckRun/><Setup/></div>
       <div class="stage"><Disc/><Tray/></div>
       <div class="advice">
         <Readout holes={hand.shown_holes} is_preview={hand.preview is not none}/>

@@ -10,15 +10,21 @@ pub fn example_job() -> Job {
     rotor: example_rotor() catch _ { panic("the example breaks a rule") },
     first: Entry { size: 7.2, angle: 62.0 },
     trial_mass: 2.5,
-    second: Entry { size: 5.9, angle: 101.0 },
+    second: Entry { size: 8.4, angle: 29.0 },
     limit: 0.5,
   }
+}
+
+// Whether either reading is still the example's, which nobody should balance a real rotor by.
+pub fn is_example(job: Job) -> Bool {
+  example = example_job()
+  job.first == example.first or job.second == example.second
 }
 
 fn example_rotor() -> Rotor {
   var rotor = Rotor(16)
   for (mass, count) in tray { rotor.stock(mass, count) }
-  rotor.block(2)
-  rotor.block(11)
+  rotor.block(4)
+  rotor.block(12)
   rotor
 }

@@ -45,3 +45,28 @@ pub fn Job.add_check(edit self, reading: Reading) {
 
 // Check runs go too, since they may have had the old trial weight on.
 pub fn Job.forget_trial(edit self) { (@trial_mass, @second, @checks) = (none, Entry {}, []) }
+
+// The readings are kept, as it may only be that the count was wrong. But a trial's reading means
+// nothing without its hole.
+pub fn Job.set_hole_count(edit self, count: HoleCount) {
+  if count == @rotor.holes.size { return }
+  var rotor = @rotor.emptied(count)
+  if @rotor.trial_hole < count { rotor.move_trial(@rotor.trial_hole) } else { @second = Entry {} }
+  rotor.keep_trial(@rotor.keeps_trial)
+  self = Job { ..self, rotor, checks: [] }
+}
+
+// Begins on another rotor with the same ring of holes, the same meter and the same tray.
+pub fn Job.start_over(edit self, leaves_weights: Bool) {
+  var rotor = copy @rotor
+  if leaves_weights {
+    for hole in 0..rotor.holes.size { rotor.give_up(hole) }
+  }
+
+  self = Job {
+    rotor: rotor.emptied(rotor.holes.size),
+    limit: @limit,
+    unit: @unit,
+    direction: @direction,
+  }
+}

@@ -52,6 +52,13 @@ pub fn Rotor.new(hole_count: HoleCount) -> Rotor {
   }
 }
 
+// An empty rotor whose tray has all of this one's weights.
+pub fn Rotor.emptied(self, hole_count: HoleCount) -> Rotor {
+  claim result.holes.size == hole_count and identical(result.kit, @kit)
+
+  Rotor { ..Rotor(hole_count), kit: @kit }
+}
+
 // Every mass that the tray has a bin for, lightest first.
 pub fn Rotor.sizes(self) -> List<Grams> { @kit.keys().sorted() }
 
@@ -88,6 +95,16 @@ pub fn Rotor.clear(edit self, hole: Size) {
   claim @has_only_changed(old self, hole, if old @holes[hole] is :trial { :trial } else { :empty })
 
   if @holes[hole] is not :trial { @holes[hole] = :empty }
+}
+
+// Takes a hole's weight out of the kit, as when it leaves the lab on the rotor.
+pub fn Rotor.give_up(edit self, hole: Size) {
+  require hole < @holes.size
+  claim every mass: Grams { @in_tray(mass) == (old self).in_tray(mass) }
+
+  :weight(mass) = @holes[hole] else return
+  @holes[hole] = :empty
+  @kit[mass] = (@kit.get(mass) else panic("a weight has no bin")) - 1
 }
 
 // Says whether the trial weight stays on. If another weight has its hole, that goes back to the

@@ -3,6 +3,7 @@ import icons { Icon }
 import widgets/shortcuts { Command }
 import ./bench
 import ./hand
+import ./new_job { NewJob }
 
 pub type Shortcut = undo | redo | let_go
 
@@ -40,5 +41,6 @@ pub view Toolbar() {
     >
       <Icon name={icons.redo_2}/>
     </button>
+    <NewJob/>
   </div>
 }

@@ -1,0 +1,26 @@
+import test_tabs { css, open_tab }
+import ./browsing { open_job, place }
+import ./fixtures { simple_job }
+
+with test_tabs
+
+test "a new job clears the example's readings and blocked holes" {
+  tab = open_tab("/")
+  expect tab.is_visible("Example readings")
+  tab.click("Fit on the drawing")
+  tab.click("New job")
+  expect tab.is_focused("First run size") and tab.value("Trial weight") == ""
+  expect tab.count(css(".seated")) == 0 and not tab.is_visible("Example readings")
+  expect tab.value("Limit") == "0.5" and tab.is_visible("3 g, 1 in the tray")
+}
+
+test "weights that leave with a rotor are no longer in the tray" {
+  (answer, left) = each(("Stay on the rotor", 1), ("Back in the tray", 2))
+  tab = open_job(simple_job())
+  place(tab, "1 g", 7)
+  tab.click("New job")
+  tab.click(answer)
+  expect tab.is_visible("1 g, {left} in the tray") and tab.is_visible("Hole 7, empty")
+  tab.click("Undo")
+  expect tab.is_visible("Hole 7, 1 g") and tab.value("First run size") == "4"
+}
