@@ -6,8 +6,11 @@ import ./hand
 import ./piece { Piece }
 import ./placing { Held }
 import ./rotor { Slot }
+import ./tray_editor { TrayEditor }
 
 pub view Tray() {
+  var is_editing = false
+
   <section id="tray" class="panel tray" aria-label="Tray">
     <div class="bins">
       for mass in bench.rotor.sizes() key mass {
@@ -20,9 +23,11 @@ pub view Tray() {
         <Holding held={held}/>
       } else {
         <p>"Drag a weight into a hole, or click one and then the other."</p>
+        <button class="small" on.click={@is_editing = true}>"Edit tray"</button>
       }
     </footer>
   </section>
+  if @is_editing { <TrayEditor on.close={@is_editing = false}/> }
 }
 
 // The plugs have no count, since they only mark a hole that can't be used.

@@ -1,0 +1,45 @@
+import test_tabs { css }
+import ./browsing { listed, open_job, place }
+import ./fixtures { simple_job }
+import ./job { Job }
+
+with test_tabs
+
+test "suggestions follow what's put in the tray, and what's taken out" {
+  tab = open_job(Job { ..simple_job(), limit: 0.1 })
+  tab.click("Edit tray")
+  tab.type("Another weight", "2.67")
+  tab.click("Add")
+  expect tab.value("How many of 2.67 g") == "1" and tab.value("Another weight") == ""
+  tab.click("Done")
+  expect listed(tab)[1..] == ["Add 2.67 g to hole 7"]
+
+  tab.click("Edit tray")
+  tab.type("How many of 2.67 g", "0")
+  tab.click("Remove the 1 g size")
+  tab.click("Done")
+  expect listed(tab)[1..] == ["Add 2 g to hole 7"]
+  expect tab.texts(css(".bin b")) == ["2 g", "2.67 g", "Block"]
+}
+
+test "a count that's typed is kept if the dialog is closed by Escape" {
+  tab = open_job(simple_job())
+  tab.click("Edit tray")
+  tab.type("How many of 2 g", "0")
+  tab.press("escape")
+  expect tab.is_visible("2 g, 0 in the tray")
+}
+
+test "a size that's on the rotor can't be removed, and a count can't be negative" {
+  tab = open_job(simple_job())
+  place(tab, "1 g", 1)
+  tab.click("Edit tray")
+  tab.click("Remove the 1 g size")
+  expect tab.is_visible("Take the weights of that size off the rotor first.")
+  tab.type("How many of 1 g", "-3")
+  tab.press("tab")
+  expect tab.value("How many of 1 g") == "1"
+  tab.type("Another weight", "1")
+  tab.press("enter")
+  expect tab.value("How many of 1 g") == "2"
+}
