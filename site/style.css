@@ -14,7 +14,7 @@
   --steady: #4ade80;
 }
 
-body { background: var(--sidebar) }
+html, body { background: var(--sidebar) }
 
 /* Each size of weight has a color, which its arrow on the dial shares. */
 .tone-0 { --tone: #7dd3fc }
@@ -45,3 +45,10 @@ body { background: var(--sidebar) }
 
 .pair { display: grid; grid-template-columns: repeat(2, minmax(0, 1fr)); gap: 10px; align-items: start }
 .pair input { min-width: 0; width: 100% }
+
+@media print {
+  html, body { background: none }
+  :root { print-color-adjust: exact; -webkit-print-color-adjust: exact }
+  .screen-only { display: none !important }
+  .panel { break-inside: avoid }
+}

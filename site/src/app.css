@@ -24,3 +24,25 @@ main {
 
 .advice { grid-area: advice; display: grid; gap: 12px }
 .runs { grid-area: runs; display: grid; gap: 12px }
+
+.badge { white-space: nowrap }
+
+@media screen and (max-width: 1120px) {
+  main { grid-template: "stage advice" "runs runs" / minmax(0, 1fr) 320px }
+  .stage { position: static }
+  .runs { grid-template-columns: repeat(3, minmax(0, 1fr)) }
+}
+
+@media screen and (max-width: 760px) {
+  .app { padding-inline: 10px }
+  .top h1 { font-size: 1.1em }
+  main { display: flex; flex-direction: column; align-items: stretch; gap: 12px }
+  .stage { align-self: center; width: min(100%, 560px) }
+  .advice, .runs { display: contents }
+}
+
+@media print {
+  main { grid-template: "stage advice" "runs runs" / minmax(0, 1fr) 320px }
+  .stage { position: static; width: 100% }
+  .runs { grid-template-columns: repeat(3, minmax(0, 1fr)) }
+}

@@ -23,16 +23,21 @@ view Page() {
   >
     <header class="top">
       <h1>"Rotor Balance" <span class="wide-only">" Weight Placer"</span></h1>
-      if is_example(bench.job) { <span class="badge warning">"Example readings"</span> }
+      if is_example(bench.job) {
+        <span id="example" class="badge warning">
+          <span>"Example" <span class="wide-only">" readings"</span></span>
+        </span>
+      }
       <Toolbar/>
     </header>
     <main>
-      <div class="runs"><FirstRun/><TrialRun/><CheckRun/><Setup/></div>
       <div class="stage"><Disc/><Tray/></div>
       <div class="advice">
         <Readout holes={hand.shown_holes} is_preview={hand.preview is not none}/>
         <Guidance/>
+        <CheckRun/>
       </div>
+      <div class="runs"><FirstRun/><TrialRun/><Setup/></div>
     </main>
     <CarriedPiece/>
     <toasts.ToastList/>

@@ -7,3 +7,10 @@ test "the first visit shows the example rotor" {
   expect tab.count(css(".hole")) == 16
   expect tab.is_visible("Hole 5, blocked") and tab.is_visible("Hole 4, empty")
 }
+
+test "it fits a phone, a tablet and a laptop" {
+  tab = open_tab("/")
+  tab.resize(each(340, 800, 1280), 800)
+  expect not tab.overflows_horizontally(css("html"))
+  expect tab.bounding_box(css("#predicted")).y < 760.0
+}

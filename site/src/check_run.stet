@@ -8,7 +8,7 @@ import ./rotor { Slot }
 import ./runs { RunHeading }
 
 pub view CheckRun() {
-  <section class="panel" aria-label="Check run">
+  <section class="panel check-run" aria-label="Check run">
     <RunHeading
       number={3}
       title="Check run"
@@ -37,7 +37,7 @@ view CheckForm() {
     @typed = Entry {}
   }
 
-  <form on.submit={record()}>
+  <form class="screen-only" on.submit={record()}>
     <ReadingFields id="check-size" run="Check run" entry={@typed} on.enter={@typed = value}/>
     <button disabled={@typed.reading() is none}>
       "Record with {weights_on(bench.rotor.holes)}"

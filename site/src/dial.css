@@ -18,3 +18,7 @@ text { fill: var(--dial-text); font-size: 13px; text-anchor: middle; dominant-ba
 @media (prefers-reduced-motion: no-preference) {
   .bare, .effect, .predicted { transition: d 220ms ease-out }
 }
+
+@container (max-width: 440px) {
+  text { font-size: 17px }
+}

@@ -96,3 +96,7 @@
 @keyframes screw-in {
   from { scale: 1.35; rotate: -100deg }
 }
+
+@container (max-width: 440px) {
+  .hole-number { font-size: 19px }
+}

@@ -28,7 +28,7 @@ pub view Disc() {
     </svg>
     <Dial holes={hand.shown_holes} is_zoomed={@is_zoomed}/>
     <button
-      class="small zoom"
+      class="small zoom screen-only"
       disabled={bench.response is none}
       on.click={@is_zoomed = not @is_zoomed}
     >

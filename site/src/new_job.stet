@@ -19,7 +19,7 @@ pub view NewJob() {
       if @fitted > 0 and not is_example(bench.job) { @is_asking = true } else { start(false) }
     }
   >
-    <Icon name={icons.plus}/>"New job"
+    <Icon class="wide-only" name={icons.plus}/>"New job"
   </button>
   if @is_asking {
     <dialog.Dialog aria-label="New job" on.close={@is_asking = false}>

@@ -6,11 +6,11 @@ with test_tabs
 
 test "a new job clears the example's readings and blocked holes" {
   tab = open_tab("/")
-  expect tab.is_visible("Example readings")
+  expect tab.texts(css("#example")) == ["Example readings"]
   tab.click("Fit on the drawing")
   tab.click("New job")
   expect tab.is_focused("First run size") and tab.value("Trial weight") == ""
-  expect tab.count(css(".seated")) == 0 and not tab.is_visible("Example readings")
+  expect tab.count(css(".seated")) == 0 and tab.count(css("#example")) == 0
   expect tab.value("Limit") == "0.5" and tab.is_visible("3 g, 1 in the tray")
 }
 

@@ -1,4 +1,4 @@
-.run-heading { display: flex; align-items: baseline; gap: 8px }
+.run-heading { display: flex; flex-wrap: wrap; align-items: baseline; gap: 0 8px }
 .run-heading small { margin-left: auto; color: var(--muted-foreground) }
 
 .step-number {

@@ -7,7 +7,7 @@ import ./reading { Direction }
 import ./rotor { HoleCount, max_holes, min_holes }
 
 pub view Setup() {
-  <section class="panel" aria-label="Rotor and meter">
+  <section class="panel setup" aria-label="Rotor and meter">
     <h2>"Rotor and meter"</h2>
     <div class="pair">
       <label>

@@ -22,7 +22,7 @@ pub fn run(shortcut: Shortcut) {
 }
 
 pub view Toolbar() {
-  <div class="row end" style.--gap="4px">
+  <div class="row end screen-only" style.--gap="2px" style.flex-wrap="nowrap">
     <button
       class="ghost icon"
       aria-label="Undo"
@@ -40,6 +40,14 @@ pub view Toolbar() {
       on.click={bench.redo()}
     >
       <Icon name={icons.redo_2}/>
+    </button>
+    <button
+      class="ghost icon wide-only"
+      aria-label="Print"
+      data-tip="Print a sheet for the rig"
+      on.click={Window.print()}
+    >
+      <Icon name={icons.printer}/>
     </button>
     <NewJob/>
   </div>

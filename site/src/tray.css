@@ -31,3 +31,10 @@
 footer { display: flex; align-items: center; gap: 6px; min-height: 34px; padding-left: 4px }
 footer p { flex: 1; color: var(--muted-foreground); font-size: 0.93em }
 footer p[role="status"] { color: var(--foreground) }
+
+@media (max-width: 520px) {
+  .bins { grid-template-columns: repeat(auto-fit, minmax(44px, 1fr)); gap: 4px }
+  .bin { align-content: start; font-size: 0.8em }
+  .bin span { display: grid; justify-items: center; line-height: 1.2 }
+  .sample { width: 36px }
+}
