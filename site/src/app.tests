@@ -14,3 +14,23 @@ test "it fits a phone, a tablet and a laptop" {
   expect not tab.overflows_horizontally(css("html"))
   expect tab.bounding_box(css("#predicted")).y < 760.0
 }
+
+test "it goes on working when the browser can't save" {
+  tab = open_tab("/")
+  tab.set_storage_full(true)
+  tab.click("Fit on the drawing")
+  expect tab.is_visible("Balanced")
+}
+
+test "a saved job that can't be read gives way to the example" {
+  tab = open_tab("/")
+  tab.store(:local, "job", `{"rotor":{"holes":["trial"]}}`)
+  tab.reload()
+  expect tab.count(css(".hole")) == 16
+}
+
+test "nothing that's pressed or typed makes it panic" {
+  set_time_limit(240s)
+  tab = open_tab("/")
+  tab.run_random_steps(250)
+}

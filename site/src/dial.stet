@@ -3,7 +3,7 @@ import ./bench
 import ./figures { trimmed, whole_degrees }
 import ./layout { coordinates, point_at }
 import ./piece { tone }
-import ./plot { Link, Scale, arrow_path, chain }
+import ./plot { Link, Scale, arrow_path, chain, label_point }
 import ./reading { in_units }
 import ./rotor { Slot }
 import ./vector { Vector }
@@ -20,6 +20,13 @@ pub view Dial(holes: List<Slot>, is_zoomed: Bool) {
     Scale(max(vibration.size(), 1.5 * (@limit else 0.0)))
   } else {
     Scale(@tips.map(tip => tip.size()).max() else 10.0)
+  }
+
+  // The two runs have their labels on the sides that face away from each other.
+  live trial_side = if @first is some(a) and @second is some(b) and a.x * b.y < a.y * b.x {
+    -1.0
+  } else {
+    1.0
   }
 
   <svg id="dial" viewBox="-320 -320 640 640" role="img" aria-label="Polar plot of the vibration">
@@ -47,27 +54,14 @@ pub view Dial(holes: List<Slot>, is_zoomed: Bool) {
         />
       }
       if @first is some(vibration) {
-        <Mark
-          label="First run"
-          point={@scale.point(vibration)}
-          is_above={is_higher(vibration, @second)}
-        />
+        <Mark label="First run" point={@scale.point(vibration)} side={-@trial_side}/>
       }
       if @second is some(vibration) {
-        <Mark
-          label="Trial run"
-          point={@scale.point(vibration)}
-          is_above={not (@first is some(other) and is_higher(other, vibration))}
-        />
+        <Mark label="Trial run" point={@scale.point(vibration)} side={@trial_side}/>
       }
     </g>
     <circle class="shaft" r="2.5"/>
   </svg>
-}
-
-// The higher of the two marks has its label above it, and the lower below, so they never overlap.
-fn is_higher(vibration: Vector, other: Vector?) -> Bool {
-  vibration.x >= (other?.x else vibration.x)
 }
 
 view Grid(scale: Scale) {
@@ -97,14 +91,9 @@ fn upright(degrees: Int) -> Int {
   if 90 < degrees < 270 { degrees - 180 } else { degrees }
 }
 
-view Mark(label: Str, point: Vector, is_above: Bool) {
-  <g class="mark" transform="translate({coordinates(point)})">
-    <circle r="4"/>
-    <text
-      x={-point.x * 0.2}
-      y={if (is_above and point.y > -160.0) or point.y > 160.0 { -15 } else { 16 }}
-    >
-      {label}
-    </text>
+view Mark(label: Str, point: Vector, side: F64) {
+  <g class="mark">
+    <circle r="4" transform="translate({coordinates(point)})"/>
+    <text transform="translate({coordinates(label_point(point, side))})">{label}</text>
   </g>
 }

@@ -17,6 +17,12 @@ pub view Disc() {
   var last_visited = 0
   live hole_count = bench.rotor.holes.size
 
+  task zoom_out_without_a_prediction {
+    run while bench.response is none
+
+    @is_zoomed = false
+  }
+
   <div id="disc" class="disc">
     <div class="metal"></div>
     <svg viewBox="-320 -320 640 640" aria-hidden="true">

@@ -8,9 +8,9 @@ const tray: List<(Grams, TrayCount)> = [(0.25, 2), (0.5, 4), (1.0, 3), (2.0, 2),
 pub fn example_job() -> Job {
   Job {
     rotor: example_rotor() catch _ { panic("the example breaks a rule") },
-    first: Entry { size: 7.2, angle: 62.0 },
+    first: Entry { size: 6.8, angle: 62.0 },
     trial_mass: 2.5,
-    second: Entry { size: 8.4, angle: 29.0 },
+    second: Entry { size: 8.2, angle: 29.0 },
     limit: 0.5,
   }
 }

@@ -8,7 +8,7 @@ pub data Held { piece: Slot, from: Size? = none }
 
 // The rotor as it would be with the piece in this hole.
 pub fn placed(rotor: Rotor, held: Held, hole: Size) -> Rotor {
-  var next = rotor
+  var next = copy rotor
   if held.from is some(from) { next.clear(from) }
   match held.piece {
     :weight(mass) => next.fit(hole, mass)

@@ -12,6 +12,24 @@
 .verdict span { color: var(--dial-text) }
 .verdict b { color: var(--state) }
 
+.legend {
+  display: flex;
+  flex-wrap: wrap;
+  gap: 0 10px;
+  margin: 4px 0 0;
+  padding: 8px 0 0;
+  border-top: 1px solid var(--dial-line);
+  color: var(--dial-text);
+  font-size: 0.8em;
+  list-style: none;
+}
+
+.legend li { display: flex; align-items: center; gap: 4px; margin: 0 }
+.legend li::before { content: ""; width: 12px; height: 2px; background: var(--dial-text) }
+.legend .key-predicted::before { height: 5px; background: var(--state) }
+.legend .key-effect::before { background: linear-gradient(90deg, #f9a8d4 50%, #fcd34d 50%) }
+.legend .key-limit::before { width: 9px; height: 9px; border: 1px solid var(--steady); border-radius: 50%; background: none }
+
 svg { width: 100%; max-height: 64px; overflow: hidden }
 path { fill: none; stroke-linejoin: round }
 .before { stroke: #44606f; stroke-width: 1.2 }

@@ -35,6 +35,12 @@ view Prediction(before: Vector, now: Vector) {
         </b>
       }
     </p>
+    <ul class="legend" aria-label="Key to the dial">
+      <li class="key-predicted">"Predicted"</li>
+      <li class="key-bare">"No weights"</li>
+      <li class="key-effect">"Each weight"</li>
+      <li class="key-limit">"Limit"</li>
+    </ul>
   </div>
 }
 

@@ -11,7 +11,7 @@ import ./tray_editor { TrayEditor }
 pub view Tray() {
   var is_editing = false
 
-  <section id="tray" class="panel tray screen-only" aria-label="Tray">
+  <section id="tray" class="panel tray screen-only" aria-label="Tray" tabindex="-1">
     <div class="bins">
       for mass in bench.rotor.sizes() key mass {
         <Bin piece={:weight(mass)} count={bench.rotor.in_tray(mass)}/>

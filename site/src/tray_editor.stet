@@ -44,15 +44,7 @@ view Cell(stock: Stock, field: Str) {
     "mass" => <span class="mass">
       <Piece class="token" slot={:weight(stock.mass)}/>{grams(stock.mass)}
     </span>
-    "in_tray" => <input
-      type="number"
-      class="count"
-      min="0"
-      max={max_in_tray}
-      aria-label="How many of {grams(stock.mass)}"
-      value={stock.in_tray}
-      on.input={set_count(stock.mass, value)}
-    />
+    "in_tray" => <CountField stock={stock}/>
     "on_rotor" => "{stock.on_rotor}"
     else => <button
       class="ghost icon small"
@@ -62,6 +54,28 @@ view Cell(stock: Stock, field: Str) {
       <Icon name={icons.trash_2}/>
     </button>
   }
+}
+
+// A count is stored at each key, since Escape can close the dialog without the field being left.
+view CountField(stock: Stock) {
+  var typed: Int? = stock.in_tray
+
+  task follow {
+    restart on stock.in_tray
+
+    @typed = stock.in_tray
+  }
+
+  <input
+    type="number"
+    class="count"
+    min="0"
+    max={max_in_tray}
+    aria-label="How many of {grams(stock.mass)}"
+    value={edit @typed}
+    on.input={if @typed is some(number) { set_count(stock.mass, number) }}
+    on.blur={@typed = stock.in_tray}
+  />
 }
 
 fn set_count(mass: Grams, number: Int) {
