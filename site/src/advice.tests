@@ -1,3 +1,4 @@
+import ./example { example_job }
 import ./fixtures { is_about, simple_job }
 import ./reading { Entry, Reading }
 
@@ -57,4 +58,8 @@ test "a weight doesn't go back in a hole that's been blocked since the check run
   job.rotor.block(6)
   nothing = suggest(job)[0]
   expect weights(nothing) == "" and is_about(nothing.vibration, 4.0, 0.0)
+}
+
+test "two light weights are preferred to heavier ones that pull against each other" {
+  expect weights(suggest(example_job())[2]) == "2.00@11 2.00@13"
 }

@@ -4,9 +4,9 @@ import ./response { hole_degrees, in_grams }
 import ./rotor { Grams, Rotor }
 import ./vector { Vector }
 
-// No weight has exactly the mass that's stamped on it, so each gram that's moved counts as leaving
-// this much unbalance. That favors two light weights over two heavy ones that nearly cancel.
-pub const doubt_per_gram = 0.01
+// No weight has exactly its stamped mass or sits exactly in its place, so each gram that's moved
+// counts as leaving this much unbalance. That favors light weights over heavy ones that fight.
+const doubt_per_gram = 0.03
 
 pub type Move = remove(hole: Size) | add(hole: Size, mass: Grams)
 

@@ -42,7 +42,7 @@ fn least_cost(rotor: Rotor, wanted: Vector, moves_left: Int) -> F64 {
       }
 
       least =
-        min(least, least_cost(next, wanted.minus(change), moves_left - 1) + change.size() / 100.0)
+        min(least, least_cost(next, wanted.minus(change), moves_left - 1) + change.size() * 0.03)
     }
   }
 
@@ -69,7 +69,7 @@ fn cost_of(take rotor: Rotor, take wanted: Vector, moves: [Move]) -> F64 {
     moved += change.size()
   }
 
-  wanted.size() + moved / 100.0
+  wanted.size() + moved * 0.03
 }
 
 test "it does as well as trying everything" (

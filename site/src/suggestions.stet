@@ -87,7 +87,7 @@ fn outcome(chosen: Suggestion) -> Text {
   leaves = "That should leave {bench.meter.reading(chosen.vibration)}"
   if bench.meter.is_within_limit(chosen.vibration) { return "{leaves}, within the limit." }
   if chosen.changes == 0 {
-    return "{leaves}. Nothing in the tray would lower it, with the holes that are free."
+    return "{leaves}. Nothing in the tray would reliably lower it, with the holes that are free."
   }
 
   if bench.job.limit is none { return "{leaves}." }

@@ -65,7 +65,10 @@ test "with an empty tray it says so, and still deals with the trial weight" {
   for mass in job.rotor.sizes() { job.rotor.stock(mass, 0) }
   tab = open_job(job)
   expect listed(tab) == ["Remove the 2 g trial weight from hole 4"]
-  expect tab.has_text(css("#outcome"), "4.00 mm/s at 0°. Nothing in the tray would lower it")
+  expect tab.has_text(
+    css("#outcome"),
+    "4.00 mm/s at 0°. Nothing in the tray would reliably lower it",
+  )
 }
 
 test "a rotor that's already within the limit needs no weights" {
