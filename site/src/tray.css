@@ -1,4 +1,4 @@
-.tray { gap: 6px; padding: 10px 10px 6px }
+.tray { container-type: inline-size; gap: 6px; padding: 10px 10px 6px }
 
 .bins { display: grid; grid-template-columns: repeat(auto-fit, minmax(68px, 1fr)); gap: 6px }
 
@@ -32,7 +32,7 @@ footer { display: flex; align-items: center; gap: 6px; min-height: 34px; padding
 footer p { flex: 1; color: var(--muted-foreground); font-size: 0.93em }
 footer p[role="status"] { color: var(--foreground) }
 
-@media (max-width: 520px) {
+@container (max-width: 520px) {
   .bins { grid-template-columns: repeat(auto-fit, minmax(44px, 1fr)); gap: 4px }
   .bin { align-content: start; font-size: 0.8em }
   .bin span { display: grid; justify-items: center; line-height: 1.2 }

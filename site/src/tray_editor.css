@@ -1,4 +1,4 @@
-.mass { display: inline-flex; align-items: center; gap: 8px; vertical-align: middle; font-weight: 600 }
+.mass { display: inline-flex; flex-direction: row-reverse; align-items: center; gap: 8px; vertical-align: middle; font-weight: 600 }
 .token { width: 26px }
 .count { width: 4.6em }
 
