@@ -2,7 +2,7 @@
 import ./job { Job }
 import ./reading { is_clear_change }
 import ./response { Response, find_response }
-import ./rotor { Rotor, Slot, count_of }
+import ./rotor { Rotor, Slot }
 import ./search { Move, best_moves }
 import ./vector { Vector }
 
@@ -17,6 +17,7 @@ pub data Suggestion { rotor: Rotor, changes: Size, vibration: Vector }
 pub fn suggest(job: Job) -> List<Suggestion> {
   claim result.is_empty() == not has_clear_trial(job)
   claim every suggestion in result { can_be_built(suggestion.rotor.holes, job.rotor) }
+  claim every suggestion in result { is_same_rotor(suggestion.rotor, job.rotor) }
   claim every suggestion in result {
     find_response(job) is :known(response)
       and identical(suggestion.vibration, response.predict(suggestion.rotor.holes))
@@ -52,7 +53,7 @@ spec fn can_be_built(holes: [Slot], now: Rotor) -> Bool {
     (holes[hole] is :blocked) == (now.holes[hole] is :blocked)
       and (holes[hole] is :trial) == (now.keeps_trial and hole == now.trial_hole)
       and if holes[hole] is :weight(mass) {
-        count_of(holes, mass) <= now.in_tray(mass) + count_of(now.holes, mass)
+        holes.count(slot => slot == :weight(mass)) <= (now.kit.get(mass) else 0)
       }
   }
 }

@@ -31,6 +31,13 @@ pub data Job is Json {
 // What was on the real rotor when it was last run.
 pub fn Job.last_measured(self) -> List<Slot> {
   claim result.size == @rotor.holes.size
+  claim if @checks.last() is some(check) {
+    result == check.holes
+  } else {
+    every hole, slot in result {
+      slot == if hole == @rotor.trial_hole { Slot.trial } else { Slot.empty }
+    }
+  }
 
   if @checks.last() is some(check) { return check.holes }
   var holes = List.filled(@rotor.holes.size, Slot.empty)

@@ -39,7 +39,11 @@ pub type Rotor {
 
 pub Rotor is Json
 
-pub fn Slot.has_mass(self) -> Bool { self is :trial | :weight(_) }
+pub fn Slot.has_mass(self) -> Bool {
+  claim result == (self is not :empty and self is not :blocked)
+
+  self is :trial | :weight(_)
+}
 
 pub fn count_of(holes: [Slot], mass: Grams) -> Int { holes.count(slot => slot == :weight(mass)) }
 
@@ -62,7 +66,11 @@ pub fn Rotor.emptied(self, hole_count: HoleCount) -> Rotor {
 // Every mass that the tray has a bin for, lightest first.
 pub fn Rotor.sizes(self) -> List<Grams> { @kit.keys().sorted() }
 
-pub fn Rotor.in_tray(self, mass: Grams) -> Int { (@kit.get(mass) else 0) - count_of(@holes, mass) }
+pub fn Rotor.in_tray(self, mass: Grams) -> Int {
+  claim result + @holes.count(slot => slot == :weight(mass)) == (@kit.get(mass) else 0)
+
+  (@kit.get(mass) else 0) - count_of(@holes, mass)
+}
 
 // Takes a weight from the tray, and bolts it into a hole.
 pub fn Rotor.fit(edit self, hole: Size, mass: Grams) {
