@@ -30,7 +30,7 @@ main {
 @media screen and (max-width: 1120px) {
   main { grid-template: "stage advice" "runs runs" / minmax(0, 1fr) 320px }
   .stage { position: static }
-  .runs { grid-template-columns: repeat(3, minmax(0, 1fr)) }
+  .runs { grid-template-columns: repeat(auto-fit, minmax(290px, 1fr)) }
 }
 
 @media screen and (max-width: 760px) {
@@ -42,7 +42,7 @@ main {
 }
 
 @media print {
-  main { grid-template: "stage advice" "runs runs" / minmax(0, 1fr) 320px }
+  .app { zoom: 0.8 }
+  main { grid-template: "stage advice" auto "runs advice" 1fr / minmax(0, 1fr) 380px }
   .stage { position: static; width: 100% }
-  .runs { grid-template-columns: repeat(3, minmax(0, 1fr)) }
 }

@@ -12,6 +12,7 @@ test "it fits a phone, a tablet and a laptop" {
   tab = open_tab("/")
   tab.resize(each(340, 800, 1280), 800)
   expect not tab.overflows_horizontally(css("html"))
+  expect tab.bounding_box("Trial run size").width > 50.0
   expect tab.bounding_box(css("#predicted")).y < 760.0
 }
 

@@ -37,9 +37,9 @@ view CheckForm() {
     @typed = Entry {}
   }
 
-  <form class="screen-only" on.submit={record()}>
+  <form on.submit={record()}>
     <ReadingFields id="check-size" run="Check run" entry={@typed} on.enter={@typed = value}/>
-    <button disabled={@typed.reading() is none}>
+    <button class="screen-only" disabled={@typed.reading() is none}>
       "Record with {weights_on(bench.rotor.holes)}"
     </button>
   </form>
