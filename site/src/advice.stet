@@ -24,6 +24,7 @@ pub fn suggest(job: Job) -> List<Suggestion> {
   }
 
   // Following a suggestion is never expected to make things worse.
+  claim if result.first() is some(first) { first.changes == 0 }
   claim every i in 1..result.size { result[i].vibration.size() < result[i - 1].vibration.size() }
 
   :known(response) = find_response(job) else return []
