@@ -68,3 +68,15 @@ test "a finger can drag or tap, and a touch that's interrupted changes nothing" 
   tab.tap(hole(6))
   expect tab.is_visible("Hole 7, 2 g") and tab.is_visible("Hole 6, 1 g")
 }
+
+test "a hole and its number are drawn where a drop finds them" {
+  tab = open_job(simple_job())
+  expect tab.attribute(css(".hole-number", text: "4"), "transform")?.starts_with("translate(306.0 ")
+    == true
+  disc = tab.bounding_box(css("#disc"))
+  tab.click(bin("2 g"))
+  tab.point_at(css("#disc"), 0.894 * disc.width, 0.5 * disc.height)
+  tab.pointer_down()
+  tab.pointer_up()
+  expect tab.is_visible("Hole 4, 2 g")
+}

@@ -51,3 +51,17 @@ test "a weak trial is plotted, but nothing is predicted from it" {
   expect tab.count(css(".mark")) == 2
   expect tab.count(css(".predicted")) == 0 and predicted(tab) == ""
 }
+
+test "the two runs are marked where they were measured" {
+  tab = open_job(simple_job())
+  expect tab.texts(css(".mark text")) == ["First run", "Trial run"]
+  expect tab.attribute(css(".mark:nth-of-type(1) circle"), "transform") == "translate(0.0 -147.2)"
+  expect tab.attribute(css(".mark:nth-of-type(2) circle"), "transform") == "translate(110.5 -147.1)"
+}
+
+test "the trace shrinks with the vibration" {
+  var job = simple_job()
+  job.rotor.fit(6, 2.0)
+  tab = open_job(job)
+  expect points_to(tab, ".before", 0.0, -22.0) and points_to(tab, ".now", 0.0, -5.5)
+}

@@ -1,5 +1,5 @@
 import test_tabs { css, open_tab }
-import ./browsing { bin, hole, open_job, place, predicted }
+import ./browsing { bin, hole, open_job, place, points_to, predicted }
 import ./fixtures { simple_job }
 
 with test_tabs
@@ -25,6 +25,7 @@ test "a held weight shows where it would help, and what it would do" {
   expect tab.attribute(css(".best"), "id") == "hole-7" and tab.count(css(".helps")) == 5
   tab.hover(hole(7))
   expect tab.is_visible("If you put it there") and predicted(tab) == "1.00 mm/s at 0°"
+  expect points_to(tab, ".predicted", 0.0, -36.8)
   tab.press("escape")
   expect predicted(tab) == "4.00 mm/s at 0°" and tab.count(css(".helps")) == 0
 }

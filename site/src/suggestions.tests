@@ -24,7 +24,8 @@ test "the fewest weights that meet the limit are chosen, and fitting them does w
     "Add 2 g to hole 7",
     "Add 0.5 g to hole 9",
   ]
-  expect tab.texts(css(".tag")) == ["+0.5", "+2", "+0.5"]
+  expect tab.texts(css(":is(#hole-5, #hole-7, #hole-9) .tag")) == ["+0.5", "+2", "+0.5"]
+  expect tab.count(css(".tag")) == 3
   expect tab.is_visible("That should leave 0.25 mm/s at 0°, within the limit.")
   expect tab.is_visible("The exact correction is 2.66 g in hole 7.")
 
@@ -32,6 +33,7 @@ test "the fewest weights that meet the limit are chosen, and fitting them does w
   expect predicted(tab) == "0.25 mm/s at 0°" and tab.is_visible("Balanced")
   expect tab.is_disabled("The drawing matches") and tab.is_disabled("0.5 g, 0 in the tray")
   expect tab.count(css(".drawn")) == 3 and tab.count(css(".tag")) == 0
+  expect tab.is_visible("The exact correction is 2.66 g in hole 7.")
 }
 
 test "a simpler suggestion can be picked, and is the default if it's good enough" {
@@ -81,4 +83,11 @@ test "there's no advice after a weak trial" {
   expect tab.count(role(:tab)) == 0 and listed(tab).is_empty() and tab.count(css(".tag")) == 0
   tab.type("Trial run angle", "15")
   expect tab.count(role(:tab)) > 0
+}
+
+test "a new reading goes back to the recommended suggestion" {
+  tab = open_job(fine_job())
+  tab.click(css(".offer b", text: "1 weight"))
+  tab.type("Trial run angle", "37")
+  expect tab.texts(css(`[aria-selected="true"] b`)) == ["3 weights"]
 }

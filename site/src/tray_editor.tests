@@ -34,6 +34,7 @@ test "a size that's on the rotor can't be removed, and a count can't be negative
   tab = open_job(simple_job())
   place(tab, "1 g", 1)
   tab.click("Edit tray")
+  expect tab.texts(css("tbody td:nth-child(3)")) == ["1", "0"]
   tab.click("Remove the 1 g size")
   expect tab.is_visible("Take the weights of that size off the rotor first.")
   tab.type("How many of 1 g", "-3")
