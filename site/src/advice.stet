@@ -32,6 +32,8 @@ pub fn suggest(job: Job) -> List<Suggestion> {
   wanted = response.correction(start.holes)
   var suggestions: List<Suggestion> = [make_moves(start, [], response)]
   for most in 1..=most_changes {
+    invariant suggestions.size > 0 and suggestions[0].changes == 0
+
     next = make_moves(start, best_moves(start, wanted, most), response)
     if next.vibration.size() < suggestions[suggestions.size - 1].vibration.size() {
       suggestions.push(next)
@@ -86,7 +88,7 @@ fn starting_point(job: Job) -> Rotor {
 }
 
 fn make_moves(start: Rotor, moves: [Move], response: Response) -> Suggestion {
-  claim is_same_rotor(result.rotor, start)
+  claim is_same_rotor(result.rotor, start) and result.changes == moves.size
   claim identical(result.vibration, response.predict(result.rotor.holes))
 
   var rotor = start
