@@ -1,7 +1,7 @@
 // The piece that the person has picked up, and the hole that they're aiming it at.
 import widgets/toasts
 import ./bench
-import ./placing { Held, Promise, placed, promises }
+import ./placing { Held, Promise, is_in_reach, placed, promises }
 import ./rotor { Slot }
 
 pub var held: Held? = none
@@ -16,7 +16,8 @@ pub live preview: List<Slot>? = match (@held, @aimed) {
 pub live shown_holes = @preview else bench.rotor.holes
 
 pub live hints: List<Promise> = match (@held, bench.response) {
-  (some(held), some(response)) if is_in_reach(held) => promises(bench.rotor, held, response)
+  (some(held), some(response)) if is_in_reach(bench.rotor, held) =>
+    promises(bench.rotor, held, response)
   else => []
 }
 
@@ -29,14 +30,9 @@ task let_go_after_a_change {
 
 fn try_out(what: Held, hole: Size) -> List<Slot>? {
   if what.piece is :blocked or what.from == hole { return none }
-  if not is_in_reach(what) or hole >= bench.rotor.holes.size { return none }
+  if not is_in_reach(bench.rotor, what) or hole >= bench.rotor.holes.size { return none }
   next = placed(bench.rotor, what, hole) catch _ { return none }
   next.holes
-}
-
-fn is_in_reach(what: Held) -> Bool {
-  from = what.from else return true
-  bench.rotor.holes.get(from) == what.piece
 }
 
 pub fn pick_up(what: Held) { @held = what }

@@ -6,8 +6,35 @@ import ./rotor { Rotor, Slot }
 // A weight, or a plug that blocks a hole. `from` is its hole, or none if it's from the tray.
 pub data Held { piece: Slot, from: Size? = none }
 
+// Whether the piece is still where it was picked up.
+pub fn is_in_reach(rotor: Rotor, held: Held) -> Bool {
+  from = held.from else return true
+  rotor.holes.get(from) == held.piece
+}
+
 // The rotor as it would be with the piece in this hole.
 pub fn placed(rotor: Rotor, held: Held, hole: Size) -> Rotor {
+  // The piece is moved and not copied, and nothing else is disturbed.
+  claim if succeeds and is_in_reach(rotor, held) {
+    result.has_setup_of(rotor) and every other in 0..rotor.holes.size {
+      result.holes[other]
+        == if other == hole {
+          held.piece
+        } else if held.from == other {
+          Slot.empty
+        } else {
+          rotor.holes[other]
+        }
+    }
+  }
+
+  // It's only refused by a hole that has something else, or for want of a weight in the tray.
+  claim if is_in_reach(rotor, held) {
+    succeeds
+      == ((rotor.holes[hole] is :empty or held.from == hole)
+        and (if held.from is none and held.piece is :weight(mass) { rotor.in_tray(mass) > 0 }))
+  }
+
   var next = copy rotor
   if held.from is some(from) { next.clear(from) }
   match held.piece {

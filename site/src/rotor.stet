@@ -59,12 +59,18 @@ pub fn Rotor.new(hole_count: HoleCount) -> Rotor {
 // An empty rotor whose tray has all of this one's weights.
 pub fn Rotor.emptied(self, hole_count: HoleCount) -> Rotor {
   claim result.holes.size == hole_count and identical(result.kit, @kit)
+  claim result.is_bare()
 
   Rotor { ..Rotor(hole_count), kit: @kit }
 }
 
 // Every mass that the tray has a bin for, lightest first.
-pub fn Rotor.sizes(self) -> List<Grams> { @kit.keys().sorted() }
+pub fn Rotor.sizes(self) -> List<Grams> {
+  claim is_permutation(result, @kit.keys())
+  claim every i in 1..result.size { result[i - 1] <= result[i] }
+
+  @kit.keys().sorted()
+}
 
 pub fn Rotor.in_tray(self, mass: Grams) -> Int {
   claim result + @holes.count(slot => slot == :weight(mass)) == (@kit.get(mass) else 0)
@@ -109,6 +115,11 @@ pub fn Rotor.clear(edit self, hole: Size) {
 pub fn Rotor.give_up(edit self, hole: Size) {
   require hole < @holes.size
   claim every mass: Grams { @in_tray(mass) == (old self).in_tray(mass) }
+  claim @holes.size == (old @holes).size and every other, slot in old @holes {
+    @holes[other] == if other == hole and slot is :weight(_) { Slot.empty } else { slot }
+  }
+
+  claim @trial_hole == old @trial_hole and @keeps_trial == old @keeps_trial
 
   :weight(mass) = @holes[hole] else return
   @holes[hole] = :empty
@@ -120,6 +131,7 @@ pub fn Rotor.give_up(edit self, hole: Size) {
 pub fn Rotor.keep_trial(edit self, stays_on: Bool) {
   claim fails == (stays_on and old @holes[@trial_hole] is :blocked)
   claim if fails { identical(self, old self) } else { @keeps_trial == stays_on }
+  claim @trial_hole == old @trial_hole and @has_only_moved_trial(old self)
 
   if stays_on {
     if @holes[@trial_hole] is :blocked { fail Refusal.hole_is_blocked }
@@ -137,7 +149,7 @@ pub fn Rotor.move_trial(edit self, hole: Size) {
   require hole < @holes.size
   claim fails == (old @holes[hole] is :blocked)
   claim if fails { identical(self, old self) } else { @trial_hole == hole }
-  claim @keeps_trial == old @keeps_trial
+  claim @keeps_trial == old @keeps_trial and @has_only_moved_trial(old self)
 
   if @holes[hole] is :blocked { fail Refusal.hole_is_blocked }
   if @keeps_trial {
@@ -150,14 +162,19 @@ pub fn Rotor.move_trial(edit self, hole: Size) {
 
 // Says how many weights of a mass are lying in the tray, and adds a bin for them if there's none.
 pub fn Rotor.stock(edit self, mass: Grams, count: TrayCount) {
+  claim fails == (not (old @kit).has(mass) and (old @kit).size >= 10)
   claim if fails { identical(self, old self) } else { @in_tray(mass) == count }
-  claim @holes == old @holes
+  claim @has_only_restocked(old self, mass)
 
   if not @kit.has(mass) and @kit.size >= max_sizes { fail Refusal.too_many_sizes }
   @kit[mass] = count_of(@holes, mass) + count
 }
 
 pub fn Rotor.drop_size(edit self, mass: Grams) {
+  claim fails == (old @holes).has(:weight(mass))
+  claim if fails { identical(self, old self) } else { not @kit.has(mass) }
+  claim @has_only_restocked(old self, mass)
+
   if count_of(@holes, mass) > 0 { fail Refusal.size_is_in_use }
   _ = @kit.swap_remove(mass)
 }
@@ -174,6 +191,32 @@ spec fn Rotor.has_only_changed(self, before: Rotor, hole: Int, slot: Slot) -> Bo
   @has_setup_of(before) and every other in 0..@holes.size {
     @holes[other] == if other == hole { slot } else { before.holes[other] }
   }
+}
+
+// Whether the kit, the blocked holes and the other weights are as they were `before`, apart from a
+// weight whose hole the trial weight now has.
+spec fn Rotor.has_only_moved_trial(self, before: Rotor) -> Bool {
+  identical(@kit, before.kit)
+    and @holes.size == before.holes.size
+    and every hole in 0..@holes.size {
+      if @holes[hole] is :trial {
+        before.holes[hole] is not :blocked
+      } else {
+        @holes[hole] == if before.holes[hole] is :trial { Slot.empty } else { before.holes[hole] }
+      }
+    }
+}
+
+// Whether this is `before` with nothing changed but how many there are of one mass.
+spec fn Rotor.has_only_restocked(self, before: Rotor, mass: Grams) -> Bool {
+  @holes == before.holes
+    and @trial_hole == before.trial_hole
+    and @keeps_trial == before.keeps_trial
+    and every other: Grams { other == mass or @kit.get(other) == before.kit.get(other) }
+}
+
+pub spec fn Rotor.is_bare(self) -> Bool {
+  every slot in @holes { slot is :empty }
 }
 
 // Whether the two differ only in what's in their holes.
