@@ -37,3 +37,18 @@ test "a trial weight that was off for the check run has to go back on" {
   expect predicted(tab) == "4.50 mm/s at 90°"
   expect listed(tab).has("Add the 2 g trial weight to hole 4")
 }
+
+test "another trial discards the check runs that were made with the old one" {
+  tab = open_checked_job()
+  tab.type("Trial run size", "4")
+  tab.type("Trial run angle", "0")
+  expect tab.count(css(".checks li")) == 1
+  tab.click("Enter another trial")
+  expect tab.count(css(".checks li")) == 0
+
+  // Each gram now adds 0.75, and 2 g are still drawn in hole 7.
+  tab.type("Trial weight", "4")
+  tab.type("Trial run size", "5")
+  tab.type("Trial run angle", "36.9")
+  expect predicted(tab) == "2.50 mm/s at 0°"
+}

@@ -1,7 +1,7 @@
 // Everything that's known about balancing one rotor. It's saved, and Undo brings it back.
 import json { Json }
 import ./reading { Amplitude, Direction, Entry, Reading }
-import ./rotor { Grams, HoleCount, Rotor, Slot }
+import ./rotor { Grams, HoleCount, Rotor, Slot, count_of }
 
 pub table Unit      | symbol: Str {
   mm_per_second     | "mm/s"
@@ -47,15 +47,41 @@ pub fn Job.last_measured(self) -> List<Slot> {
 
 // Records a run of the rotor as it's drawn now.
 pub fn Job.add_check(edit self, reading: Reading) {
+  claim @checks == old @checks + [Run { reading, holes: @rotor.holes }]
+  claim identical(self, Job { ..old self, checks: @checks })
+
   @checks.push(Run { reading, holes: @rotor.holes })
 }
 
 // Check runs go too, since they may have had the old trial weight on.
-pub fn Job.forget_trial(edit self) { (@trial_mass, @second, @checks) = (none, Entry {}, []) }
+pub fn Job.forget_trial(edit self) {
+  claim @trial_mass is none and @second == Entry {} and @checks.is_empty()
+  claim identical(@rotor, old @rotor) and @first == old @first and @has_meter_of(old self)
+
+  (@trial_mass, @second, @checks) = (none, Entry {}, [])
+}
 
 // The readings are kept, as it may only be that the count was wrong. But a trial's reading means
 // nothing without its hole.
 pub fn Job.set_hole_count(edit self, count: HoleCount) {
+  claim succeeds and @rotor.holes.size == count
+  claim @rotor.keeps_trial == old @rotor.keeps_trial and identical(@rotor.kit, old @rotor.kit)
+  claim @first == old @first and @trial_mass == old @trial_mass and @has_meter_of(old self)
+
+  // A trial's reading is never put down to another hole.
+  claim if old @rotor.trial_hole < count {
+    @rotor.trial_hole == old @rotor.trial_hole and @second == old @second
+  } else {
+    @second == Entry {}
+  }
+
+  // Nothing that was in the old ring's holes is taken to be in the new one's.
+  claim if count == old @rotor.holes.size {
+    identical(self, old self)
+  } else {
+    @checks.is_empty() and every slot in @rotor.holes { slot is :empty | :trial }
+  }
+
   if count == @rotor.holes.size { return }
   var rotor = @rotor.emptied(count)
   if @rotor.trial_hole < count { rotor.move_trial(@rotor.trial_hole) } else { @second = Entry {} }
@@ -65,6 +91,18 @@ pub fn Job.set_hole_count(edit self, count: HoleCount) {
 
 // Begins on another rotor with the same ring of holes, the same meter and the same tray.
 pub fn Job.start_over(edit self, leaves_weights: Bool) {
+  claim @has_meter_of(old self) and @rotor.holes.size == old @rotor.holes.size
+
+  // Nothing that was learned about the last rotor is used for this one.
+  claim @first == Entry {} and @trial_mass is none and @second == Entry {} and @checks.is_empty()
+  claim @rotor.is_bare()
+
+  // The tray gets back the last rotor's weights, unless they left with it.
+  claim every mass: Grams {
+    @rotor.in_tray(mass) == (old @rotor).in_tray(mass)
+      + if leaves_weights { 0 } else { count_of(old @rotor.holes, mass) }
+  }
+
   var rotor = copy @rotor
   if leaves_weights {
     for hole in 0..rotor.holes.size { rotor.give_up(hole) }
@@ -76,4 +114,9 @@ pub fn Job.start_over(edit self, leaves_weights: Bool) {
     unit: @unit,
     direction: @direction,
   }
+}
+
+// Whether the two read the meter in the same way, and have the same limit.
+spec fn Job.has_meter_of(self, other: Job) -> Bool {
+  @direction == other.direction and @unit == other.unit and @limit == other.limit
 }

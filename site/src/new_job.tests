@@ -1,6 +1,7 @@
 import test_tabs { css, open_tab }
-import ./browsing { open_job, place }
+import ./browsing { listed, open_job, place }
 import ./fixtures { simple_job }
+import ./job { Job }
 
 with test_tabs
 
@@ -23,4 +24,18 @@ test "weights that leave with a rotor are no longer in the tray" {
   expect tab.is_visible("1 g, {left} in the tray") and tab.is_visible("Hole 7, empty")
   tab.click("Undo")
   expect tab.is_visible("Hole 7, 1 g") and tab.value("First run size") == "4"
+}
+
+test "the next rotor is read with the same meter" {
+  tab = open_job(Job { ..simple_job(), direction: :against_holes, unit: :mils, limit: 1.0 })
+  tab.click("New job")
+  tab.type("First run size", "4")
+  tab.type("First run angle", "0")
+  tab.type("Trial weight", "2")
+  tab.type("Trial run size", "5")
+  tab.type("Trial run angle", "36.9")
+
+  // The trial weight in hole 1 added 3 at 90°, so the weight goes 90° from there, the meter's way.
+  expect listed(tab) == ["Remove the 2 g trial weight from hole 1", "Add 2 g to hole 10"]
+  expect tab.is_visible("That should leave 1.00 mils at 0°, within the limit.")
 }

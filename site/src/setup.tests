@@ -16,6 +16,14 @@ test "another ring of holes returns the weights to the tray, and keeps the readi
   expect predicted(tab) == "2.05 mm/s at 313°"
 }
 
+test "a trial weight that stays on is still on in another ring of holes" {
+  tab = open_job(simple_job())
+  tab.click("Stays on")
+  tab.type("Holes", "6")
+  expect tab.is_visible("Hole 4, trial weight") and predicted(tab) == "5.00 mm/s at 37°"
+  expect listed(tab).first() == "Leave the 2 g trial weight in hole 4"
+}
+
 test "if the trial's hole is gone, so is its reading" {
   tab = open_job(simple_job())
   tab.click("Stays on")
