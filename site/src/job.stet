@@ -99,8 +99,9 @@ pub fn Job.start_over(edit self, leaves_weights: Bool) {
 
   // The tray gets back the last rotor's weights, unless they left with it.
   claim every mass: Grams {
-    @rotor.in_tray(mass) == (old @rotor).in_tray(mass)
-      + if leaves_weights { 0 } else { count_of(old @rotor.holes, mass) }
+    @rotor.in_tray(mass)
+      == (old @rotor).in_tray(mass)
+        + if leaves_weights { 0 } else { count_of(old @rotor.holes, mass) }
   }
 
   var rotor = copy @rotor
