@@ -9,7 +9,7 @@ import ./vector { Vector }
 pub const most_changes = 3
 
 // `rotor` is how the rotor would end up, after `changes` weights have been added or removed since
-// its last run. The trial weight isn't counted among those.
+// its last run. The trial weight isn't counted among those, and nor is a weight that can't stay.
 pub data Suggestion { rotor: Rotor, changes: Size, vibration: Vector }
 
 // The first suggestion changes no weights. Each later one leaves less vibration than the one
@@ -23,8 +23,19 @@ pub fn suggest(job: Job) -> List<Suggestion> {
       and identical(suggestion.vibration, response.predict(suggestion.rotor.holes))
   }
 
+  // The first has the last run's weights, and the rest are at most three changes from it.
+  claim if result.first() is some(first) {
+    first.changes == 0 and keeps_weights_of(first.rotor, job.last_measured())
+  }
+
+  claim every suggestion in result {
+    changes_between(result[0].rotor.holes, suggestion.rotor.holes) <= suggestion.changes <= 3
+  }
+
+  // The page tells them apart by their number of changes.
+  claim every i in 1..result.size { result[i].changes > result[i - 1].changes }
+
   // Following a suggestion is never expected to make things worse.
-  claim if result.first() is some(first) { first.changes == 0 }
   claim every i in 1..result.size { result[i].vibration.size() < result[i - 1].vibration.size() }
 
   :known(response) = find_response(job) else return []
@@ -33,9 +44,11 @@ pub fn suggest(job: Job) -> List<Suggestion> {
   var suggestions: List<Suggestion> = [make_moves(start, [], response)]
   for most in 1..=most_changes {
     invariant suggestions.size > 0 and suggestions[0].changes == 0
+    invariant identical(suggestions[0].rotor, start)
 
     next = make_moves(start, best_moves(start, wanted, most), response)
-    if next.vibration.size() < suggestions[suggestions.size - 1].vibration.size() {
+    last = suggestions[suggestions.size - 1]
+    if next.changes > last.changes and next.vibration.size() < last.vibration.size() {
       suggestions.push(next)
     }
   }
@@ -67,10 +80,33 @@ spec fn is_same_rotor(a: Rotor, b: Rotor) -> Bool {
     and every hole in 0..a.holes.size { (a.holes[hole] is :blocked) == (b.holes[hole] is :blocked) }
 }
 
+// Whether the rotor has the weights that were `measured`, and no others. One may only be missing if
+// its hole is now blocked or has the trial weight, or if there are no longer enough of its size.
+spec fn keeps_weights_of(rotor: Rotor, measured: [Slot]) -> Bool {
+  measured.size == rotor.holes.size and every hole, was in measured {
+    match (was, rotor.holes[hole]) {
+      (_, :weight(mass)) => was == :weight(mass)
+      (:weight(mass), :empty) => rotor.in_tray(mass) == 0
+      else => true
+    }
+  }
+}
+
+// How many weights have to be taken off or put on, to get from one arrangement to the other.
+spec fn changes_between(from: [Slot], to: [Slot]) -> Int {
+  require from.size == to.size
+
+  range_list(0, from.size).sum(hole => changes_in_hole(from[hole], to[hole]))
+}
+
+spec fn changes_in_hole(from: Slot, to: Slot) -> Int {
+  if from == to { 0 } else { [from, to].count(slot => slot is :weight(_)) }
+}
+
 // Suggestions start from the weights of the last run, and not from the drawing, so that they hold
 // still while someone follows them.
 fn starting_point(job: Job) -> Rotor {
-  claim is_same_rotor(result, job.rotor)
+  claim is_same_rotor(result, job.rotor) and keeps_weights_of(result, job.last_measured())
 
   var rotor = job.rotor
   for hole in 0..rotor.holes.size {
@@ -89,10 +125,15 @@ fn starting_point(job: Job) -> Rotor {
 
 fn make_moves(start: Rotor, moves: [Move], response: Response) -> Suggestion {
   claim is_same_rotor(result.rotor, start) and result.changes == moves.size
+  claim changes_between(start.holes, result.rotor.holes) <= moves.size
+  claim if moves.is_empty() { identical(result.rotor, start) }
   claim identical(result.vibration, response.predict(result.rotor.holes))
 
   var rotor = start
-  for move in moves {
+  for done, move in moves {
+    invariant is_same_rotor(rotor, start) and changes_between(start.holes, rotor.holes) <= done
+
+    spec before = rotor.holes
     match move {
       :remove(hole) => if rotor.holes[hole] is :weight(_) {
         rotor.clear(hole)
@@ -101,7 +142,27 @@ fn make_moves(start: Rotor, moves: [Move], response: Response) -> Suggestion {
       }
       :add(hole, mass) => rotor.fit(hole, mass) catch _ { panic("the search broke a rule") }
     }
+
+    spec moved = match move {
+      :remove(hole) | :add(hole, _) => hole
+    }
+
+    proof one_move_is_one_change(start.holes, before, rotor.holes, moved)
   }
 
   Suggestion { changes: moves.size, vibration: response.predict(rotor.holes), rotor }
+}
+
+proof fn one_move_is_one_change(start: [Slot], before: [Slot], after: [Slot], moved: Int) {
+  require before.size == start.size and after.size == start.size and 0 <= moved < start.size
+  require every hole in 0..start.size { hole == moved or after[hole] == before[hole] }
+  require before[moved] is :empty or after[moved] is :empty
+  claim changes_between(start, after) <= changes_between(start, before) + 1
+
+  sum_differs_at(
+    range_list(0, start.size),
+    moved,
+    hole => changes_in_hole(start[hole], before[hole]),
+    hole => changes_in_hole(start[hole], after[hole]),
+  )
 }

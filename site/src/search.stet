@@ -27,7 +27,9 @@ type Occupant = free | fixed | from_bin(Size)
 
 // Returns up to `most` moves, with the removals first, that come closest to adding `wanted` grams
 // of unbalance. It returns no moves if none would help.
-pub fn best_moves(rotor: Rotor, wanted: Vector, most: Int) -> List<Move> {
+pub fn best_moves(rotor: Rotor, wanted: Vector, most: Size) -> List<Move> {
+  claim result.size <= most
+
   var search = Search(rotor, wanted)
   search.try_removals(wanted, 0.0, most, 0)
   search.best
@@ -52,7 +54,9 @@ fn Search.new(rotor: Rotor, wanted: Vector) -> Search {
 }
 
 // Holes are emptied in order, from `from_hole` on, so that each set of removals is tried once.
-fn Search.try_removals(edit self, wanted: Vector, doubt: F64, moves_left: Int, from_hole: Int) {
+fn Search.try_removals(edit self, wanted: Vector, doubt: F64, moves_left: Size, from_hole: Int) {
+  claim @has_looked_ahead(old self, moves_left)
+
   if moves_left == 0 { return @keep_if_best(wanted.size() + doubt) }
 
   for hole in from_hole..@in_holes.size {
@@ -77,10 +81,12 @@ fn Search.try_additions(
   edit self,
   wanted: Vector,
   doubt: F64,
-  moves_left: Int,
+  moves_left: Size,
   from_bin: Int,
   from_hole: Int,
 ) {
+  claim @has_looked_ahead(old self, moves_left)
+
   distance = wanted.size()
   @keep_if_best(distance + doubt)
   if moves_left == 0 { return }
@@ -111,4 +117,9 @@ fn Search.try_additions(
 fn Search.keep_if_best(edit self, cost: F64) {
   // Without this margin, rounding would pick between answers that are equally good.
   if cost < @best_cost - 1e-9 { (@best, @best_cost) = (@path, cost) }
+}
+
+// Whether the search is back where it was `before`, having gone at most `moves` further.
+spec fn Search.has_looked_ahead(self, before: Search, moves: Int) -> Bool {
+  @path.size == before.path.size and @best.size <= max(before.best.size, @path.size + moves)
 }
