@@ -33,7 +33,7 @@ pub fn suggest(job: Job) -> List<Suggestion> {
   }
 
   // The page tells them apart by their number of changes.
-  claim every i in 1..result.size { result[i].changes > result[i - 1].changes }
+  claim has_rising_changes(result)
 
   // Following a suggestion is never expected to make things worse.
   claim every i in 1..result.size { result[i].vibration.size() < result[i - 1].vibration.size() }
@@ -56,15 +56,21 @@ pub fn suggest(job: Job) -> List<Suggestion> {
   suggestions
 }
 
-spec fn has_clear_trial(job: Job) -> Bool {
+pub spec fn has_clear_trial(job: Job) -> Bool {
   job.trial_mass is not none
     and job.first.reading() is some(first)
     and job.second.reading() is some(second)
     and is_clear_change(first, second)
 }
 
+pub spec fn has_rising_changes(suggestions: [Suggestion]) -> Bool {
+  every later in 0..suggestions.size {
+    every earlier in 0..later { suggestions[earlier].changes < suggestions[later].changes }
+  }
+}
+
 // The brief's rules, for an arrangement of weights that's suggested while the drawing shows `now`.
-spec fn can_be_built(holes: [Slot], now: Rotor) -> Bool {
+pub spec fn can_be_built(holes: [Slot], now: Rotor) -> Bool {
   holes.size == now.holes.size and every hole in 0..holes.size {
     (holes[hole] is :blocked) == (now.holes[hole] is :blocked)
       and (holes[hole] is :trial) == (now.keeps_trial and hole == now.trial_hole)

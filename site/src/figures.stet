@@ -83,4 +83,11 @@ pub fn Meter.is_within_limit(self, vibration: Vector) -> Bool {
   @limit is some(limit) and @rounded(vibration) <= in_units(limit) + 1e-9
 }
 
+// Whether the two sizes are too close for the meter to tell apart.
+pub fn Meter.shows_same(self, a: Vector, b: Vector) -> Bool {
+  claim if result { @is_within_limit(a) == @is_within_limit(b) }
+
+  @rounded(a) == @rounded(b)
+}
+
 fn Meter.rounded(self, vibration: Vector) -> F64 { vibration.size().round_to(@places) }

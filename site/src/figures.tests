@@ -23,3 +23,10 @@ test "the limit is judged by the figure that's shown" {
   expect not meter.is_within_limit(Vector.polar(0.506, 0.0))
   expect not Meter(simple_job()).is_within_limit(Vector {})
 }
+
+test "two sizes show the same just when their figures do" (first: Amplitude, a: u16, gap: u8) {
+  meter = Meter(Job { ..simple_job(), first: Entry { size: first } })
+  one = Vector.polar(F64(a) * 0.0007, 10.0)
+  other = Vector.polar((F64(a) + F64(gap)) * 0.0007, 200.0)
+  expect meter.shows_same(one, other) == (meter.number(one) == meter.number(other))
+}

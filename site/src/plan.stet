@@ -1,7 +1,7 @@
 // The suggestion that the person is looking at.
-import ./advice { Suggestion, suggest }
+import ./advice { suggest }
 import ./bench
-import ./offers { recommended, worth_offering }
+import ./offers { choose, worth_offering }
 import ./steps { Step, steps_to }
 
 // It's known by its number of changes.
@@ -9,11 +9,7 @@ var picked: Size? = none
 
 pub live suggestions = suggest(bench.job)
 pub live choices = worth_offering(@suggestions, bench.meter)
-
-pub live chosen: Suggestion? = match @choices.first_where(offer => offer.changes == @picked) {
-  some(offer) => offer
-  none => recommended(@choices, bench.meter)
-}
+pub live chosen = choose(@choices, @picked, bench.meter)
 
 pub live to_do: List<Step> = match @chosen {
   some(offer) => steps_to(offer.rotor.holes, bench.job.last_measured(), bench.rotor.holes)
