@@ -6,18 +6,18 @@ import ./reading { Amplitude, Degrees, Direction, Entry }
 import ./rotor { Grams, Rotor, Slot }
 import ./steps { Step, steps_to }
 
-type Angle = Int where 0 <= it < 360
-type Tenths = Int where 5 <= it <= 80
+pub type Angle = Int where 0 <= it < 360
+pub type Tenths = Int where 5 <= it <= 80
 type Holes = Int where 3 <= it <= 16
 
 // The rotor has a flaw of `flaw` tenths of a gram, and its vibration trails an unbalance by `lag`.
-data Rig { flaw: Tenths, flaw_angle: Angle, lag: Angle, gain: Tenths, direction: Direction }
+pub data Rig { flaw: Tenths, flaw_angle: Angle, lag: Angle, gain: Tenths, direction: Direction }
 
 // This is at least half of any flaw. A trial of 3 g on a flaw of 8 g can fall just short of both
 // thresholds, and is then rightly refused.
-const trial_mass: Grams = 4.0
+pub const trial_mass: Grams = 4.0
 
-fn Rig.motion(self, holes: [Slot], turned: F64) -> F64 {
+pub fn Rig.motion(self, holes: [Slot], turned: F64) -> F64 {
   var sum = F64(@flaw) / 10.0 * (F64(@flaw_angle + @lag) - turned).to_radians().cos()
   for hole, slot in holes {
     mass = match slot {
@@ -33,9 +33,9 @@ fn Rig.motion(self, holes: [Slot], turned: F64) -> F64 {
   sum * F64(@gain)
 }
 
-fn Rig.vibration(self, holes: [Slot]) -> F64 { @motion(holes, 0.0).hypot(@motion(holes, 90.0)) }
+pub fn Rig.vibration(self, holes: [Slot]) -> F64 { @motion(holes, 0.0).hypot(@motion(holes, 90.0)) }
 
-fn Rig.meter(self, holes: [Slot]) -> Entry {
+pub fn Rig.meter(self, holes: [Slot]) -> Entry {
   quarter_turn = if @direction is :with_holes { 90.0 } else { -90.0 }
   angle = @motion(holes, quarter_turn).atan2(@motion(holes, 0.0)).to_degrees()
   Entry {
