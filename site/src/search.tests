@@ -1,5 +1,5 @@
 import ./response { unbalance }
-import ./rotor { Slot }
+import ./rotor { HoleCount, Slot }
 
 type SmallMass = Int where 1 <= it <= 5
 type SmallCount = Int where 0 <= it <= 2
@@ -9,7 +9,7 @@ type Setup = stock(SmallMass, SmallCount) | fit(u8, SmallMass) | block(u8) | kee
 
 fn grams(mass: SmallMass) -> Grams { Grams.units(mass * mass * 25) }
 
-fn set_up(hole_count: FewHoles, steps: [Setup]) -> Rotor {
+fn set_up(hole_count: HoleCount, steps: [Setup]) -> Rotor {
   var rotor = Rotor(hole_count)
   rotor.stock(grams(2), 2)
   rotor.stock(grams(3), 1)
@@ -105,4 +105,89 @@ test "weights that are far too heavy aren't used" {
   var rotor = Rotor(12)
   rotor.stock(50.0, 6)
   expect best_moves(rotor, Vector.polar(0.4, 10.0), 3).is_empty()
+}
+
+// A second plain version, for rotors that are too large to try every order on. It tries every set
+// of up to three moves, and asks the rotor whether a set is allowed only if it would be the best.
+fn least_cost_of_sets(rotor: Rotor, wanted: Vector, most: FewMoves) -> F64 {
+  // The removals come before the additions. The first choice is to do nothing, and may be repeated.
+  var choices = [Choice {}].list()
+  for hole, slot in rotor.holes {
+    if slot is :weight(mass) {
+      choices.push(Choice(:remove(hole), unbalance(mass, hole, rotor.holes.size).scaled(-1.0)))
+    }
+  }
+
+  for hole in 0..rotor.holes.size {
+    for mass in rotor.sizes() {
+      choices.push(Choice(:add(hole, mass), unbalance(mass, hole, rotor.holes.size)))
+    }
+  }
+
+  var least = wanted.size()
+  for i in 0..if most >= 3 { choices.size } else { 1 } {
+    for j in i..if most >= 2 { choices.size } else { 1 } {
+      (a, b) = (choices[i], choices[j])
+      left = wanted.minus(a.change).minus(b.change)
+      for c in choices[j..] {
+        cost = left.minus(c.change).size() + a.doubt + b.doubt + c.doubt
+        if cost < least and is_allowed(rotor, [a.move, b.move, c.move].filter_map(it => it)) {
+          least = cost
+        }
+      }
+    }
+  }
+
+  least
+}
+
+data Choice { move: Move? = none, change: Vector = Vector {}, doubt: F64 = 0.0 }
+
+fn Choice.new(move: Move, change: Vector) -> Choice {
+  Choice { move, change, doubt: change.size() * 0.03 }
+}
+
+fn is_allowed(take rotor: Rotor, moves: [Move]) -> Bool {
+  for move in moves {
+    match move {
+      :remove(hole) => if rotor.holes[hole] is :weight(_) {
+        rotor.clear(hole)
+      } else {
+        return false
+      }
+      :add(hole, mass) => rotor.fit(hole, mass) catch _ { return false }
+    }
+  }
+
+  true
+}
+
+fn expect_best_of_sets(rotor: Rotor, wanted: Vector) {
+  for most in 1..=3 {
+    cost = cost_of(rotor, wanted, best_moves(rotor, wanted, most))
+    expect cost.is_near(least_cost_of_sets(rotor, wanted, most), 1e-6)
+  }
+}
+
+test "it does as well as trying every set of moves, on a ring of any size" (
+  hole_count: HoleCount,
+  steps: List<Setup>,
+  size: u8,
+  angle: u8,
+) {
+  set_time_limit(120s)
+  expect_best_of_sets(set_up(hole_count, steps), Vector.polar(F64(size) * 0.07, F64(angle) * 37.0))
+}
+
+test "it does as well on the largest ring, with a full tray" {
+  set_time_limit(120s)
+  (size, angle) = each((0.3, 100.0), (7.7, 356.0), (41.0, 187.0))
+  var rotor = Rotor(48)
+  masses: List<Grams> = [0.1, 0.25, 0.5, 1.0, 1.5, 2.0, 3.0, 5.0, 10.0, 20.0]
+  for place, mass in masses { rotor.stock(mass, place % 3 + 1) }
+  rotor.move_trial(24)
+  rotor.keep_trial(true)
+  for hole in [0, 13, 25] { rotor.block(hole) }
+  for (hole, mass) in [(1, masses[8]), (26, masses[6]), (47, masses[2])] { rotor.fit(hole, mass) }
+  expect_best_of_sets(rotor, Vector.polar(size, angle))
 }
