@@ -1,7 +1,8 @@
 import test_tabs { BrowserTab, css }
-import ./browsing { listed, open_job, place, predicted }
+import ./browsing { hole, listed, open_job, place, predicted }
 import ./fixtures { simple_job }
 import ./job { Job }
+import ./reading { Reading }
 
 with test_tabs
 
@@ -36,6 +37,7 @@ test "a trial weight that was off for the check run has to go back on" {
   tab.click("Stays on")
   expect predicted(tab) == "4.50 mm/s at 90°"
   expect listed(tab).has("Add the 2 g trial weight to hole 4")
+  expect not listed(tab).any(step => step.starts_with("Leave"))
 }
 
 test "another trial discards the check runs that were made with the old one" {
@@ -51,4 +53,38 @@ test "another trial discards the check runs that were made with the old one" {
   tab.type("Trial run size", "5")
   tab.type("Trial run angle", "36.9")
   expect predicted(tab) == "2.50 mm/s at 0°"
+}
+
+test "a weight that can't stay is listed for removal, and isn't counted as a change" {
+  tab = open_checked_job()
+  tab.press_in(hole(7), "delete")
+  tab.click("Block a hole")
+  tab.click(hole(7))
+
+  // Without the 2 g it's 3.35 at 27°, and 2 g in hole 8 takes off 3 at 30°.
+  tab.type("Limit", "0.5")
+  expect tab.texts(css(`[aria-selected="true"] b`)) == ["1 change"]
+  expect listed(tab) == ["Remove 2 g from hole 7", "Add 2 g to hole 8"]
+}
+
+test "the check run that's discarded is the one that was pressed" {
+  var job = Job { ..simple_job(), direction: :against_holes }
+  job.add_check(Reading { size: 1.0, angle: 10.0 })
+  job.add_check(Reading { size: 2.0, angle: 20.0 })
+  job.add_check(Reading { size: 3.0, angle: 30.0 })
+  tab = open_job(job)
+  tab.click("Discard check run 2")
+  expect tab.texts(css(".checks b")) == ["1.00 mm/s at 10°", "3.00 mm/s at 30°"]
+  expect predicted(tab) == "3.00 mm/s at 30°"
+}
+
+test "a check run that meets the limit goes back to the recommendation, which is to stop" {
+  tab = open_job(Job { ..simple_job(), limit: 0.9 })
+  tab.click(css(".offer b", text: "1 weight"))
+  tab.click("Fit on the drawing")
+  tab.type("Check run size", "0.9")
+  tab.type("Check run angle", "90")
+  tab.press("enter")
+  expect tab.texts(css(".offer b"))[..2] == ["No changes", "1 change"]
+  expect tab.texts(css(`[aria-selected="true"] b`)) == ["No changes"] and listed(tab).is_empty()
 }

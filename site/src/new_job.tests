@@ -39,3 +39,12 @@ test "the next rotor is read with the same meter" {
   expect listed(tab) == ["Remove the 2 g trial weight from hole 1", "Add 2 g to hole 10"]
   expect tab.is_visible("That should leave 1.00 mils at 0°, within the limit.")
 }
+
+test "the page warns of example readings until both have been replaced" {
+  (one, other) = each(("First run size", "Trial run size"), ("Trial run size", "First run size"))
+  tab = open_tab("/")
+  tab.type(one, "3")
+  expect tab.count(css("#example")) == 1
+  tab.type(other, "20")
+  expect tab.count(css("#example")) == 0
+}

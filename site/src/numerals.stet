@@ -50,4 +50,8 @@ expect ["", ".", "-", "0", "-1", "1.2.3", "1.2,3", "1 2", "2g", "1000", "1.é"].
 
 test "a mass reads back as it's written" (mass: Grams) { expect read_grams("{mass}") == mass }
 
+test "a reading reads back as it's written" (size: Amplitude, angle: Degrees) {
+  expect read_amplitude("{size}") == size and read_degrees("{angle}") == angle
+}
+
 test "no text makes it panic" (typed: Text) { _ = read_amplitude(typed) }

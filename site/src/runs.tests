@@ -47,6 +47,7 @@ test "a weak trial asks for another" {
   tab.type("Trial run size", "4.2")
   tab.type("Trial run angle", "355")
   expect tab.is_visible("The trial barely changed the reading") and predicted(tab) == ""
+  expect tab.has_text(css(".weak"), "The size has to change by 25%, or the angle by 15°.")
   tab.click("Enter another trial")
   expect tab.is_focused("Trial weight") and tab.value("Trial run size") == ""
 
@@ -66,4 +67,13 @@ test "a trial weight that stays on takes its hole, and counts" {
   expect tab.is_visible("Hole 4, trial weight")
   tab.click("Comes off")
   expect tab.is_visible("Hole 4, empty") and predicted(tab) == "4.00 mm/s at 0°"
+}
+
+test "the form and the drawing show the trial's hole, and whether its weight stays on" {
+  tab = open_job(simple_job())
+  expect tab.value("In hole") == "3"  // The options' values count from 0.
+  expect tab.texts(css("#hole-4 .bore")) == ["T"] and tab.texts(css(".bore")).join("") == "T"
+  expect tab.texts(css(`.segmented [aria-pressed="true"]`)) == ["Comes off"]
+  tab.click("Stays on")
+  expect tab.texts(css(`.segmented [aria-pressed="true"]`)) == ["Stays on"]
 }

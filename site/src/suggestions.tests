@@ -25,7 +25,7 @@ test "the fewest weights that meet the limit are chosen, and fitting them does w
     "Add 0.5 g to hole 9",
   ]
   expect tab.texts(css(":is(#hole-5, #hole-7, #hole-9) .tag")) == ["+0.5", "+2", "+0.5"]
-  expect tab.count(css(".tag")) == 3
+  expect tab.count(css(".tag")) == 3 and tab.texts(css(".offer .success")) == ["0.25 mm/s"]
   expect tab.is_visible("That should leave 0.25 mm/s at 0°, within the limit.")
   expect tab.is_visible("The exact correction is 2.66 g in hole 7.")
 
@@ -88,6 +88,29 @@ test "there's no advice after a weak trial" {
 test "a new reading goes back to the recommended suggestion" {
   tab = open_job(fine_job())
   tab.click(css(".offer b", text: "1 weight"))
-  tab.type("Trial run angle", "37")
+  (field, number) = each(("Trial run angle", "37"), ("First run angle", "0.1"))
+  tab.type(field, number)
   expect tab.texts(css(`[aria-selected="true"] b`)) == ["3 weights"]
+}
+
+test "if no suggestion meets the limit, the closest is shown with what else to try" {
+  tab = open_job(Job { ..fine_job(), limit: 0.1 })
+  expect tab.texts(css("#outcome")) == [
+    "That should leave 0.25 mm/s at 0°, over the limit. Add other sizes to the tray, or fit these and go on from a check run.",
+  ]
+  tab.type("Limit", "")
+  expect tab.texts(css("#outcome")) == ["That should leave 0.25 mm/s at 0°."]
+}
+
+test "a weight whose gain the meter can't show isn't listed" {
+  var job = Job { ..simple_job(), first: Entry { size: 400.0, angle: 0.0 } }
+  job.second = Entry { size: 500.0, angle: 36.9 }
+
+  // Each gram adds 0.6 mm/s, and the meter shows whole numbers.
+  job.trial_mass = 500.0
+  for mass in job.rotor.sizes() { job.rotor.stock(mass, 0) }
+  job.rotor.stock(0.5, 1)
+  tab = open_job(job)
+  expect tab.texts(css(`[aria-selected="true"] b`)) == ["No weights"]
+  expect listed(tab) == ["Remove the 500 g trial weight from hole 4"]
 }
