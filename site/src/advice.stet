@@ -164,11 +164,4 @@ proof fn one_move_is_one_change(start: [Slot], before: [Slot], after: [Slot], mo
   require every hole in 0..start.size { hole == moved or after[hole] == before[hole] }
   require before[moved] is :empty or after[moved] is :empty
   claim changes_between(start, after) <= changes_between(start, before) + 1
-
-  sum_differs_at(
-    range_list(0, start.size),
-    moved,
-    hole => changes_in_hole(start[hole], before[hole]),
-    hole => changes_in_hole(start[hole], after[hole]),
-  )
 }

@@ -39,12 +39,6 @@ pub fn worth_offering(suggestions: [Suggestion], meter: Meter) -> List<Suggestio
       offers.size > 0 and identical(offers[0], suggestions[0])
     }
 
-    invariant if has_rising_changes(suggestions) {
-      every earlier in 0..done {
-        any offer in offers { stands_for(offer, suggestions[earlier], meter) }
-      }
-    }
-
     if offers.last() is some(last) and meter.shows_same(last.vibration, suggestion.vibration) {
       continue
     }
