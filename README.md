@@ -38,20 +38,37 @@ go, and Ctrl+Z undoes.
 | A suggestion has the trial weight in its hole if it stays on, and nowhere if it comes off. Its figure is the prediction for that very arrangement. | Proved. The prediction's arithmetic is only tested. |
 | There's no prediction or suggestion until both runs are in, and the trial has changed the size by 25% or the angle by 15°. | Proved |
 | The drawing never has more weights of a size than there are. | Proved, and checked when a saved job is read |
-| The list has a step for every hole that differs from the suggestion, on the drawing or at the last run. Removals come first. | Proved |
-| The suggestions begin with one of no changes, and each after it is predicted to leave less vibration than the one before. | Proved |
+| Moving a piece, moving or switching the trial weight, and counting the tray change nothing else. The one exception is a weight in the hole that the trial weight takes, which goes back to the tray. | Proved |
+| The first suggestion has the last run's weights, less any that can't stay. One can't if its hole is now blocked or has the trial weight, or if there are too few of its size. | Proved |
+| Each later suggestion is at most three changes from the first. It has more changes than the one before, and is predicted to leave less vibration. | Proved. That its title's count is exact, and not just no lower, is only tested. |
+| What's shown is one of those suggestions, and there's one whenever the trial was clear. Until you pick, it meets the limit if any of them does, with the fewest changes. If none does, it's the last on offer. | Proved. The meter's rounding, which says what meets the limit, is only tested. |
+| A suggestion is only left out if one with fewer changes shows the same figure, or if it changes nothing and doesn't meet the limit. | Proved, with the same exception |
+| Doing the listed steps in order, and skipping any that's done already, ends at the suggestion. That holds from the last run's weights and from the drawing's, and no step puts a second weight in a hole. | Proved |
+| No step is listed twice, or removes a weight that's neither on the drawing nor was on at the last run. Removals come first. | Proved |
+| A new job keeps the number of holes, the meter's direction, the unit and the limit, and forgets every run. The tray gets back the rotor's weights, unless they left with it. | Proved |
+| Another number of holes keeps "Stays on", the meter's settings and the stock of weights. It drops the check runs, and the trial's reading if its hole is gone. | Proved |
+| **Enter another trial** drops the old trial's reading, its mass and the check runs. | Proved |
 
-The search for weights isn't proved. Its moves are checked on every call, by the same proved code
-that fits a dragged weight, and one that broke a rule would panic and not be shown.
+The proofs are about the functions in the rules' files, for calls that don't panic. They stop at the
+page's state and views, so that each button calls the right one, and that its answer is drawn, is
+only tested.
+
+Of the search for weights, it's only proved that it makes no more moves than it's allowed. Its moves
+are checked on every call, by the same proved code that fits a dragged weight, and one that broke a
+rule would panic and not be shown. A search that never found a move would pass every proof.
 
 These are only tested:
 - **The predictions.** They're compared with sums worked by hand, and with an imaginary rig that
-  shares none of the page's arithmetic and follows the list as a technician would.
-- **That the search finds the best moves.** It's compared with trying everything, on small rotors.
-- **All that's typed, dragged and shown,** including which suggestions are offered, the list's
-  wording and the arrows on the dial.
-
-Printing has no test.
+  shares none of the page's arithmetic and follows the list as a technician would. Between its runs,
+  holes are blocked and freed, weights are bought and lost, the trial weight is switched, and the
+  rotor's own flaw shifts.
+- **That the search finds the best moves.** It's compared with trying every order of moves on up to
+  7 holes, and every set of moves on up to 48, including a tray of 10 sizes.
+- **That the trial's mass and hole can't be edited while there's a check run.** The form's fields are
+  disabled, and nothing else stops it.
+- **All that's typed, dragged and shown,** including the list's wording and the arrows on the dial.
+- **The printed sheet.** With the print styles on, it has the list, the drawing and the readings,
+  within the paper's width. Where the pages break has no test, and nor does the Print button.
 
 ## What the brief left open
 
@@ -60,7 +77,10 @@ Printing has no test.
 - **"Barely changed"** means by less than 25% in size and less than 15° in angle.
 - **"Best"** means the least unbalance left, plus 3% of the mass that's moved. So light weights win
   over heavy ones that pull against each other, even if those are a little closer on paper. The page
-  starts on the fewest weights that meet the limit, which is judged by the figure as it's shown.
+  starts on the suggestion with the fewest weights that meets the limit, which is judged by the
+  figure as it's shown.
+- **A weight that can't stay isn't counted as a change,** and nor is the trial weight. The list still
+  says to take it off, so it can have more than three steps, and even "No changes" can have some.
 - **The rotor is taken to be linear,** with every run at one speed and every hole at one radius. A
   check run corrects the rotor's own vibration, but not its response to a gram.
 - **The unit is only a label.** Changing it converts nothing.
@@ -72,8 +92,8 @@ It's all in site/src.
 
 | | |
 |-|-|
-| The rules, with no vars or views | rotor, reading, job, response, search, advice, steps, placing |
-| Words and geometry | vector, numerals, figures, offers, layout, plot, example |
+| The rules, with no vars or views | rotor, reading, job, response, search, advice, offers, steps, placing |
+| Words and geometry | vector, numerals, figures, layout, plot, example |
 | The state | bench (the job and Undo), hand and carry (the held piece), plan (the chosen suggestion) |
 | The views | app, and the rest |
 
