@@ -2,7 +2,7 @@ import test_tabs { BrowserTab, css }
 import ./browsing { hole, listed, open_job, place, predicted }
 import ./fixtures { simple_job }
 import ./job { Job }
-import ./reading { Reading }
+import ./reading { Entry, Reading }
 
 with test_tabs
 
@@ -87,4 +87,13 @@ test "a check run that meets the limit goes back to the recommendation, which is
   tab.press("enter")
   expect tab.texts(css(".offer b"))[..2] == ["No changes", "1 change"]
   expect tab.texts(css(`[aria-selected="true"] b`)) == ["No changes"] and listed(tab).is_empty()
+}
+
+test "a check run that's just over the limit isn't called balanced" {
+  var job = Job { ..simple_job(), unit: :microns, limit: 10.0 }
+  (job.first, job.second) = (Entry { size: 120.0, angle: 0.0 }, Entry { size: 150.0, angle: 36.9 })
+  job.add_check(Reading { size: 10.4, angle: 90.0 })
+  tab = open_job(job)
+  expect tab.texts(css("#verdict")) == ["Over the 10 limit"]
+  expect tab.texts(css(".checks b:not(.success)")) == ["10.4 µm at 90°"]
 }
