@@ -1,5 +1,6 @@
 import ./fixtures { simple_job }
-import ./reading { Entry }
+import ./numerals { read_amplitude }
+import ./reading { Entry, Reading }
 
 expect grams(10.0) == "10 g" and grams(0.5) == "0.5 g" and grams(100.25) == "100.25 g"
 expect whole_degrees(359.6) == "0°" and whole_degrees(-90.0) == "270°"
@@ -29,4 +30,23 @@ test "two sizes show the same just when their figures do" (first: Amplitude, a: 
   one = Vector.polar(F64(a) * 0.0007, 10.0)
   other = Vector.polar((F64(a) + F64(gap)) * 0.0007, 200.0)
   expect meter.shows_same(one, other) == (meter.number(one) == meter.number(other))
+}
+
+test "whatever was measured is shown, and held against the limit, exactly as it was typed" (
+  first: Reading,
+  second: Reading,
+  checks: List<Reading>,
+  limit: Amplitude,
+) {
+  var job = Job { ..simple_job(), limit }
+  job.first = Entry { size: first.size, angle: first.angle }
+  job.second = Entry { size: second.size, angle: second.angle }
+  for check in checks { job.add_check(check) }
+
+  meter = Meter(job)
+  for reading in checks + [first, second] {
+    vibration = reading.vector(job.direction)
+    expect read_amplitude(meter.number(vibration)) == reading.size
+    expect meter.is_within_limit(vibration) == (reading.size <= limit)
+  }
 }
