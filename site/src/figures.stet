@@ -36,20 +36,17 @@ pub fn whole_degrees(degrees: F64) -> Text {
 // Writes a vibration as the job's own meter would show it.
 pub type Meter { pub readonly unit: Text, places: Int, direction: Direction, limit: Amplitude? }
 
-// It shows three figures of the first reading, and at least two of the limit.
+// It shows three figures of the first reading, and at least two of the limit. It never rounds a
+// size that was typed, since that could pass a rotor that was measured over the limit.
 pub fn Meter.new(job: Job) -> Meter {
-  for_limit = if job.limit is some(limit) {
-    max(places_for(limit) - 1, places_in(limit))
-  } else {
-    0
-  }
+  var places = places_for(job.first.size else 1.0)
+  if job.limit is some(limit) { places = max(places, places_for(limit) - 1) }
 
-  Meter {
-    unit: job.unit.symbol,
-    places: max(places_for(job.first.size else 1.0), for_limit),
-    direction: job.direction,
-    limit: job.limit,
-  }
+  typed = [job.limit, job.first.size, job.second.size].filter_map(it => it)
+    + job.checks.map(check => check.reading.size)
+  for size in typed { places = max(places, places_in(size)) }
+
+  Meter { unit: job.unit.symbol, places, direction: job.direction, limit: job.limit }
 }
 
 // The decimal places that give this size three figures, as far as a reading has them.
