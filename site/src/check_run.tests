@@ -97,3 +97,18 @@ test "a check run that's just over the limit isn't called balanced" {
   expect tab.texts(css("#verdict")) == ["Over the 10 limit"]
   expect tab.texts(css(".checks b:not(.success)")) == ["10.4 µm at 90°"]
 }
+
+test "when one of two like weights is lost, the other is left where it is" {
+  var job = Job { ..simple_job(), limit: 0.2 }
+  job.rotor.fit(0, 1.0)
+  job.rotor.fit(6, 1.0)
+  job.add_check(Reading { size: 1.5, angle: 0.0 })
+  tab = open_job(job)
+  tab.press_in(hole(1), "delete")
+  tab.click("Edit tray")
+  tab.type("How many of 1 g", "0")
+  tab.click("Done")
+
+  // The gram in hole 1 was all of the 1.5, so the rotor is balanced without it.
+  expect listed(tab) == ["Remove 1 g from hole 1"] and tab.is_disabled("The drawing matches")
+}
