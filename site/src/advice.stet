@@ -28,6 +28,8 @@ pub fn suggest(job: Job) -> List<Suggestion> {
     first.changes == 0 and keeps_weights_of(first.rotor, job.last_measured())
   }
 
+  claim if result.first() is some(first) { leaves_settled_weights(first.rotor, job) }
+
   claim every suggestion in result {
     changes_between(result[0].rotor.holes, suggestion.rotor.holes) <= suggestion.changes <= 3
   }
@@ -98,6 +100,13 @@ spec fn keeps_weights_of(rotor: Rotor, measured: [Slot]) -> Bool {
   }
 }
 
+// Whether the rotor has every weight that was on at the last run and is still on the drawing.
+spec fn leaves_settled_weights(rotor: Rotor, job: Job) -> Bool {
+  every hole, was in job.last_measured() {
+    if was is :weight(_) and job.rotor.holes[hole] == was { rotor.holes[hole] == was }
+  }
+}
+
 // How many weights have to be taken off or put on, to get from one arrangement to the other.
 spec fn changes_between(from: [Slot], to: [Slot]) -> Int {
   require from.size == to.size
@@ -113,6 +122,7 @@ spec fn changes_in_hole(from: Slot, to: Slot) -> Int {
 // still while someone follows them.
 fn starting_point(job: Job) -> Rotor {
   claim is_same_rotor(result, job.rotor) and keeps_weights_of(result, job.last_measured())
+  claim leaves_settled_weights(result, job)
 
   var rotor = job.rotor
   for hole in 0..rotor.holes.size {
