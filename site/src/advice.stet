@@ -119,18 +119,20 @@ spec fn changes_in_hole(from: Slot, to: Slot) -> Int {
 }
 
 // Suggestions start from the weights of the last run, and not from the drawing, so that they hold
-// still while someone follows them.
+// still while someone follows them. But if a size has run short since, only the drawing can say
+// which of those weights is gone.
 fn starting_point(job: Job) -> Rotor {
   claim is_same_rotor(result, job.rotor) and keeps_weights_of(result, job.last_measured())
   claim leaves_settled_weights(result, job)
 
+  measured = job.last_measured()
   var rotor = job.rotor
   for hole in 0..rotor.holes.size {
-    if rotor.holes[hole] is :weight(_) { rotor.clear(hole) }
+    if rotor.holes[hole] is :weight(_) and rotor.holes[hole] != measured[hole] { rotor.clear(hole) }
   }
 
-  for hole, slot in job.last_measured() {
-    // Since that run its hole may have been blocked, or the weight lost. Then it has to come off.
+  for hole, slot in measured {
+    // This is refused if the weight is there already, or if it can't stay.
     if slot is :weight(mass) {
       rotor.fit(hole, mass) catch _ { continue }
     }
