@@ -1,5 +1,5 @@
-import test_tabs { css }
-import ./browsing { listed, open_job }
+import test_tabs { BrowserTab, css }
+import ./browsing { listed, open_job, place }
 import ./fixtures { simple_job }
 import ./job { Job }
 
@@ -14,4 +14,38 @@ test "after the list is followed at the rig alone, its weight and hole aren't ad
   if tab.is_visible("As suggested") { tab.click("As suggested") }
   expect listed(tab) == ["Add 1 g to hole 6", "Add 1 g to hole 8"]
   expect tab.texts(css(".checks li")) == ["3.00 mm/s at 0° with 1 weight on"]
+}
+
+// These are the steps that take the drawing for the real rotor.
+type Reliance = check_run | new_job
+
+fn begin(tab: BrowserTab, step: Reliance) {
+  if step is :new_job { return tab.click("New job") }
+  tab.type("Check run size", "3")
+  tab.type("Check run angle", "0")
+  tab.press("enter")
+}
+
+test "the page never guesses whether the drawing or the list was followed" {
+  set_time_limit(120s)
+  step = each(Reliance.check_run, Reliance.new_job)
+  sketched = each(0, 2)
+  follows_list = each(true, false)
+  tab = open_job(Job { ..simple_job(), limit: 1.0 })
+  for number in 1..=sketched { place(tab, "1 g", number) }
+
+  // The list has just the 2 g.
+  (light, heavy) = if follows_list { (0, 1) } else { (sketched, 0) }
+  begin(tab, step)
+  tab.click(if follows_list { "As suggested" } else { "As drawn" })
+  match step {
+    :check_run => expect tab.texts(css(".checks small"))
+      == [["with no weights on", "with 1 weight on", "with 2 weights on"][light + heavy]]
+    :new_job => {
+      if light + heavy > 0 { tab.click("Stay on the rotor") }
+      expect tab.is_visible("1 g, {2 - light} in the tray")
+      expect tab.is_visible("2 g, {1 - heavy} in the tray")
+      expect tab.is_focused("First run size")
+    }
+  }
 }
