@@ -3,9 +3,11 @@ import icons { Icon }
 import ./bench
 import ./entry { ReadingFields }
 import ./job { Run }
+import ./plan
 import ./reading { Entry }
 import ./rotor { Slot }
 import ./runs { RunHeading }
+import ./which_weights { WhichWeights }
 
 pub view CheckRun() {
   <section class="panel check-run" aria-label="Check run">
@@ -30,19 +32,24 @@ pub view CheckRun() {
 
 view CheckForm() {
   var typed = Entry {}
+  var is_asking = false
 
   fn record() {
+    @is_asking = false
     reading = @typed.reading() else return
     bench.change(job => job.add_check(reading))
     @typed = Entry {}
   }
 
-  <form on.submit={record()}>
+  <form on.submit={if plan.differs_from_drawing { @is_asking = true } else { record() }}>
     <ReadingFields id="check-size" run="Check run" entry={@typed} on.enter={@typed = value}/>
     <button class="screen-only" disabled={@typed.reading() is none}>
       "Record with {weights_on(bench.rotor.holes)}"
     </button>
   </form>
+  if @is_asking {
+    <WhichWeights on.settle={record()} on.cancel={@is_asking = false}/>
+  }
 }
 
 view Recorded(index: Size, check: Run) {

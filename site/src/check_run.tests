@@ -14,6 +14,7 @@ fn open_checked_job() -> BrowserTab {
   expect tab.is_disabled("Record with 1 weight on")
   tab.type("Check run angle", "90")
   tab.press("enter")
+  tab.click("As drawn")
   tab
 }
 

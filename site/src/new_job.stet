@@ -3,32 +3,44 @@ import icons { Icon }
 import widgets/dialog
 import ./bench
 import ./example { is_example }
+import ./plan
+import ./which_weights { WhichWeights }
+
+type Question = which_weights | where_they_go
 
 pub view NewJob() {
-  var is_asking = false
+  var asking: Question? = none
   live fitted = bench.rotor.holes.count(slot => slot is :weight(_))
 
   fn start(leaves_weights: Bool) {
-    @is_asking = false
+    @asking = none
     bench.change(job => job.start_over(leaves_weights))
     Window.focus("first-size")
   }
 
-  <button
-    on.click={
-      if @fitted > 0 and not is_example(bench.job) { @is_asking = true } else { start(false) }
-    }
-  >
+  fn begin() {
+    if is_example(bench.job) { return start(false) }
+    if plan.differs_from_drawing { @asking = :which_weights } else { see_to_weights() }
+  }
+
+  fn see_to_weights() {
+    if @fitted > 0 { @asking = :where_they_go } else { start(false) }
+  }
+
+  <button on.click={begin()}>
     <Icon class="wide-only" name={icons.plus}/>"New job"
   </button>
-  if @is_asking {
-    <dialog.Dialog aria-label="New job" on.close={@is_asking = false}>
+  if @asking is some(:which_weights) {
+    <WhichWeights on.settle={see_to_weights()} on.cancel={@asking = none}/>
+  }
+  if @asking is some(:where_they_go) {
+    <dialog.Dialog aria-label="New job" on.close={@asking = none}>
       <h2>"What happens to the weights?"</h2>
       <p>
         "This rotor has {@fitted.with_noun("weight", "weights")} from the tray. Any that stay on it can't be suggested for the next one."
       </p>
       <footer>
-        <button class="ghost" on.click={@is_asking = false}>"Cancel"</button>
+        <button class="ghost" on.click={@asking = none}>"Cancel"</button>
         <button on.click={start(false)}>"Back in the tray"</button>
         <button class="primary" on.click={start(true)}>"Stay on the rotor"</button>
       </footer>

@@ -20,6 +20,7 @@ test "weights that leave with a rotor are no longer in the tray" {
   tab = open_job(simple_job())
   place(tab, "1 g", 7)
   tab.click("New job")
+  tab.click("As drawn")
   tab.click(answer)
   expect tab.is_visible("1 g, {left} in the tray") and tab.is_visible("Hole 7, empty")
   tab.click("Undo")
@@ -29,6 +30,7 @@ test "weights that leave with a rotor are no longer in the tray" {
 test "the next rotor is read with the same meter" {
   tab = open_job(Job { ..simple_job(), direction: :against_holes, unit: :mils, limit: 1.0 })
   tab.click("New job")
+  tab.click("As drawn")
   tab.type("First run size", "4")
   tab.type("First run angle", "0")
   tab.type("Trial weight", "2")

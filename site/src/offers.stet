@@ -128,6 +128,15 @@ pub fn name(piece: Slot, job: Job) -> Text {
   }
 }
 
+pub fn arrangement(holes: [Slot], job: Job) -> Text {
+  var parts = List<Text>()
+  for hole, piece in holes {
+    if piece.has_mass() { parts.push("{name(piece, job)} in hole {hole + 1}") }
+  }
+
+  if parts.is_empty() { "no weights" } else { parts.join(", ") }
+}
+
 // Says where one weight of any mass would have to go, if it didn't need a hole.
 pub fn ideal_weight(correction: Vector, hole_count: Int) -> Text {
   step = 360.0 / F64(hole_count)

@@ -10,6 +10,7 @@ var picked: Size? = none
 pub live suggestions = suggest(bench.job)
 pub live choices = worth_offering(@suggestions, bench.meter)
 pub live chosen = choose(@choices, @picked, bench.meter)
+pub live differs_from_drawing = @chosen is some(offer) and offer.rotor != bench.rotor
 
 pub live to_do: List<Step> = match @chosen {
   some(offer) => steps_to(offer.rotor.holes, bench.job.last_measured(), bench.rotor.holes)

@@ -33,10 +33,10 @@ pub view Suggestions(response: Response) {
       <p id="outcome">{outcome(chosen)}</p>
       <button
         class="primary screen-only"
-        disabled={chosen.rotor == bench.rotor}
+        disabled={not plan.differs_from_drawing}
         on.click={plan.draw_chosen()}
       >
-        if chosen.rotor == bench.rotor { "The drawing matches" } else { "Fit on the drawing" }
+        if plan.differs_from_drawing { "Fit on the drawing" } else { "The drawing matches" }
       </button>
     </tabs.Panel>
     if plan.suggestions.first() is some(start) and bench.meter.angle(start.vibration) is not none {

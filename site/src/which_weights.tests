@@ -11,7 +11,7 @@ test "after the list is followed at the rig alone, its weight and hole aren't ad
   tab.type("Check run size", "3")
   tab.type("Check run angle", "0")
   tab.press("enter")
-  if tab.is_visible("As suggested") { tab.click("As suggested") }
+  tab.click("As suggested")
   expect listed(tab) == ["Add 1 g to hole 6", "Add 1 g to hole 8"]
   expect tab.texts(css(".checks li")) == ["3.00 mm/s at 0° with 1 weight on"]
 }
@@ -48,4 +48,19 @@ test "the page never guesses whether the drawing or the list was followed" {
       expect tab.is_focused("First run size")
     }
   }
+}
+
+test "the question spells out both answers, and Cancel loses nothing" {
+  step = each(Reliance.check_run, Reliance.new_job)
+  var job = Job { ..simple_job(), limit: 3.0 }
+  job.rotor.keep_trial(true)
+  tab = open_job(job)
+  begin(tab, step)
+  expect tab.texts(css("dialog p"))[..2] == [
+    "Drawn: the 2 g trial weight in hole 4",
+    "Suggested: the 2 g trial weight in hole 4, 2 g in hole 8",
+  ]
+  tab.click("Cancel")
+  expect tab.count(css("dialog")) == 0 and tab.is_disabled("Undo")
+  expect tab.value("Check run size") == if step is :check_run { "3" } else { "" }
 }

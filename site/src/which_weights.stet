@@ -1,0 +1,30 @@
+// Someone may follow the list at the rig, and never touch the drawing. So if the two differ, this
+// asks which was fitted, before the drawing is taken for the real rotor.
+import widgets/dialog
+import ./bench
+import ./offers { arrangement }
+import ./plan
+
+// By the time of `on.settle`, the drawing shows the real rotor.
+pub view WhichWeights(on.settle, on.cancel) {
+  chosen = plan.chosen else return
+
+  <dialog.Dialog aria-label="Which weights" on.close={on.cancel()}>
+    <h2>"Which weights are on the rotor?"</h2>
+    <p><b>"Drawn: "</b>{arrangement(bench.rotor.holes, bench.job)}</p>
+    <p><b>"Suggested: "</b>{arrangement(chosen.rotor.holes, bench.job)}</p>
+    <p class="note">"If it's neither, cancel and put the drawing right first."</p>
+    <footer>
+      <button class="ghost" on.click={on.cancel()}>"Cancel"</button>
+      <button on.click={on.settle()}>"As drawn"</button>
+      <button
+        on.click={
+          plan.draw_chosen()
+          on.settle()
+        }
+      >
+        "As suggested"
+      </button>
+    </footer>
+  </dialog.Dialog>
+}
