@@ -1,5 +1,6 @@
 import test_tabs { css, open_tab }
 import ./browsing { listed, open_job, place }
+import ./example { example_job }
 import ./fixtures { simple_job }
 import ./job { Job }
 
@@ -49,4 +50,13 @@ test "the page warns of example readings until both have been replaced" {
   expect tab.count(css("#example")) == 1
   tab.type(other, "20")
   expect tab.count(css("#example")) == 0
+}
+
+test "a real rotor's weights can leave with it, even if one reading is the example's" {
+  tab = open_job(Job { ..simple_job(), first: example_job().first })
+  tab.click("Fit on the drawing")
+  left = tab.texts(css(".bin"))
+  tab.click("New job")
+  tab.click("Stay on the rotor")
+  expect tab.texts(css(".bin")) == left and tab.count(css(".seated")) == 0
 }
