@@ -53,7 +53,15 @@ test "the page warns of example readings until both have been replaced" {
 }
 
 test "a real rotor's weights can leave with it, even if one reading is the example's" {
-  tab = open_job(Job { ..simple_job(), first: example_job().first })
+  (real, example) = (simple_job(), example_job())
+  tab = open_job(
+    each(
+      Job { ..real, first: example.first },
+      Job { ..real, second: example.second },
+      Job { ..example, first: real.first },
+      Job { ..example, second: real.second },
+    )
+  )
   tab.click("Fit on the drawing")
   left = tab.texts(css(".bin"))
   tab.click("New job")
