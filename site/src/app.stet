@@ -5,7 +5,7 @@ import ./bench
 import ./carry { CarriedPiece }
 import ./check_run { CheckRun }
 import ./disc { Disc }
-import ./example { is_example }
+import ./example { has_example_reading }
 import ./guidance { Guidance }
 import ./hand
 import ./readout { Readout }
@@ -23,7 +23,7 @@ view Page() {
   >
     <header class="top">
       <h1>"Rotor Balance" <span class="wide-only">" Weight Placer"</span></h1>
-      if is_example(bench.job) {
+      if has_example_reading(bench.job) {
         <span id="example" class="badge warning">
           <span>"Example" <span class="wide-only">" readings"</span></span>
         </span>

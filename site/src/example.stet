@@ -16,9 +16,15 @@ pub fn example_job() -> Job {
 }
 
 // Whether either reading is still the example's, which nobody should balance a real rotor by.
-pub fn is_example(job: Job) -> Bool {
+pub fn has_example_reading(job: Job) -> Bool {
   example = example_job()
   job.first == example.first or job.second == example.second
+}
+
+// A real rotor may match one of the readings by chance, so this takes both.
+pub fn is_example(job: Job) -> Bool {
+  example = example_job()
+  job.first == example.first and job.second == example.second
 }
 
 fn example_rotor() -> Rotor {
