@@ -1,16 +1,42 @@
 import json
-import test_tabs { css, wait }
+import test_tabs { css }
 import ./browsing { open_job, place }
 import ./fixtures { simple_job }
+import ./reading { Reading }
 
 with test_tabs
 
-test "a tab that missed another's work doesn't save over it" {
+type Act = place | fit | weigh_trial | move_trial | set_limit | set_holes | undo | redo
+
+test "a tab that missed another's work shows it, and doesn't save over it" {
+  set_time_limit(120s)
   tab = open_job(simple_job())
+  place(tab, "1 g", 1)
+  place(tab, "1 g", 2)
+  tab.click("Undo")
+
   var newer = simple_job()
   newer.rotor.block(6)
+  newer.add_check(Reading { size: 3.0, angle: 0.0 })
   tab.store(:local, "job", json.encode(newer), is_heard: false)
-  place(tab, "1 g", 1)
+  match Act.all[each(0..Act.all.size)] {
+    :place => place(tab, "2 g", 3)
+    :fit => tab.click("Fit on the drawing")
+    :weigh_trial => tab.type("Trial weight", "3")
+    :move_trial => tab.type("In hole", "12")
+    :set_limit => tab.type("Limit", "1")
+    :set_holes => tab.type("Holes", "6")
+    :undo => tab.click("Undo")
+    :redo => tab.click("Redo")
+  }
+
+  expect tab.stored(:local, "job") == json.encode(newer)
+  expect tab.is_visible("Another tab has changed the job. Look it over, and try again.")
+  expect tab.is_visible("Hole 7, blocked") and not tab.has_text(css("body"), "Undo brings")
+  expect ["Trial weight", "In hole", "Limit", "Holes"].map(field => tab.value(field))
+    == ["2", "3", "", "12"]
+
+  place(tab, "2 g", 3)
   tab.reload()
-  expect tab.is_visible("Hole 7, blocked")
+  expect tab.is_visible("Hole 7, blocked") and tab.is_visible("Hole 3, 2 g")
 }
