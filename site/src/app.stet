@@ -37,7 +37,7 @@ view Page() {
         <Guidance/>
         <CheckRun/>
       </div>
-      <div class="runs"><FirstRun/><TrialRun/><Setup/></div>
+      <div class="runs" key={bench.form_edition}><FirstRun/><TrialRun/><Setup/></div>
     </main>
     <CarriedPiece/>
     <toasts.ToastList/>

@@ -14,6 +14,9 @@ pub type Typed = first | trial_mass | second | limit
 var last_typed: Typed? = none
 var history = History<Job>.new(max_steps: 200)
 
+// The forms have this as their key, so they drop what was typed whenever it goes up.
+pub var form_edition = 0
+
 // Undo would otherwise erase what another tab has done.
 live store = storage.slot("job", example_job(), on.outside_change: forget_history())
 
@@ -27,6 +30,7 @@ pub live can_redo = @history.can_redo()
 
 // Makes a change as one step of Undo. If it's refused, this says why and returns false.
 pub fn change(make_change: fn(edit Job) fails Refusal, typed_in: Typed? = none) -> ignorable Bool {
+  if catch_up() { return false }
   var next = copy @job
   make_change(edit next) catch refusal {
     toasts.show(explain(refusal))
@@ -52,15 +56,28 @@ pub fn change_trial(make_change: fn(edit Rotor) fails Refusal) {
 }
 
 pub fn undo() {
+  if catch_up() { return }
   @last_typed = none
   var restored = copy @job
   if @history.undo(edit restored) { @store.set(restored) }
 }
 
 pub fn redo() {
+  if catch_up() { return }
   @last_typed = none
   var restored = copy @job
   if @history.redo(edit restored) { @store.set(restored) }
+}
+
+// A tab that was frozen may have missed another's saves. This returns true if it had, since
+// whatever was just asked for was then meant for an older job.
+fn catch_up() -> Bool {
+  shown = copy @job
+  @store.read_again()
+  if @job == shown { return false }
+  toasts.show("Another tab has changed the job. Look it over, and try again.")
+  @form_edition += 1
+  true
 }
 
 fn forget_history() {

@@ -40,3 +40,11 @@ test "a tab that missed another's work shows it, and doesn't save over it" {
   tab.reload()
   expect tab.is_visible("Hole 7, blocked") and tab.is_visible("Hole 3, 2 g")
 }
+
+test "a save that failed isn't mistaken for another tab's work" {
+  tab = open_job(simple_job())
+  tab.set_storage_full(true)
+  place(tab, "1 g", 1)
+  place(tab, "1 g", 2)
+  expect tab.count(css(".seated")) == 2
+}

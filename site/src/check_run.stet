@@ -37,8 +37,7 @@ view CheckForm() {
   fn record() {
     @is_asking = false
     reading = @typed.reading() else return
-    bench.change(job => job.add_check(reading))
-    @typed = Entry {}
+    if bench.change(job => job.add_check(reading)) { @typed = Entry {} }
   }
 
   <form on.submit={if plan.differs_from_drawing { @is_asking = true } else { record() }}>

@@ -25,7 +25,8 @@ task forget_pick_after_a_run {
 
 pub fn pick(changes: Size) { @picked = changes }
 
-pub fn draw_chosen() {
-  offer = @chosen else return
+// Returns whether it was drawn.
+pub fn draw_chosen() -> ignorable Bool {
+  offer = @chosen else return false
   bench.change(job => job.rotor = offer.rotor)
 }

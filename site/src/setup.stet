@@ -45,7 +45,7 @@ pub view Setup() {
 fn set_hole_count(number: Int) {
   count = HoleCount.of(number) else return
   before = copy bench.job
-  bench.change(job => job.set_hole_count(count))
+  if not bench.change(job => job.set_hole_count(count)) { return }
   if bench.job.second != before.second {
     toasts.show("The trial's hole is gone, so its reading was cleared. Undo brings it back.")
   } else if bench.job.checks != before.checks

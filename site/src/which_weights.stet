@@ -17,12 +17,7 @@ pub view WhichWeights(on.settle, on.cancel) {
     <footer>
       <button class="ghost" on.click={on.cancel()}>"Cancel"</button>
       <button on.click={on.settle()}>"As drawn"</button>
-      <button
-        on.click={
-          plan.draw_chosen()
-          on.settle()
-        }
-      >
+      <button on.click={if plan.draw_chosen() { on.settle() } else { on.cancel() }}>
         "As suggested"
       </button>
     </footer>
