@@ -68,3 +68,10 @@ test "a real rotor's weights can leave with it, even if one reading is the examp
   tab.click("Stay on the rotor")
   expect tab.texts(css(".bin")) == left and tab.count(css(".seated")) == 0
 }
+
+test "a new job clears a number that was mistyped" {
+  tab = open_job(simple_job())
+  tab.type("Trial run size", "5.1234")
+  tab.click("New job")
+  expect tab.value("Trial run size") == ""
+}
