@@ -70,8 +70,10 @@ test "a real rotor's weights can leave with it, even if one reading is the examp
 }
 
 test "a new job clears a number that was mistyped" {
+  field =
+    each("First run size", "First run angle", "Trial weight", "Trial run size", "Trial run angle")
   tab = open_job(simple_job())
-  tab.type("Trial run size", "5.1234")
+  tab.type(field, "5.1234")
   tab.click("New job")
-  expect tab.value("Trial run size") == ""
+  expect tab.value(field) == "" and tab.is_focused("First run size")
 }
