@@ -55,6 +55,10 @@ pub fn change_trial(make_change: fn(edit Rotor) fails Refusal) {
   }
 }
 
+pub fn start_over(leaves_weights: Bool) {
+  if change(job => job.start_over(leaves_weights)) { @form_edition += 1 }
+}
+
 pub fn undo() {
   if catch_up() { return }
   @last_typed = none

@@ -14,7 +14,7 @@ pub view NewJob() {
 
   fn start(leaves_weights: Bool) {
     @asking = none
-    bench.change(job => job.start_over(leaves_weights))
+    bench.start_over(leaves_weights)
     Window.focus("first-size")
   }
 
