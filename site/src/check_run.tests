@@ -113,3 +113,12 @@ test "when one of two like weights is lost, the other is left where it is" {
   // The gram in hole 1 was all of the 1.5, so the rotor is balanced without it.
   expect listed(tab) == ["Remove 1 g from hole 1"] and tab.is_disabled("The drawing matches")
 }
+
+test "a check run that's been typed outlasts a correction to an earlier run" {
+  tab = open_job(simple_job())
+  tab.type("Check run size", "1.5")
+  tab.type("Check run angle", "90")
+  tab.type("Trial run angle", "")
+  tab.type("Trial run angle", "37")
+  expect tab.value("Check run size") == "1.5" and tab.value("Check run angle") == "90"
+}
