@@ -118,7 +118,9 @@ test "a check run that's been typed outlasts a correction to an earlier run" {
   tab = open_job(simple_job())
   tab.type("Check run size", "1.5")
   tab.type("Check run angle", "90")
-  tab.type("Trial run angle", "")
-  tab.type("Trial run angle", "37")
+  field =
+    each("First run size", "First run angle", "Trial weight", "Trial run size", "Trial run angle")
+  tab.type(field, "")
+  tab.type(field, "37")
   expect tab.value("Check run size") == "1.5" and tab.value("Check run angle") == "90"
 }
