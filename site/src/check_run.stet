@@ -10,6 +10,15 @@ import ./runs { RunHeading }
 import ./which_weights { WhichWeights }
 
 pub view CheckRun() {
+  // The form goes while an earlier reading is being corrected, so what's typed in it is kept here.
+  var typed = Entry {}
+
+  task forget_with_the_trial {
+    run while bench.job.trial_mass is none and bench.job.second == Entry {}
+
+    @typed = Entry {}
+  }
+
   <section class="panel check-run" aria-label="Check run">
     <RunHeading
       number={3}
@@ -23,15 +32,14 @@ pub view CheckRun() {
       </ol>
     }
     if bench.response is not none {
-      <CheckForm/>
+      <CheckForm typed={edit @typed}/>
     } else {
       <p class="note">"Once weights are fitted, a further run can refine the advice."</p>
     }
   </section>
 }
 
-view CheckForm() {
-  var typed = Entry {}
+view CheckForm(edit typed: Entry) {
   var is_asking = false
 
   fn record() {

@@ -124,3 +124,13 @@ test "a check run that's been typed outlasts a correction to an earlier run" {
   tab.type(field, "37")
   expect tab.value("Check run size") == "1.5" and tab.value("Check run angle") == "90"
 }
+
+test "a check run that's been typed isn't carried over to the next rotor" {
+  tab = open_job(simple_job())
+  tab.type("Check run size", "1.5")
+  tab.click("New job")
+  tab.click("As drawn")
+  for field in ["First run size", "First run angle", "Trial weight"] { tab.type(field, "2") }
+  for field in ["Trial run size", "Trial run angle"] { tab.type(field, "5") }
+  expect tab.value("Check run size") == ""
+}
