@@ -2,6 +2,7 @@ import json
 import test_tabs { css }
 import ./browsing { open_job, place }
 import ./fixtures { simple_job }
+import ./job { Job }
 import ./reading { Reading }
 
 with test_tabs
@@ -47,4 +48,11 @@ test "a save that failed isn't mistaken for another tab's work" {
   place(tab, "1 g", 1)
   place(tab, "1 g", 2)
   expect tab.count(css(".seated")) == 2
+}
+
+// A test can't kill the browser, so this looks at where the job goes.
+test "a reading is saved where it outlasts a crash" {
+  tab = open_job(simple_job())
+  tab.type("Trial run size", "9.9")
+  expect json.try_decode<Job>(tab.stored(:unsent, "job") else "")?.second.size == 9.9
 }
