@@ -1,4 +1,4 @@
-import test_tabs { css, open_tab }
+import test_tabs { TabStorageArea, css, open_tab }
 
 with test_tabs
 
@@ -25,7 +25,11 @@ test "it goes on working when the browser can't save" {
 
 test "a saved job that can't be read gives way to the example" {
   tab = open_tab("/")
-  tab.store(:local, "job", `{"rotor":{"holes":["trial"]}}`)
+  tab.store(
+    each(TabStorageArea.local, TabStorageArea.unsent),
+    "job",
+    `{"rotor":{"holes":["trial"]}}`,
+  )
   tab.reload()
   expect tab.count(css(".hole")) == 16
 }

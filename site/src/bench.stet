@@ -17,10 +17,16 @@ var history = History<Job>.new(max_steps: 200)
 // The forms have this as their key, so they drop what was typed whenever it goes up.
 pub var form_edition = 0
 
-// Undo would otherwise erase what another tab has done.
-live store = storage.slot("job", example_job(), on.outside_change: forget_history())
+// Only the :unsent area outlasts a crash of the browser. The history is forgotten because Undo
+// would otherwise erase what another tab has done.
+live store = storage.slot("job", example_job(), area: :unsent, on.outside_change: forget_history())
 
-pub live job = @store.value
+// Earlier versions of the page saved the job here. It's only read.
+live earlier_store = storage.slot("job", example_job())
+
+live has_saved = @store.found is not none or @store.is_unreadable
+
+pub live job = if @has_saved { @store.value } else { @earlier_store.value }
 pub live rotor = @job.rotor
 pub live meter = Meter(@job)
 pub live finding = find_response(@job)

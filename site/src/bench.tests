@@ -1,5 +1,5 @@
 import json
-import test_tabs { css }
+import test_tabs { css, open_blank_tab }
 import ./browsing { open_job, place }
 import ./fixtures { simple_job }
 import ./job { Job }
@@ -19,7 +19,7 @@ test "a tab that missed another's work shows it, and doesn't save over it" {
   var newer = simple_job()
   newer.rotor.block(6)
   newer.add_check(Reading { size: 3.0, angle: 0.0 })
-  tab.store(:local, "job", json.encode(newer), is_heard: false)
+  tab.store(:unsent, "job", json.encode(newer), is_heard: false)
   match Act.all[each(0..Act.all.size)] {
     :place => place(tab, "2 g", 3)
     :fit => tab.click("Fit on the drawing")
@@ -31,7 +31,7 @@ test "a tab that missed another's work shows it, and doesn't save over it" {
     :redo => tab.click("Redo")
   }
 
-  expect tab.stored(:local, "job") == json.encode(newer)
+  expect tab.stored(:unsent, "job") == json.encode(newer)
   expect tab.is_visible("Another tab has changed the job. Look it over, and try again.")
   expect tab.is_visible("Hole 7, blocked") and not tab.has_text(css("body"), "Undo brings")
   expect ["Trial weight", "In hole", "Limit", "Holes"].map(field => tab.value(field))
@@ -55,4 +55,17 @@ test "a reading is saved where it outlasts a crash" {
   tab = open_job(simple_job())
   tab.type("Trial run size", "9.9")
   expect json.try_decode<Job>(tab.stored(:unsent, "job") else "")?.second.size == 9.9
+}
+
+test "a job that an earlier version saved is carried on, and doesn't come back afterward" {
+  tab = open_blank_tab()
+  tab.store(:local, "job", json.encode(simple_job()))
+  tab.visit("/")
+  place(tab, "2 g", 7)
+  tab.reload()
+  expect tab.count(css(".hole")) == 12 and tab.is_visible("Hole 7, 2 g")
+
+  tab.store(:unsent, "job", "damaged")
+  tab.reload()
+  expect tab.count(css("#example")) == 1
 }

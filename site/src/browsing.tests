@@ -1,12 +1,12 @@
 // Helpers for the page's tests.
 import json
-import test_tabs { BrowserTab, css, open_blank_tab }
+import test_tabs { BrowserTab, css, open_tab }
 import ./job { Job }
 
 pub fn open_job(job: Job) -> BrowserTab {
-  tab = open_blank_tab()
-  tab.store(:local, "job", json.encode(job))
-  tab.visit("/")
+  tab = open_tab("/")
+  tab.store(:unsent, "job", json.encode(job))
+  tab.reload()
   tab
 }
 
