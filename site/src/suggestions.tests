@@ -1,4 +1,4 @@
-import test_tabs { css, role }
+import test_tabs { BrowserTab, css, role }
 import ./browsing { hole, listed, open_job, place, predicted }
 import ./fixtures { simple_job }
 import ./job { Job }
@@ -113,4 +113,19 @@ test "a weight whose gain the meter can't show isn't listed" {
   tab = open_job(job)
   expect tab.texts(css(`[aria-selected="true"] b`)) == ["No weights"]
   expect listed(tab) == ["Remove the 500 g trial weight from hole 4"]
+}
+
+test "on a ring of 48 holes, a weight's tag doesn't sit on the next hole" {
+  var job = simple_job()
+  job.set_hole_count(48)
+  job.rotor.stock(1.0, 0)
+  tab = open_job(job)
+  expect listed(tab).last() == "Add 2 g to hole 16"
+  expect tag_distance(tab, 16) < tag_distance(tab, 15)
+}
+
+// How far the only tag is from a hole, center to center.
+fn tag_distance(tab: BrowserTab, number: Int) -> F64 {
+  (a, b) = (tab.bounding_box(css(".tag")), tab.bounding_box(hole(number)))
+  (a.x - b.x + (a.width - b.width) / 2.0).hypot(a.y - b.y + (a.height - b.height) / 2.0)
 }
