@@ -3,6 +3,7 @@ import ./browsing { hole, listed, open_job, place, predicted }
 import ./fixtures { simple_job }
 import ./job { Job }
 import ./reading { Entry }
+import ./rotor { HoleCount }
 
 with test_tabs
 
@@ -122,6 +123,23 @@ test "on a ring of 48 holes, a weight's tag doesn't sit on the next hole" {
   tab = open_job(job)
   expect listed(tab).last() == "Add 2 g to hole 16"
   expect tag_distance(tab, 16) < tag_distance(tab, 15)
+}
+
+test "all round any ring, a tag is nearer to its own hole than to the next" {
+  set_time_limit(120s)
+  count = each(HoleCount(24), HoleCount(48))
+  var job = simple_job()
+  job.set_hole_count(count)
+  job.rotor.stock(1.0, 0)
+
+  // The trial weight canceled the vibration, so the 2 g is advised for whichever hole that had.
+  tab = open_job(Job { ..job, second: Entry { size: 0.0, angle: 0.0 } })
+  tab.resize(each(340, 1280), 800)
+  for number in 2..count by count / 8 {
+    tab.type("In hole", "{number}")
+    own = tag_distance(tab, number)
+    expect own < tag_distance(tab, number - 1) and own < tag_distance(tab, number + 1)
+  }
 }
 
 // How far the only tag is from a hole, center to center.
