@@ -74,8 +74,8 @@
 .tag {
   position: absolute;
   z-index: 1;
-  bottom: 82%;
-  left: 50%;
+  top: calc(50% + var(--y) * 45%);
+  left: calc(50% + var(--x) * 45%);
   padding: 0 0.45em;
   border: 1px solid #1c2833;
   border-radius: 1em;
@@ -84,7 +84,7 @@
   font-size: max(10px, 2.1cqw);
   font-weight: 700;
   line-height: 1.35;
-  translate: -50% 0;
+  translate: calc((var(--x) - 1) * 50%) calc((var(--y) - 1) * 50%);
 }
 
 .seated { position: absolute; inset: 0; filter: drop-shadow(0 2px 2px #0006) }

@@ -103,8 +103,12 @@ view Advised(hole: Size) {
   step = plan.to_do.first_where(it => it.hole == hole and it.verb is :add and not it.is_drawn)
     else return
 
+  // The tag goes on the side toward the shaft, where it can't be taken for the next hole's.
+  inward = point_at(-1.0, hole_degrees(hole, bench.rotor.holes.size))
   if step.piece is :weight(mass) {
-    <span class="advised {tone(step.piece)}"><span class="tag">"+{trimmed("{mass}")}"</span></span>
+    <span class="advised {tone(step.piece)}" style.--x="{inward.x.round_to(2)}" style.--y="{inward.y.round_to(2)}">
+      <span class="tag">"+{trimmed("{mass}")}"</span>
+    </span>
   }
 }
 
