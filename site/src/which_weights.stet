@@ -11,9 +11,9 @@ pub view WhichWeights(on.settle, on.cancel) {
 
   <dialog.Dialog aria-label="Which weights" on.close={on.cancel()}>
     <h2>"Which weights are on the rotor?"</h2>
+    <p>"If it's neither of these, cancel and put the drawing right first."</p>
     <p><b>"Drawn: "</b>{arrangement(bench.rotor.holes, bench.job)}</p>
     <p><b>"Suggested: "</b>{arrangement(chosen.rotor.holes, bench.job)}</p>
-    <p class="note">"If it's neither, cancel and put the drawing right first."</p>
     <footer>
       <button class="ghost" on.click={on.cancel()}>"Cancel"</button>
       <button on.click={on.settle()}>"As drawn"</button>

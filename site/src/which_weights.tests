@@ -56,7 +56,7 @@ test "the question spells out both answers, and Cancel loses nothing" {
   job.rotor.keep_trial(true)
   tab = open_job(job)
   begin(tab, step)
-  expect tab.texts(css("dialog p"))[..2] == [
+  expect tab.texts(css("dialog p"))[1..] == [
     "Drawn: the 2 g trial weight in hole 4",
     "Suggested: the 2 g trial weight in hole 4, 2 g in hole 8",
   ]
