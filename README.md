@@ -12,6 +12,22 @@ whose pages are experimental, and it has only been tried in Chromium.
     stet test --thorough --scripts    # runs the tests
     stet release                      # writes the site to site/dist
 
+## Questions for the owner
+
+1. **Should meeting the limit come before using light weights?** Today it doesn't, so the page can
+   say "Add other sizes to the tray" when the tray would do. With the example's rotor, a trial run of
+   7 at 220° and a limit of 0.2, it offers 0.22, though three of the tray's weights would leave 0.06.
+   The alternative is to advise those, though heavier weights make a prediction less sure.
+2. **What's the smallest change that your meter can be trusted to show?** Today a trial is judged
+   only in proportion, so 0.004 to 0.005 counts as clear, though it may be all rounding. The
+   alternative is to ask for a least change in the meter's own unit too.
+3. **Should a weight that can't stay count as a change?** Today it doesn't, and nor does the trial
+   weight. The list still has those steps, so it can have more than three, and even "No changes" can
+   have some. Someone who read only that title would skip them. The alternative is to count them.
+4. **Should the trial's hole have to be chosen?** Today a new job starts at hole 1 and "Comes off",
+   and stays there even if hole 1 is then blocked. If that's overlooked, all the advice is turned
+   round the rotor. The alternative is to give no advice until both have been set.
+
 ## Using it
 
 The first visit shows an example. **New job** clears it.
@@ -24,10 +40,15 @@ The first visit shows an example. **New job** clears it.
    help turn green. Drag one off the rotor to return it, and use **Block** on a hole that can't be used.
 4. Or pick a **suggestion** of one, two or three weights. It can be printed for the rig.
 5. Run the rotor again, and record that as a **check run**. The advice then goes on from there, in up
-   to three more changes.
+   to three more changes. If the drawing isn't the suggestion, the page asks which is on the rotor,
+   and so does **New job**.
 
 The arrow keys go round the holes, Enter picks up and puts down, Delete empties a hole, Escape lets
-go, and Ctrl+Z undoes.
+go, and Ctrl+Z undoes, except in a text field.
+
+A reload forgets Undo, which suggestion was picked, and a check run that's typed but not recorded. If
+the saved job can't be read, the page shows the example. A tab that has missed another's work shows
+that work in place of making its next change, and says so.
 
 ## The rules
 
@@ -39,9 +60,9 @@ go, and Ctrl+Z undoes.
 | There's no prediction or suggestion until both runs are in, and the trial has changed the size by 25% or the angle by 15°. | Proved |
 | The drawing never has more weights of a size than there are. | Proved, and checked when a saved job is read |
 | Moving a piece, moving or switching the trial weight, and counting the tray change nothing else. The one exception is a weight in the hole that the trial weight takes, which goes back to the tray. | Proved |
-| The first suggestion has the last run's weights, less any that can't stay. One can't if its hole is now blocked or has the trial weight, or if there are too few of its size. | Proved |
-| Each later suggestion is at most three changes from the first. It has more changes than the one before, and is predicted to leave less vibration. | Proved. That its title's count is exact, and not just no lower, is only tested. |
-| What's shown is one of those suggestions, and there's one whenever the trial was clear. Until you pick, it meets the limit if any of them does, with the fewest changes. If none does, it's the last on offer. | Proved. The meter's rounding, which says what meets the limit, is only tested. |
+| The first suggestion has the last run's weights, less any that can't stay. One can't if its hole is now blocked or has the trial weight, or if there are too few of its size. One that's still on the drawing always stays. | Proved |
+| Each later suggestion is at most three changes from the first. It has more changes than the one before, and is predicted to leave less vibration. | Proved. That its title's count is exact, and not just no lower, is only tested, and only while no size has run short. |
+| What's shown is one of those suggestions, and there's one whenever the trial was clear. Until you pick, it meets the limit if any of them does, with the fewest changes among them. If none does, it's the last on offer. | Proved. The meter's rounding, which says what meets the limit, is only tested. |
 | A suggestion is only left out if one with fewer changes shows the same figure, or if it changes nothing and doesn't meet the limit. | Proved, with the same exception |
 | Doing the listed steps in order, and skipping any that's done already, ends at the suggestion. That holds from the last run's weights and from the drawing's, and no step puts a second weight in a hole. | Proved |
 | No step is listed twice, or removes a weight that's neither on the drawing nor was on at the last run. Removals come first. | Proved |
@@ -66,6 +87,11 @@ These are only tested:
   7 holes, and every set of moves on up to 48, including a tray of 10 sizes.
 - **That the trial's mass and hole can't be edited while there's a check run.** The form's fields are
   disabled, and nothing else stops it.
+- **That a size which was measured is never rounded,** where it's shown or held against the limit.
+- **That the drawing is the real rotor.** The proofs take that on trust, and the page asks if it
+  differs from the suggestion.
+- **Saving,** and tabs that share a job. A test sees that the job goes in the storage that outlasts a
+  crash, but killing the browser has only been tried by hand.
 - **All that's typed, dragged and shown,** including the list's wording and the arrows on the dial.
 - **The printed sheet.** With the print styles on, it has the list, the drawing and the readings,
   within the paper's width. Where the pages break has no test, and nor does the Print button.
@@ -78,9 +104,9 @@ These are only tested:
 - **"Best"** means the least unbalance left, plus 3% of the mass that's moved. So light weights win
   over heavy ones that pull against each other, even if those are a little closer on paper. The page
   starts on the suggestion with the fewest weights that meets the limit, which is judged by the
-  figure as it's shown.
-- **A weight that can't stay isn't counted as a change,** and nor is the trial weight. The list still
-  says to take it off, so it can have more than three steps, and even "No changes" can have some.
+  figure as it's shown. That has at least as many decimals as any size that was typed.
+- **Trying weights on the drawing doesn't change the suggestions,** unless a size has run short since
+  the last run. Then the drawing says which of those weights is gone.
 - **The rotor is taken to be linear,** with every run at one speed and every hole at one radius. A
   check run corrects the rotor's own vibration, but not its response to a gram.
 - **The unit is only a label.** Changing it converts nothing.
