@@ -105,8 +105,13 @@ view Advised(hole: Size) {
 
   // The tag goes on the side toward the shaft, where it can't be taken for the next hole's.
   inward = point_at(-1.0, hole_degrees(hole, bench.rotor.holes.size))
+
   if step.piece is :weight(mass) {
-    <span class="advised {tone(step.piece)}" style.--x="{inward.x.round_to(2)}" style.--y="{inward.y.round_to(2)}">
+    <span
+      class="advised {tone(step.piece)}"
+      style.--x="{inward.x.round_to(2)}"
+      style.--y="{inward.y.round_to(2)}"
+    >
       <span class="tag">"+{trimmed("{mass}")}"</span>
     </span>
   }
