@@ -55,3 +55,72 @@ test "a trial weight that stays on is nowhere until its hole is chosen, or once 
   expect_to_be_asked_for_the_hole(tab)
   expect tab.value("In hole") == "" and tab.count(css(".seated")) == 0
 }
+
+type Few = Int where 3 <= it <= 6
+
+type Act =
+  | new_job
+  | set_holes(Few)
+  | choose(u8)
+  | choose_and_undo(u8)
+  | switch_trial
+  | another_trial
+  | reload
+
+type Acts = List<Act> where it.size <= 6
+
+// The test keeps its own account of the choice, and fills in the rest of the runs after each act.
+test "whatever is done, the page only ever uses the hole that was chosen" (acts: Acts) {
+  set_time_limit(120s)
+  tab = open_tab("/")
+  var hole_count = 16, stays_on = false
+  var chosen: Int? = 1
+  for act in [Act.new_job].list() + acts {
+    match act {
+      :new_job => {
+        tab.click("New job")
+        if tab.is_visible("As drawn") { tab.click("As drawn") }
+        (chosen, stays_on) = (none, false)
+      }
+      :set_holes(count) => {
+        tab.type("Holes", "{count}")
+        hole_count = count
+        if chosen is some(number) and number > count { chosen = none }
+      }
+      :choose(at) => {
+        number = Int(at) % hole_count + 1
+        tab.type("In hole", "{number}")
+        chosen = number
+      }
+      :choose_and_undo(at) => if chosen != Int(at) % hole_count + 1 {
+        tab.type("In hole", "{Int(at) % hole_count + 1}")
+        tab.click("Undo")
+      }
+      :switch_trial => {
+        stays_on = not stays_on
+        tab.click(if stays_on { "Stays on" } else { "Comes off" })
+      }
+      :another_trial => if chosen is not none {
+        tab.type("Trial run size", "4")
+        tab.type("Trial run angle", "0")
+        tab.click("Enter another trial")
+      }
+      :reload => tab.reload()
+    }
+
+    enter_runs(tab)
+    expect tab.count(css(".seated")) == if stays_on and chosen is not none { 1 } else { 0 }
+    number = chosen else {
+      expect_to_be_asked_for_the_hole(tab)
+      continue
+    }
+
+    expect tab.texts(css("#hole-{number} .bore")) == ["T"] and predicted(tab) != ""
+    expect listed(tab).first()
+      == if stays_on {
+        "Leave the 2 g trial weight in hole {number}"
+      } else {
+        "Remove the 2 g trial weight from hole {number}"
+      }
+  }
+}
