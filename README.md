@@ -24,9 +24,6 @@ whose pages are experimental, and it has only been tried in Chromium.
 3. **Should a weight that can't stay count as a change?** Today it doesn't, and nor does the trial
    weight. The list still has those steps, so it can have more than three, and even "No changes" can
    have some. Someone who read only that title would skip them. The alternative is to count them.
-4. **Should the trial's hole have to be chosen?** Today a new job starts at hole 1 and "Comes off",
-   and stays there even if hole 1 is then blocked. If that's overlooked, all the advice is turned
-   round the rotor. The alternative is to give no advice until both have been set.
 
 ## Using it
 
@@ -35,7 +32,8 @@ The first visit shows an example. **New job** clears it.
 1. Set the number of holes, the unit and the limit that counts as balanced. Say whether the meter's
    angles run with the hole numbers or against them. The page can't tell, and the wrong choice
    mirrors its advice. **Edit tray** says which weights you have.
-2. Enter the **first run**, and then the **trial run**. Say whether the trial weight stays on.
+2. Enter the **first run**, and then the **trial run**. There's no advice until you've chosen the
+   trial's hole. Say whether its weight stays on, which in a new job it doesn't.
 3. Drag weights from the tray into holes, or click a weight and then a hole. The holes where it would
    help turn green. Drag one off the rotor to return it, and use **Block** on a hole that can't be used.
 4. Or pick a **suggestion** of one, two or three weights. It can be printed for the rig.
@@ -57,8 +55,9 @@ that work in place of making its next change, and says so.
 | A suggestion uses only the tray's weights, counting those that have gone from it onto the rotor. | Proved |
 | A hole has at most one weight, and a blocked hole has none. | By the type of a hole. That a suggestion leaves the same holes blocked is proved. |
 | A suggestion has the trial weight in its hole if it stays on, and nowhere if it comes off. Its figure is the prediction for that very arrangement. | Proved. The prediction's arithmetic is only tested. |
-| There's no prediction or suggestion until both runs are in, and the trial has changed the size by 25% or the angle by 15°. | Proved |
+| There's no prediction or suggestion until both runs are in, the trial's hole is chosen, and the trial has changed the size by 25% or the angle by 15°. | Proved |
 | The drawing never has more weights of a size than there are. | Proved, and checked when a saved job is read |
+| A new job has no trial hole, and the drawing has no trial weight until it has one. | Proved. That only your choice gives it one, and that the "T" follows it, is only tested. |
 | Moving a piece, moving or switching the trial weight, and counting the tray change nothing else. The one exception is a weight in the hole that the trial weight takes, which goes back to the tray. | Proved |
 | The first suggestion has the last run's weights, less any that can't stay. One can't if its hole is now blocked or has the trial weight, or if there are too few of its size. One that's still on the drawing always stays. | Proved |
 | Each later suggestion is at most three changes from the first. It has more changes than the one before, and is predicted to leave less vibration. | Proved. That its title's count is exact, and not just no lower, is only tested, and only while no size has run short. |
@@ -67,8 +66,8 @@ that work in place of making its next change, and says so.
 | Doing the listed steps in order, and skipping any that's done already, ends at the suggestion. That holds from the last run's weights and from the drawing's, and no step puts a second weight in a hole. | Proved |
 | No step is listed twice, or removes a weight that's neither on the drawing nor was on at the last run. Removals come first. | Proved |
 | A new job keeps the number of holes, the meter's direction, the unit and the limit, and forgets every run. The tray gets back the rotor's weights, unless they left with it. | Proved |
-| Another number of holes keeps "Stays on", the meter's settings and the stock of weights. It drops the check runs, and the trial's reading if its hole is gone. | Proved |
-| **Enter another trial** drops the old trial's reading, its mass and the check runs. | Proved |
+| Another number of holes keeps "Stays on", the meter's settings and the stock of weights. It drops the check runs, and if the trial's hole is gone, it drops the trial's reading and leaves no hole chosen. | Proved |
+| **Enter another trial** drops the old trial's reading, its mass and the check runs, and keeps its hole. | Proved |
 
 The proofs are about the functions in the rules' files, for calls that don't panic. They stop at the
 page's state and views, so that each button calls the right one, and that its answer is drawn, is

@@ -60,6 +60,7 @@ pub fn suggest(job: Job) -> List<Suggestion> {
 
 pub spec fn has_clear_trial(job: Job) -> Bool {
   job.trial_mass is not none
+    and job.rotor.trial_hole is not none
     and job.first.reading() is some(first)
     and job.second.reading() is some(second)
     and is_clear_change(first, second)

@@ -56,7 +56,7 @@ pub fn change(make_change: fn(edit Job) fails Refusal, typed_in: Typed? = none) 
 pub fn change_trial(make_change: fn(edit Rotor) fails Refusal) {
   before = copy @rotor
   if not change(job => make_change(edit job.rotor)) { return }
-  if @rotor.keeps_trial and before.holes[@rotor.trial_hole] is :weight(mass) {
+  if @rotor.holes.find(:trial) is some(hole) and before.holes[hole] is :weight(mass) {
     toasts.show("The trial weight needs that hole, so {grams(mass)} went back to the tray.")
   }
 }

@@ -131,6 +131,6 @@ test "a check run that's been typed isn't carried over to the next rotor" {
   tab.click("New job")
   tab.click("As drawn")
   for field in ["First run size", "First run angle", "Trial weight"] { tab.type(field, "2") }
-  for field in ["Trial run size", "Trial run angle"] { tab.type(field, "5") }
+  for field in ["In hole", "Trial run size", "Trial run angle"] { tab.type(field, "5") }
   expect tab.value("Check run size") == ""
 }

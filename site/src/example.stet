@@ -30,6 +30,7 @@ pub fn is_example(job: Job) -> Bool {
 fn example_rotor() -> Rotor {
   var rotor = Rotor(16)
   for (mass, count) in tray { rotor.stock(mass, count) }
+  rotor.move_trial(0)
   rotor.block(4)
   rotor.block(12)
   rotor

@@ -18,6 +18,10 @@ view MissingReading() {
       <h2>"Start with a first run"</h2>
       <p>"Run the rotor with no weights on, and enter the size and angle of its vibration."</p>
       <button on.click={Window.focus("first-size")}>"Enter the first run"</button>
+    } else if bench.job.trial_mass is not none and bench.rotor.trial_hole is none {
+      <h2>"The trial's hole is missing"</h2>
+      <p>"Say which hole the trial weight was in for its run. All the advice depends on that."</p>
+      <button on.click={Window.focus("trial-hole")}>"Choose the hole"</button>
     } else {
       <h2>"Now fit a trial weight"</h2>
       <p>

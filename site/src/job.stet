@@ -41,7 +41,7 @@ pub fn Job.last_measured(self) -> List<Slot> {
 
   if @checks.last() is some(check) { return check.holes }
   var holes = List.filled(@rotor.holes.size, Slot.empty)
-  holes[@rotor.trial_hole] = :trial
+  if @rotor.trial_hole is some(hole) { holes[hole] = :trial }
   holes
 }
 
@@ -68,11 +68,11 @@ pub fn Job.set_hole_count(edit self, count: HoleCount) {
   claim @rotor.keeps_trial == old @rotor.keeps_trial and identical(@rotor.kit, old @rotor.kit)
   claim @first == old @first and @trial_mass == old @trial_mass and @has_meter_of(old self)
 
-  // A trial's reading is never put down to another hole.
-  claim if old @rotor.trial_hole < count {
-    @rotor.trial_hole == old @rotor.trial_hole and @second == old @second
+  // A trial's reading is never put down to another hole, and no hole is chosen in place of its own.
+  claim if old @rotor.trial_hole is some(hole) and hole >= count {
+    @rotor.trial_hole is none and @second == Entry {}
   } else {
-    @second == Entry {}
+    @rotor.trial_hole == old @rotor.trial_hole and @second == old @second
   }
 
   // Nothing that was in the old ring's holes is taken to be in the new one's.
@@ -84,7 +84,10 @@ pub fn Job.set_hole_count(edit self, count: HoleCount) {
 
   if count == @rotor.holes.size { return }
   var rotor = @rotor.emptied(count)
-  if @rotor.trial_hole < count { rotor.move_trial(@rotor.trial_hole) } else { @second = Entry {} }
+  if @rotor.trial_hole is some(hole) {
+    if hole < count { rotor.move_trial(hole) } else { @second = Entry {} }
+  }
+
   rotor.keep_trial(@rotor.keeps_trial)
   self = Job { ..self, rotor, checks: [] }
 }
@@ -95,7 +98,7 @@ pub fn Job.start_over(edit self, leaves_weights: Bool) {
 
   // Nothing that was learned about the last rotor is used for this one.
   claim @first == Entry {} and @trial_mass is none and @second == Entry {} and @checks.is_empty()
-  claim @rotor.is_bare()
+  claim @rotor.is_bare() and @rotor.trial_hole is none and not @rotor.keeps_trial
 
   // The tray gets back the last rotor's weights, unless they left with it.
   claim every mass: Grams {

@@ -35,6 +35,7 @@ test "the next rotor is read with the same meter" {
   tab.type("First run size", "4")
   tab.type("First run angle", "0")
   tab.type("Trial weight", "2")
+  tab.type("In hole", "1")
   tab.type("Trial run size", "5")
   tab.type("Trial run angle", "36.9")
 

@@ -13,8 +13,8 @@ pub type Finding = incomplete | weak_trial | known(Response)
 
 // This is the only way to get a Response, and so a prediction or a suggestion.
 pub fn find_response(job: Job) -> Finding {
-  claim match (job.first.reading(), job.trial_mass, job.second.reading()) {
-    (some(first), some(_), some(second)) => if is_clear_change(first, second) {
+  claim match (job.first.reading(), job.trial_mass, job.rotor.trial_hole, job.second.reading()) {
+    (some(first), some(_), some(_), some(second)) => if is_clear_change(first, second) {
       result is :known(_)
     } else {
       result is :weak_trial
@@ -24,11 +24,12 @@ pub fn find_response(job: Job) -> Finding {
 
   first = job.first.reading() else return :incomplete
   trial_mass = job.trial_mass else return :incomplete
+  trial_hole = job.rotor.trial_hole else return :incomplete
   second = job.second.reading() else return :incomplete
   if not is_clear_change(first, second) { return :weak_trial }
 
   bare = first.vector(job.direction)
-  trial = unbalance(trial_mass, job.rotor.trial_hole, job.rotor.holes.size)
+  trial = unbalance(trial_mass, trial_hole, job.rotor.holes.size)
   per_gram = second.vector(job.direction).minus(bare).over(trial)
   var response = Response { per_gram, bare, trial_mass }
 

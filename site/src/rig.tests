@@ -72,14 +72,15 @@ test "the real rotor ends up as predicted" (
   var tray: List<Grams> = [0.5, 0.5, 1.0, 2.0, 2.0, 5.0]
   var rotor = Rotor(hole_count)
   for mass in tray { rotor.stock(mass, tray.count(other => other == mass)) }
-  rotor.move_trial(Int(trial_at) % hole_count)
+  trial_hole = Int(trial_at) % hole_count
+  rotor.move_trial(trial_hole)
   for hole in blocked[..min(blocked.size, 4)].map(hole => Int(hole) % hole_count) {
-    if hole != rotor.trial_hole and rotor.holes[hole] is :empty { rotor.block(hole) }
+    if hole != trial_hole and rotor.holes[hole] is :empty { rotor.block(hole) }
   }
 
   var holes = copy rotor.holes
   first = rig.meter(holes)
-  holes[rotor.trial_hole] = :trial
+  holes[trial_hole] = :trial
   rotor.keep_trial(stays_on)
   var job = Job { rotor, first, trial_mass, second: rig.meter(holes), direction: rig.direction }
 

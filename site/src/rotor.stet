@@ -19,13 +19,15 @@ pub Slot is Json
 pub type Refusal = hole_is_blocked | hole_is_taken | none_left | size_is_in_use | too_many_sizes
 
 // `kit` says how many weights there are of each mass, on the rotor and in the tray together.
+// `trial_hole` is none until someone has chosen it.
 pub type Rotor {
   pub readonly holes: List<Slot>,
   pub readonly kit: Map<Grams, Int>,
-  pub readonly trial_hole: Size,
+  pub readonly trial_hole: Size?,
   pub readonly keeps_trial: Bool,
 }
-  claim min_holes <= @holes.size <= max_holes and @trial_hole < @holes.size
+  claim min_holes <= @holes.size <= max_holes
+  claim if @trial_hole is some(hole) { hole < @holes.size }
   claim every _, count in @kit { count >= 0 }
   // The rotor never has more weights of a mass than there are.
   // allow(slow-guard): There are at most 48 holes.
@@ -51,7 +53,7 @@ pub fn Rotor.new(hole_count: HoleCount) -> Rotor {
   Rotor {
     holes: List.filled(hole_count, Slot.empty),
     kit: Map(),
-    trial_hole: 0,
+    trial_hole: none,
     keeps_trial: false,
   }
 }
@@ -59,7 +61,7 @@ pub fn Rotor.new(hole_count: HoleCount) -> Rotor {
 // An empty rotor whose tray has all of this one's weights.
 pub fn Rotor.emptied(self, hole_count: HoleCount) -> Rotor {
   claim result.holes.size == hole_count and identical(result.kit, @kit)
-  claim result.is_bare()
+  claim result.is_bare() and result.trial_hole is none and not result.keeps_trial
 
   Rotor { ..Rotor(hole_count), kit: @kit }
 }
@@ -129,15 +131,17 @@ pub fn Rotor.give_up(edit self, hole: Size) {
 // Says whether the trial weight stays on. If another weight has its hole, that goes back to the
 // tray.
 pub fn Rotor.keep_trial(edit self, stays_on: Bool) {
-  claim fails == (stays_on and old @holes[@trial_hole] is :blocked)
+  claim fails == (stays_on and old @trial_hole is some(hole) and (old @holes)[hole] is :blocked)
   claim if fails { identical(self, old self) } else { @keeps_trial == stays_on }
   claim @trial_hole == old @trial_hole and @has_only_moved_trial(old self)
 
-  if stays_on {
-    if @holes[@trial_hole] is :blocked { fail Refusal.hole_is_blocked }
-    @holes[@trial_hole] = :trial
-  } else if @keeps_trial {
-    @holes[@trial_hole] = :empty
+  if @trial_hole is some(hole) {
+    if stays_on {
+      if @holes[hole] is :blocked { fail Refusal.hole_is_blocked }
+      @holes[hole] = :trial
+    } else if @keeps_trial {
+      @holes[hole] = :empty
+    }
   }
 
   @keeps_trial = stays_on
@@ -153,7 +157,7 @@ pub fn Rotor.move_trial(edit self, hole: Size) {
 
   if @holes[hole] is :blocked { fail Refusal.hole_is_blocked }
   if @keeps_trial {
-    @holes[@trial_hole] = :empty
+    if @trial_hole is some(before) { @holes[before] = :empty }
     @holes[hole] = :trial
   }
 

@@ -30,6 +30,7 @@ test "a hole takes one weight, and a blocked hole takes none" {
 
 test "a trial weight that stays on has its hole to itself" {
   var rotor = small_rotor()
+  rotor.move_trial(0)
   rotor.fit(0, 1.0)
   rotor.keep_trial(true)
   expect rotor.holes[0] == :trial and rotor.in_tray(1.0) == 2

@@ -74,10 +74,12 @@ view TrialHole() {
   <label>
     "In hole"
     <select
+      id="trial-hole"
       disabled={@is_trial_settled}
       value={bench.rotor.trial_hole}
-      on.change={bench.change_trial(rotor => rotor.move_trial(value))}
+      on.change={if value is some(hole) { bench.change_trial(rotor => rotor.move_trial(hole)) }}
     >
+      <option value="" disabled>"Not chosen"</option>
       for hole, slot in bench.rotor.holes key hole {
         <option value="{hole}" disabled={slot is :blocked}>"{hole + 1}"</option>
       }

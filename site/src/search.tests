@@ -11,6 +11,7 @@ fn grams(mass: SmallMass) -> Grams { Grams.units(mass * mass * 25) }
 
 fn set_up(hole_count: HoleCount, steps: [Setup]) -> Rotor {
   var rotor = Rotor(hole_count)
+  rotor.move_trial(0)
   rotor.stock(grams(2), 2)
   rotor.stock(grams(3), 1)
   for step in steps {

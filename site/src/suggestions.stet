@@ -59,12 +59,11 @@ view Offer(offer: Suggestion) {
 
 view StepList() {
   <ol class="steps" aria-label="What to add or remove">
-    if bench.rotor.keeps_trial and not plan.to_do.any(step => step.piece is :trial) {
+    if bench.rotor.holes.find(:trial) is some(hole)
+        and not plan.to_do.any(step => step.piece is :trial) {
       <li>
         <Piece class="token" slot={:trial}/>
-        <span class="words">
-          "Leave {name(:trial, bench.job)} in hole {bench.rotor.trial_hole + 1}"
-        </span>
+        <span class="words">"Leave {name(:trial, bench.job)} in hole {hole + 1}"</span>
       </li>
     }
     for step in plan.to_do key (step.hole, instruction(step, bench.job)) { <StepRow step={step}/> }

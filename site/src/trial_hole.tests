@@ -56,6 +56,16 @@ test "a trial weight that stays on is nowhere until its hole is chosen, or once 
   expect tab.value("In hole") == "" and tab.count(css(".seated")) == 0
 }
 
+test "a job from before the hole could be unchosen keeps its hole, even hole 1" {
+  rotor = `{"holes":["empty","empty","empty"],"kit":[],"trial_hole":0,"keeps_trial":false}`
+  tab = open_tab("/")
+  tab.store(:unsent, "job", `{"rotor":` + rotor + `}`)
+  tab.reload()
+  enter_runs(tab)
+  expect tab.count(css(".hole")) == 3
+  expect listed(tab) == ["Remove the 2 g trial weight from hole 1"]
+}
+
 type Few = Int where 3 <= it <= 6
 
 type Act =
@@ -108,7 +118,7 @@ test "whatever is done, the page only ever uses the hole that was chosen" (acts:
       :reload => tab.reload()
     }
 
-    enter_runs(tab)
+    if tab.value("Trial run size") == "" { enter_runs(tab) }
     expect tab.count(css(".seated")) == if stays_on and chosen is not none { 1 } else { 0 }
     number = chosen else {
       expect_to_be_asked_for_the_hole(tab)
