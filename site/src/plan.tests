@@ -25,3 +25,76 @@ test "a pick outlasts a reload, so the check run is recorded with its weights" {
   tab.reload()
   expect listed(tab) == ["Add 0.5 g to hole 14"]
 }
+
+fn is_on_one(tab: BrowserTab) -> Bool {
+  expect tab.texts(css(".offer b")).any(title => title.starts_with("1 "))
+  tab.texts(css(`[aria-selected="true"] b`))[0].starts_with("1 ")
+}
+
+// What may be done after a pick.
+table Sequel     | keeps_pick: Bool {
+  nothing        | true
+  fit            | true
+  set_limit      | true
+  weigh_trial    | true
+  switch_trial   | true
+  undo_limit     | true
+  undo_reading   | false
+  retype_first   | false
+  retype_second  | false
+  type_and_undo  | false
+  check          | false
+  check_and_drop | false
+  new_and_undo   | false
+}
+
+fn record_check(tab: BrowserTab) {
+  tab.type("Check run size", "2.7")
+  tab.type("Check run angle", "90")
+  tab.press("enter")
+  tab.click("As suggested")
+}
+
+test "a pick lasts until a run changes, and no reload, tab or later visit alters the advice" {
+  set_time_limit(120s)
+  sequel = Sequel.all[each(0..Sequel.all.size)]
+  tab = open_tab("/")
+  tab.type("First run size", "6.9")
+  tab.type("Limit", "0.1")
+  pick_offer(tab, "1 weight")
+  match sequel {
+    :nothing => {}
+    :fit => tab.click("Fit on the drawing")
+    :set_limit => tab.type("Limit", "0.2")
+    :weigh_trial => tab.type("Trial weight", "2.6")
+    :switch_trial => tab.click("Stays on")
+    :undo_limit => {
+      tab.click("Undo")
+      expect tab.value("Limit") == "0.5"
+    }
+    :undo_reading => for _ in 0..2 { tab.click("Undo") }
+    :retype_first => for angle in ["63", "62"] { tab.type("First run angle", angle) }
+    :retype_second => for size in ["8.3", "8.2"] { tab.type("Trial run size", size) }
+    :type_and_undo => {
+      tab.type("Trial run angle", "30")
+      tab.click("Undo")
+    }
+    :check => record_check(tab)
+    :check_and_drop => {
+      record_check(tab)
+      tab.click("Discard check run 1")
+    }
+    :new_and_undo => {
+      tab.click("New job")
+      tab.click("As drawn")
+      tab.click("Undo")
+    }
+  }
+
+  expect is_on_one(tab) == sequel.keeps_pick
+  advice = tab.texts(css(".advice"))
+  tab.reload()
+  expect tab.texts(css(".advice")) == advice
+  tab.close()
+  expect open_tab("/").texts(css(".advice")) == advice
+}
