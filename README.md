@@ -44,7 +44,10 @@ The first visit shows an example. **New job** clears it.
 The arrow keys go round the holes, Enter picks up and puts down, Delete empties a hole, Escape lets
 go, and Ctrl+Z undoes, except in a text field.
 
-A reload forgets Undo, which suggestion was picked, and a check run that's typed but not recorded. If
+The suggestion that you pick is saved, until a reading or the check runs change, or you start a new
+job. Picking isn't a step of Undo.
+
+A reload forgets Undo, and a check run that's typed but not recorded. If
 the saved job can't be read, the page shows the example. A tab that has missed another's work shows
 that work in place of making its next change, and says so.
 
@@ -62,6 +65,7 @@ that work in place of making its next change, and says so.
 | The first suggestion has the last run's weights, less any that can't stay. One can't if its hole is now blocked or has the trial weight, or if there are too few of its size. One that's still on the drawing always stays. | Proved |
 | Each later suggestion is at most three changes from the first. It has more changes than the one before, and is predicted to leave less vibration. | Proved. That its title's count is exact, and not just no lower, is only tested, and only while no size has run short. |
 | What's shown is one of those suggestions, and there's one whenever the trial was clear. Until you pick, it meets the limit if any of them does, with the fewest changes among them. If none does, it's the last on offer. | Proved. The meter's rounding, which says what meets the limit, is only tested. |
+| A pick only applies to the readings and check runs that it was made for. | Proved. That it's saved, and stays forgotten if those come back, is only tested. |
 | A suggestion is only left out if one with fewer changes shows the same figure, or if it changes nothing and doesn't meet the limit. | Proved, with the same exception |
 | Doing the listed steps in order, and skipping any that's done already, ends at the suggestion. That holds from the last run's weights and from the drawing's, and no step puts a second weight in a hole. | Proved |
 | No step is listed twice, or removes a weight that's neither on the drawing nor was on at the last run. Removals come first. | Proved |
@@ -117,9 +121,9 @@ It's all in site/src.
 
 | | |
 |-|-|
-| The rules, with no vars or views | rotor, reading, job, response, search, advice, offers, steps, placing |
+| The rules, with no vars or views | rotor, reading, job, response, search, advice, offers, pick, steps, placing |
 | Words and geometry | vector, numerals, figures, layout, plot, example |
-| The state | bench (the job and Undo), hand and carry (the held piece), plan (the chosen suggestion) |
+| The state | bench (the job, the pick and Undo), hand and carry (the held piece), plan (the chosen suggestion) |
 | The views | app, and the rest |
 
 Of Stet's own parts it uses the look, icons, tabs, dialog, toasts, tooltips, shortcuts, data_table,

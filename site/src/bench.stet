@@ -5,6 +5,7 @@ import widgets/toasts
 import ./example { example_job }
 import ./figures { Meter, grams }
 import ./job { Job }
+import ./pick { Pick }
 import ./response { Response, find_response }
 import ./rotor { Refusal, Rotor, max_sizes }
 
@@ -24,9 +25,12 @@ live store = storage.slot("job", example_job(), area: :unsent, on.outside_change
 // Earlier versions of the page saved the job here. It's only read.
 live earlier_store = storage.slot("job", example_job())
 
+live pick_store = storage.slot<Pick?>("pick", none, area: :unsent)
+
 live has_saved = @store.found is not none or @store.is_unreadable
 
 pub live job = if @has_saved { @store.value } else { @earlier_store.value }
+pub live picked: Size? = @pick_store.value?.changes_for(@job)
 pub live rotor = @job.rotor
 pub live meter = Meter(@job)
 pub live finding = find_response(@job)
@@ -46,7 +50,7 @@ pub fn change(make_change: fn(edit Job) fails Refusal, typed_in: Typed? = none) 
   if next != @job {
     if typed_in is none or typed_in != @last_typed { @history.record(@job) }
     @last_typed = typed_in
-    @store.set(next)
+    save(next)
   }
 
   true
@@ -65,26 +69,37 @@ pub fn start_over(leaves_weights: Bool) {
   if change(job => job.start_over(leaves_weights)) { @form_edition += 1 }
 }
 
+pub fn pick(changes: Size) {
+  if not catch_up() { @pick_store.set(Pick(changes, @job)) }
+}
+
 pub fn undo() {
   if catch_up() { return }
   @last_typed = none
   var restored = copy @job
-  if @history.undo(edit restored) { @store.set(restored) }
+  if @history.undo(edit restored) { save(restored) }
 }
 
 pub fn redo() {
   if catch_up() { return }
   @last_typed = none
   var restored = copy @job
-  if @history.redo(edit restored) { @store.set(restored) }
+  if @history.redo(edit restored) { save(restored) }
+}
+
+// A pick is dropped as soon as the runs change, so that it doesn't come back if they do.
+fn save(next: Job) {
+  if @pick_store.value is some(made) and made.changes_for(next) is none { @pick_store.set(none) }
+  @store.set(next)
 }
 
 // A tab that was frozen may have missed another's saves. This returns true if it had, since
 // whatever was just asked for was then meant for an older job.
 fn catch_up() -> Bool {
-  shown = copy @job
+  shown = copy (@job, @picked)
   @store.read_again()
-  if @job == shown { return false }
+  @pick_store.read_again()
+  if (@job, @picked) == shown { return false }
   toasts.show("Another tab has changed the job. Look it over, and try again.")
   @form_edition += 1
   true

@@ -7,7 +7,7 @@ import ./reading { Reading }
 
 with test_tabs
 
-type Act = place | fit | weigh_trial | move_trial | set_limit | set_holes | undo | redo
+type Act = place | fit | weigh_trial | move_trial | set_limit | set_holes | undo | redo | pick
 
 test "a tab that missed another's work shows it, and doesn't save over it" {
   set_time_limit(120s)
@@ -29,9 +29,10 @@ test "a tab that missed another's work shows it, and doesn't save over it" {
     :set_holes => tab.type("Holes", "6")
     :undo => tab.click("Undo")
     :redo => tab.click("Redo")
+    :pick => tab.click(css(".offer b", text: "1 weight"))
   }
 
-  expect tab.stored(:unsent, "job") == json.encode(newer)
+  expect tab.stored(:unsent, "job") == json.encode(newer) and tab.stored(:unsent, "pick") is none
   expect tab.is_visible("Another tab has changed the job. Look it over, and try again.")
   expect tab.is_visible("Hole 7, blocked") and not tab.has_text(css("body"), "Undo brings")
   expect ["Trial weight", "In hole", "Limit", "Holes"].map(field => tab.value(field))

@@ -4,26 +4,15 @@ import ./bench
 import ./offers { choose, worth_offering }
 import ./steps { Step, steps_to }
 
-// It's known by its number of changes.
-var picked: Size? = none
-
 pub live suggestions = suggest(bench.job)
 pub live choices = worth_offering(@suggestions, bench.meter)
-pub live chosen = choose(@choices, @picked, bench.meter)
+pub live chosen = choose(@choices, bench.picked, bench.meter)
 pub live differs_from_drawing = @chosen is some(offer) and offer.rotor != bench.rotor
 
 pub live to_do: List<Step> = match @chosen {
   some(offer) => steps_to(offer.rotor.holes, bench.job.last_measured(), bench.rotor.holes)
   none => []
 }
-
-task forget_pick_after_a_run {
-  restart on bench.job.first, bench.job.second, bench.job.checks
-
-  @picked = none
-}
-
-pub fn pick(changes: Size) { @picked = changes }
 
 // Returns whether it was drawn.
 pub fn draw_chosen() -> ignorable Bool {

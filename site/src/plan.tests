@@ -1,5 +1,10 @@
+import json
 import test_tabs { BrowserTab, css, open_tab }
 import ./browsing { listed }
+import ./example { example_job }
+import ./job { Job }
+import ./pick { Pick }
+import ./reading { Entry }
 
 with test_tabs
 
@@ -97,4 +102,36 @@ test "a pick lasts until a run changes, and no reload, tab or later visit alters
   expect tab.texts(css(".advice")) == advice
   tab.close()
   expect open_tab("/").texts(css(".advice")) == advice
+}
+
+test "picking is no step of Undo, in its own tab or another" {
+  (tab, other) = (open_tab("/"), open_tab("/"))
+  pick_offer(tab, "3 weights")
+  expect tab.is_disabled("Undo")
+
+  tab.type("Limit", "0.6")
+  pick_offer(other, "1 weight")
+  expect is_on_one(tab)
+  tab.click("Undo")
+  pick_offer(tab, "2 weights")
+  tab.click("Redo")
+  expect tab.value("Limit") == "0.6" and not is_on_one(other)
+}
+
+test "a tab that missed another's pick doesn't record a check run by its own" {
+  tab = open_tab("/")
+  tab.store(:unsent, "pick", json.encode(Pick(1, example_job())), is_heard: false)
+  record_check(tab)
+  expect tab.is_visible("Another tab has changed the job. Look it over, and try again.")
+  expect tab.count(css(".checks li")) == 0 and is_on_one(tab)
+}
+
+// A test can't kill the browser, so this plays the saves coming back one at a time.
+test "after a crash, a pick waits for the runs that it was made for" {
+  tab = open_tab("/")
+  job = Job { ..example_job(), first: Entry { size: 6.9, angle: 62.0 } }
+  tab.store(:unsent, "pick", json.encode(Pick(1, job)))
+  expect not is_on_one(tab)
+  tab.store(:unsent, "job", json.encode(job))
+  expect is_on_one(tab)
 }
