@@ -1,8 +1,13 @@
 // If three changes can meet the limit, the page has to offer some that do.
 import test_tabs { BrowserTab, css, open_tab }
+import ./advice { suggest }
 import ./browsing { listed, open_job }
-import ./fixtures { simple_job }
+import ./figures { Meter }
+import ./fixtures { response_of, simple_job }
 import ./job { Job }
+import ./offers { choose, worth_offering }
+import ./reading { Amplitude, Degrees, Entry, Reading }
+import ./rotor { Grams, Rotor, Slot }
 
 fn figures(tab: BrowserTab) -> List<Text> { tab.texts(css(".offer span")) }
 
@@ -53,4 +58,102 @@ test "after a check run, a weight is swapped if that meets the limit" with test_
   tab.type("Limit", "0.05")
   expect figures(tab) == ["0.24 mm/s", "0.07 mm/s", "0.01 mm/s"] and selected(tab) == ["3 changes"]
   expect listed(tab) == ["Remove 2 g from hole 12", "Add 1 g to hole 3", "Add 3 g to hole 12"]
+}
+
+// `moved` is the mass in grams that has to be taken off or put on.
+data Arrangement { holes: List<Slot>, changes: Int = 0, moved: F64 = 0.0 }
+
+// The plain version, which puts everything in each hole in turn. It knows nothing of the search.
+fn arrangements_from(start: Rotor) -> List<Arrangement> {
+  contents = [Slot.empty].list() + start.sizes().map(mass => Slot.weight(mass))
+  var all = [Arrangement { holes: start.holes }].list()
+  for hole, was in start.holes {
+    if was is :blocked | :trial { continue }
+    for before in all.filter(it => it.changes < 3) {
+      for slot in contents.filter(it => it != was) {
+        var next = before
+        next.holes[hole] = slot
+        for piece in [was, slot] {
+          :weight(mass) = piece else continue
+          next.changes += 1
+          next.moved += F64(mass.units) / 100.0
+        }
+
+        if next.changes <= 3 { all.push(next) }
+      }
+    }
+  }
+
+  all.filter(
+    it => start.kit.all((mass, count) => it.holes.count(slot => slot == :weight(mass)) <= count)
+  )
+}
+
+fn expect_limit_to_be_met(job: Job, arrangements: [Arrangement]) {
+  (meter, response) = (Meter(job), response_of(job))
+  (usual, suggestions) = (suggest(Job { ..job, limit: none }), suggest(job))
+  enough = arrangements.filter(it => meter.is_within_limit(response.predict(it.holes)))
+  shown = choose(worth_offering(suggestions, meter), none, meter) else panic("there's no advice")
+  expect meter.is_within_limit(shown.vibration) == not enough.is_empty()
+  if enough.is_empty() or usual.any(it => meter.is_within_limit(it.vibration)) {
+    expect suggestions == usual
+    return
+  }
+
+  expect suggestions == usual.filter(it => it.changes < shown.changes) + [shown]
+  costs = enough.map(it => response.correction(it.holes).size() + 0.03 * it.moved)
+  at = enough.find_where(it => it.holes == shown.rotor.holes) else panic("it can't be built")
+  expect shown.changes == enough[at].changes and costs.all(cost => costs[at] <= cost + 1e-6)
+}
+
+type FewHoles = Int where 4 <= it <= 9
+type Kind = Int where 0 <= it <= 4
+type Count = Int where 0 <= it <= 3
+type Setup = stock(Kind, Count) | fit(u8, Kind) | block(u8) | switch_trial | check(u8, u8)
+type Setups = List<Setup> where it.size <= 8
+
+const masses: List<Grams> = [0.25, 1.0, 3.0, 5.0, 12.0]
+
+// Angles are multiples of 15°, so that figures often land right on the edge of the limit.
+fn degrees(number: u8) -> Degrees { Degrees.units(Int(number % 24) * 150) }
+
+fn set_up(hole_count: FewHoles, trial_angle: u8, steps: [Setup]) -> Job {
+  var job = Job { ..simple_job(), rotor: Rotor(hole_count) }
+  job.second = Entry { size: 1.0, angle: degrees(trial_angle) }
+  job.rotor.move_trial(1)
+  for mass in masses { job.rotor.stock(mass, 1) }
+  for step in steps {
+    _ = match step {
+      :stock(kind, count) => job.rotor.stock(masses[kind], count)
+      :fit(hole, kind) => job.rotor.fit(Int(hole) % hole_count, masses[kind])
+      :block(hole) => job.rotor.block(Int(hole) % hole_count)
+      :switch_trial => job.rotor.keep_trial(not job.rotor.keeps_trial)
+      :check(size, angle) =>
+        job.add_check(Reading { size: Amplitude.units(Int(size) * 30), angle: degrees(angle) })
+    } catch _ {
+      continue
+    }
+  }
+
+  job
+}
+
+test "the best arrangement that meets the limit is offered, if the usual ones don't" (
+  hole_count: FewHoles,
+  trial_angle: u8,
+  steps: Setups,
+) {
+  set_time_limit(120s)
+  job = set_up(hole_count, trial_angle, steps)
+  arrangements = arrangements_from(suggest(job)[0].rotor)
+  response = response_of(job)
+  sizes = arrangements.map(it => response.predict(it.holes).size()).sorted()
+
+  // The limits are just to either side of the closest few.
+  for size in sizes[..min(sizes.size, 3)] {
+    for hundredths in [(size * 100.0).floor(), (size * 100.0).ceil()] {
+      limit = Amplitude.units(hundredths.to_int_clamped(0, 99_999) * 10)
+      expect_limit_to_be_met(Job { ..job, limit }, arrangements)
+    }
+  }
 }
