@@ -14,14 +14,10 @@ whose pages are experimental, and it has only been tried in Chromium.
 
 ## Questions for the owner
 
-1. **Should meeting the limit come before using light weights?** Today it doesn't, so the page can
-   say "Add other sizes to the tray" when the tray would do. With the example's rotor, a trial run of
-   7 at 220° and a limit of 0.2, it offers 0.22, though three of the tray's weights would leave 0.06.
-   The alternative is to advise those, though heavier weights make a prediction less sure.
-2. **What's the smallest change that your meter can be trusted to show?** Today a trial is judged
+1. **What's the smallest change that your meter can be trusted to show?** Today a trial is judged
    only in proportion, so 0.004 to 0.005 counts as clear, though it may be all rounding. The
    alternative is to ask for a least change in the meter's own unit too.
-3. **Should a weight that can't stay count as a change?** Today it doesn't, and nor does the trial
+2. **Should a weight that can't stay count as a change?** Today it doesn't, and nor does the trial
    weight. The list still has those steps, so it can have more than three, and even "No changes" can
    have some. Someone who read only that title would skip them. The alternative is to count them.
 
@@ -63,7 +59,7 @@ that work in place of making its next change, and says so.
 | A new job has no trial hole, and the drawing has no trial weight until it has one. | Proved. That only your choice gives it one, and that the "T" follows it, is only tested. |
 | Moving a piece, moving or switching the trial weight, and counting the tray change nothing else. The one exception is a weight in the hole that the trial weight takes, which goes back to the tray. | Proved |
 | The first suggestion has the last run's weights, less any that can't stay. One can't if its hole is now blocked or has the trial weight, or if there are too few of its size. One that's still on the drawing always stays. | Proved |
-| Each later suggestion is at most three changes from the first. It has more changes than the one before, and is predicted to leave less vibration. | Proved. That its title's count is exact, and not just no lower, is only tested, and only while no size has run short. |
+| Each later suggestion is at most three changes from the first. It has more changes than the one before, and is predicted to leave less vibration. | Proved, though for one that's offered to meet the limit, the lower vibration is checked on every call. That its title's count is exact, and not just no lower, is only tested, and only while no size has run short. |
 | What's shown is one of those suggestions, and there's one whenever the trial was clear. Until you pick, it meets the limit if any of them does, with the fewest changes among them. If none does, it's the last on offer. | Proved. The meter's rounding, which says what meets the limit, is only tested. |
 | A pick only applies to the readings and check runs that it was made for. | Proved. That it's saved, and stays forgotten if those come back, is only tested. |
 | A suggestion is only left out if one with fewer changes shows the same figure, or if it changes nothing and doesn't meet the limit. | Proved, with the same exception |
@@ -88,6 +84,9 @@ These are only tested:
   rotor's own flaw shifts.
 - **That the search finds the best moves.** It's compared with trying every order of moves on up to
   7 holes, and every set of moves on up to 48, including a tray of 10 sizes.
+- **That a suggestion meets the limit whenever three changes can,** and so that the page only asks
+  for other sizes when none can. The advice is compared with every arrangement on up to 12 holes, and
+  the search with every set of moves on 48.
 - **That the trial's mass and hole can't be edited while there's a check run.** The form's fields are
   disabled, and nothing else stops it.
 - **That a size which was measured is never rounded,** where it's shown or held against the limit.
@@ -105,9 +104,11 @@ These are only tested:
   borrowed it from there and it stays on, lower that count.
 - **"Barely changed"** means by less than 25% in size and less than 15° in angle.
 - **"Best"** means the least unbalance left, plus 3% of the mass that's moved. So light weights win
-  over heavy ones that pull against each other, even if those are a little closer on paper. The page
-  starts on the suggestion with the fewest weights that meets the limit, which is judged by the
-  figure as it's shown. That has at least as many decimals as any size that was typed.
+  over heavy ones that pull against each other, even if those are a little closer on paper. But if
+  none of those suggestions meets the limit, and some arrangement within three changes does, the best
+  that does is offered, in place of any with as many changes or more.
+- **The page starts on** the suggestion with the fewest weights that meets the limit, which is judged
+  by the figure as it's shown. That has at least as many decimals as any size that was typed.
 - **Trying weights on the drawing doesn't change the suggestions,** unless a size has run short since
   the last run. Then the drawing says which of those weights is gone.
 - **The rotor is taken to be linear,** with every run at one speed and every hole at one radius. A

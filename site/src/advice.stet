@@ -1,9 +1,10 @@
 // Turns a job into suggestions. The brief's rules for them are the claims on `suggest`.
+import ./figures { Meter }
 import ./job { Job }
 import ./reading { is_clear_change }
 import ./response { Response, find_response }
 import ./rotor { Rotor, Slot }
-import ./search { Move, best_moves }
+import ./search { Move, best_moves, best_moves_that_suffice }
 import ./vector { Vector }
 
 pub const most_changes = 3
@@ -38,24 +39,17 @@ pub fn suggest(job: Job) -> List<Suggestion> {
   claim has_rising_changes(result)
 
   // Following a suggestion is never expected to make things worse.
-  claim every i in 1..result.size { result[i].vibration.size() < result[i - 1].vibration.size() }
+  claim has_falling_vibration(result)
 
   :known(response) = find_response(job) else return []
   start = starting_point(job)
-  wanted = response.correction(start.holes)
-  var suggestions: List<Suggestion> = [make_moves(start, [], response)]
-  for most in 1..=most_changes {
-    invariant suggestions.size > 0 and suggestions[0].changes == 0
-    invariant identical(suggestions[0].rotor, start)
+  suggestions = best_for_each_count(start, response)
 
-    next = make_moves(start, best_moves(start, wanted, most), response)
-    last = suggestions[suggestions.size - 1]
-    if next.changes > last.changes and next.vibration.size() < last.vibration.size() {
-      suggestions.push(next)
-    }
-  }
-
-  suggestions
+  // Light weights are only preferred while that doesn't cost meeting the limit.
+  meter = Meter(job)
+  if suggestions.any(it => meter.is_within_limit(it.vibration)) { return suggestions }
+  enough = best_within_limit(start, response, meter) else return suggestions
+  ending_with(enough, suggestions)
 }
 
 pub spec fn has_clear_trial(job: Job) -> Bool {
@@ -70,6 +64,19 @@ pub spec fn has_rising_changes(suggestions: [Suggestion]) -> Bool {
   every later in 0..suggestions.size {
     every earlier in 0..later { suggestions[earlier].changes < suggestions[later].changes }
   }
+}
+
+spec fn has_falling_vibration(suggestions: [Suggestion]) -> Bool {
+  every i in 1..suggestions.size {
+    suggestions[i].vibration.size() < suggestions[i - 1].vibration.size()
+  }
+}
+
+// Whether it's at most three changes from `start`, and has the prediction for its own weights.
+spec fn goes_on_from(suggestion: Suggestion, start: Rotor, response: Response) -> Bool {
+  is_same_rotor(suggestion.rotor, start)
+    and changes_between(start.holes, suggestion.rotor.holes) <= suggestion.changes <= 3
+    and identical(suggestion.vibration, response.predict(suggestion.rotor.holes))
 }
 
 // The brief's rules, for an arrangement of weights that's suggested while the drawing shows `now`.
@@ -140,6 +147,61 @@ fn starting_point(job: Job) -> Rotor {
   }
 
   rotor
+}
+
+// The best arrangement with no changes, then with up to one, and so on. It ignores the limit.
+fn best_for_each_count(start: Rotor, response: Response) -> List<Suggestion> {
+  claim result.size > 0 and result[0].changes == 0 and identical(result[0].rotor, start)
+  claim every suggestion in result { goes_on_from(suggestion, start, response) }
+  claim has_rising_changes(result) and has_falling_vibration(result)
+
+  wanted = response.correction(start.holes)
+  var suggestions: List<Suggestion> = [make_moves(start, [], response)]
+  for most in 1..=most_changes {
+    invariant suggestions.size > 0 and suggestions[0].changes == 0
+    invariant identical(suggestions[0].rotor, start)
+
+    next = make_moves(start, best_moves(start, wanted, most), response)
+    last = suggestions[suggestions.size - 1]
+    if next.changes > last.changes and next.vibration.size() < last.vibration.size() {
+      suggestions.push(next)
+    }
+  }
+
+  suggestions
+}
+
+// The best of the arrangements that meet the limit, for a rotor that doesn't as it is.
+fn best_within_limit(start: Rotor, response: Response, meter: Meter) -> Suggestion? {
+  claim if result is some(best) { best.changes > 0 and goes_on_from(best, start, response) }
+
+  moves = best_moves_that_suffice(
+    start,
+    response.correction(start.holes),
+    most_changes,
+    (try meter.edge_of_limit()) / response.per_gram.size(),
+    tried => meter.is_within_limit(make_moves(start, tried, response).vibration),
+  )
+
+  if moves.is_empty() { none } else { make_moves(start, moves, response) }
+}
+
+// Puts one that meets the limit after those that don't, in place of any with as many changes or
+// more.
+fn ending_with(enough: Suggestion, over: [Suggestion]) -> List<Suggestion> {
+  proved require over.size > 0 and over[0].changes < enough.changes
+  proved require has_rising_changes(over) and has_falling_vibration(over)
+  claim result.size > 1 and identical(result[result.size - 1], enough)
+  claim every i in 0..result.size - 1 { i < over.size and identical(result[i], over[i]) }
+  claim every i in result.size - 1..over.size { over[i].changes >= enough.changes }
+  claim has_rising_changes(result) and has_falling_vibration(result)
+
+  kept = over.find_where(it => it.changes >= enough.changes) else over.size
+  if not (enough.vibration.size() < over[kept - 1].vibration.size()) {
+    panic("a vibration met the limit, and a smaller one didn't")
+  }
+
+  over[..kept] + [enough]
 }
 
 fn make_moves(start: Rotor, moves: [Move], response: Response) -> Suggestion {

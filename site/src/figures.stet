@@ -80,6 +80,9 @@ pub fn Meter.is_within_limit(self, vibration: Vector) -> Bool {
   @limit is some(limit) and @rounded(vibration) <= in_units(limit) + 1e-9
 }
 
+// Anything larger than this shows as over the limit. It's none if there's no limit.
+pub fn Meter.edge_of_limit(self) -> F64? { in_units(try @limit) + 0.5 / 10.0.pow(F64(@places)) }
+
 // Whether the two sizes are too close for the meter to tell apart.
 pub fn Meter.shows_same(self, a: Vector, b: Vector) -> Bool {
   claim if result { @is_within_limit(a) == @is_within_limit(b) }

@@ -60,6 +60,34 @@ test "after a check run, a weight is swapped if that meets the limit" with test_
   expect listed(tab) == ["Remove 2 g from hole 12", "Add 1 g to hole 3", "Add 3 g to hole 12"]
 }
 
+// Opposite each other, these two act as 2.5 g. That's too little gain for so much mass, unless it
+// meets the limit.
+fn heavy_job() -> Job {
+  var job = simple_job()
+  for mass in job.rotor.sizes() { job.rotor.drop_size(mass) }
+  job.rotor.stock(50.0, 1)
+  job.rotor.stock(52.5, 1)
+  job
+}
+
+test "it only says that nothing in the tray would help if nothing meets the limit" with test_tabs {
+  tab = open_job(Job { ..heavy_job(), limit: 0.24 })
+  expect selected(tab) == ["No weights"] and tab.has_text(css("#outcome"), "Nothing in the tray")
+  tab.type("Limit", "0.25")
+  expect listed(tab)[1..] == ["Add 50 g to hole 1", "Add 52.5 g to hole 7"]
+  expect tab.has_text(css("#outcome"), "within the limit.")
+}
+
+// A gram adds 1.25, so the pair leaves 0.875, and the last bit of the arithmetic says how it shows.
+test "a figure that's half way between two is judged as it's shown" {
+  var job = Job { ..heavy_job(), limit: each(Amplitude(0.87), Amplitude(0.88)) }
+  trial_hole = each(0..12)
+  job.rotor.move_trial(trial_hole)
+  job.first = Entry { size: 4.0, angle: degrees(u8(each(0..4))) }
+  job.second = Entry { ..job.first, size: 1.5 }
+  expect_limit_to_be_met(job, arrangements_from(job.rotor))
+}
+
 // `moved` is the mass in grams that has to be taken off or put on.
 data Arrangement { holes: List<Slot>, changes: Int = 0, moved: F64 = 0.0 }
 

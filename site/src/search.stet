@@ -12,14 +12,16 @@ pub type Move = remove(hole: Size) | add(hole: Size, mass: Grams)
 
 data Bin { mass: Grams, count: Int }
 
-// `bins` is heaviest first. It and `in_holes` are as they'd be after the moves in `path`.
+// `bins` is heaviest first. It and `in_holes` are as they'd be after the moves in `path`. An answer
+// may leave up to `most_left` grams of unbalance.
 data Search {
   directions: List<Vector>,
   in_holes: List<Occupant>,
   bins: List<Bin>,
   path: List<Move> = [],
   best: List<Move> = [],
-  best_cost: F64,
+  best_cost: F64 = F64.infinity(),
+  most_left: F64,
 }
 
 // A fixed hole is blocked, or has the trial weight or one that the search has just added.
@@ -30,12 +32,29 @@ type Occupant = free | fixed | from_bin(Size)
 pub fn best_moves(rotor: Rotor, wanted: Vector, most: Size) -> List<Move> {
   claim result.size <= most
 
-  var search = Search(rotor, wanted)
-  search.try_removals(wanted, 0.0, most, 0)
+  var search = Search { ..Search(rotor, F64.infinity()), best_cost: wanted.size() }
+  search.try_removals(wanted, 0.0, most, 0, _ => true)
   search.best
 }
 
-fn Search.new(rotor: Rotor, wanted: Vector) -> Search {
+// The same, but only among the moves that `is_enough` accepts, however heavy they are. It isn't
+// asked about those that leave more than `most_left` grams, and passing over them keeps this quick.
+pub fn best_moves_that_suffice(
+  rotor: Rotor,
+  wanted: Vector,
+  most: Size,
+  most_left: F64,
+  is_enough: fn([Move]) -> Bool,
+) -> List<Move> {
+  claim result.size <= most
+
+  // With this margin, it's `is_enough` that settles a close call, and not the search's rounding.
+  var search = Search(rotor, most_left + 1e-9)
+  search.try_removals(wanted, 0.0, most, 0, is_enough)
+  search.best
+}
+
+fn Search.new(rotor: Rotor, most_left: F64) -> Search {
   masses = rotor.sizes().reversed()
   hole_count = rotor.holes.size
   Search {
@@ -49,15 +68,22 @@ fn Search.new(rotor: Rotor, wanted: Vector) -> Search {
       :weight(mass) => Occupant.from_bin(masses.find(mass) else panic("a weight has no bin"))
     }),
     bins: masses.map(mass => Bin { mass, count: rotor.in_tray(mass) }),
-    best_cost: wanted.size(),
+    most_left,
   }
 }
 
 // Holes are emptied in order, from `from_hole` on, so that each set of removals is tried once.
-fn Search.try_removals(edit self, wanted: Vector, doubt: F64, moves_left: Size, from_hole: Int) {
+fn Search.try_removals(
+  edit self,
+  wanted: Vector,
+  doubt: F64,
+  moves_left: Size,
+  from_hole: Int,
+  is_enough: fn([Move]) -> Bool,
+) {
   claim @has_looked_ahead(old self, moves_left)
 
-  if moves_left == 0 { return @keep_if_best(wanted.size() + doubt) }
+  if moves_left == 0 { return @keep_if_best(wanted.size(), doubt, is_enough) }
 
   for hole in from_hole..@in_holes.size {
     :from_bin(bin) = @in_holes[hole] else continue
@@ -66,14 +92,14 @@ fn Search.try_removals(edit self, wanted: Vector, doubt: F64, moves_left: Size, 
     @bins[bin].count += 1
     @path.push(:remove(hole))
     still_wanted = wanted.plus(@directions[hole].scaled(grams))
-    @try_removals(still_wanted, doubt + grams * doubt_per_gram, moves_left - 1, hole + 1)
+    @try_removals(still_wanted, doubt + grams * doubt_per_gram, moves_left - 1, hole + 1, is_enough)
     _ = @path.pop()
     @bins[bin].count -= 1
     @in_holes[hole] = :from_bin(bin)
   }
 
   // These come last to lose a tie, since taking a weight off beats putting its twin opposite it.
-  @try_additions(wanted, doubt, moves_left, 0, 0)
+  @try_additions(wanted, doubt, moves_left, 0, 0, is_enough)
 }
 
 // Weights are added heaviest first, and equal ones in the order of their holes.
@@ -84,11 +110,12 @@ fn Search.try_additions(
   moves_left: Size,
   from_bin: Int,
   from_hole: Int,
+  is_enough: fn([Move]) -> Bool,
 ) {
   claim @has_looked_ahead(old self, moves_left)
 
   distance = wanted.size()
-  @keep_if_best(distance + doubt)
+  @keep_if_best(distance, doubt, is_enough)
   if moves_left == 0 { return }
 
   for bin in from_bin..@bins.size {
@@ -97,7 +124,9 @@ fn Search.try_additions(
 
     // The later weights are no heavier than this one, which limits how close they can all get.
     closest = max((distance - grams).abs() - F64(moves_left - 1) * grams, 0.0)
-    if @bins[bin].count == 0 or closest + more_doubt >= @best_cost { continue }
+    if @bins[bin].count == 0 or closest > @most_left or closest + more_doubt >= @best_cost {
+      continue
+    }
 
     first_hole = if bin == from_bin { from_hole } else { 0 }
     for hole in first_hole..@in_holes.size {
@@ -106,7 +135,7 @@ fn Search.try_additions(
       @bins[bin].count -= 1
       @path.push(:add(hole, @bins[bin].mass))
       still_wanted = wanted.minus(@directions[hole].scaled(grams))
-      @try_additions(still_wanted, more_doubt, moves_left - 1, bin, hole + 1)
+      @try_additions(still_wanted, more_doubt, moves_left - 1, bin, hole + 1, is_enough)
       _ = @path.pop()
       @bins[bin].count += 1
       @in_holes[hole] = :free
@@ -114,9 +143,13 @@ fn Search.try_additions(
   }
 }
 
-fn Search.keep_if_best(edit self, cost: F64) {
+fn Search.keep_if_best(edit self, left: F64, doubt: F64, is_enough: fn([Move]) -> Bool) {
+  cost = left + doubt
+
   // Without this margin, rounding would pick between answers that are equally good.
-  if cost < @best_cost - 1e-9 { (@best, @best_cost) = (@path, cost) }
+  if cost < @best_cost - 1e-9 and left <= @most_left and is_enough(@path) {
+    (@best, @best_cost) = (@path, cost)
+  }
 }
 
 // Whether the search is back where it was `before`, having gone at most `moves` further.

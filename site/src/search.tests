@@ -110,7 +110,12 @@ test "weights that are far too heavy aren't used" {
 
 // A second plain version, for rotors that are too large to try every order on. It tries every set
 // of up to three moves, and asks the rotor whether a set is allowed only if it would be the best.
-fn least_cost_of_sets(rotor: Rotor, wanted: Vector, most: FewMoves) -> F64 {
+fn least_cost_of_sets(
+  rotor: Rotor,
+  wanted: Vector,
+  most: FewMoves,
+  most_left: F64 = F64.infinity(),
+) -> F64 {
   // The removals come before the additions. The first choice is to do nothing, and may be repeated.
   var choices = [Choice {}].list()
   for hole, slot in rotor.holes {
@@ -125,14 +130,17 @@ fn least_cost_of_sets(rotor: Rotor, wanted: Vector, most: FewMoves) -> F64 {
     }
   }
 
-  var least = wanted.size()
+  var least = F64.infinity()
   for i in 0..if most >= 3 { choices.size } else { 1 } {
     for j in i..if most >= 2 { choices.size } else { 1 } {
       (a, b) = (choices[i], choices[j])
       left = wanted.minus(a.change).minus(b.change)
       for c in choices[j..] {
-        cost = left.minus(c.change).size() + a.doubt + b.doubt + c.doubt
-        if cost < least and is_allowed(rotor, [a.move, b.move, c.move].filter_map(it => it)) {
+        distance = left.minus(c.change).size()
+        cost = distance + a.doubt + b.doubt + c.doubt
+        if cost < least
+            and distance <= most_left
+            and is_allowed(rotor, [a.move, b.move, c.move].filter_map(it => it)) {
           least = cost
         }
       }
@@ -183,6 +191,23 @@ test "it does as well as trying every set of moves, on a ring of any size" (
 test "it does as well on the largest ring, with a full tray" {
   set_time_limit(120s)
   (size, angle) = each((0.3, 100.0), (7.7, 356.0), (41.0, 187.0))
+  expect_best_of_sets(largest_rotor(), Vector.polar(size, angle))
+}
+
+test "it finds the best moves that leave little enough on the largest ring, or that there are none" {
+  set_time_limit(120s)
+  (size, most_left, is_possible) = each((0.3, 0.002, true), (7.7, 0.01, true), (7.7, 0.004, false))
+  (rotor, wanted) = (largest_rotor(), Vector.polar(size, 100.0))
+  moves = best_moves_that_suffice(rotor, wanted, 3, most_left, _ => true)
+  least = least_cost_of_sets(rotor, wanted, 3, most_left: most_left)
+  expect least.is_finite() == is_possible and moves.is_empty() == not is_possible
+  if is_possible {
+    expect cost_of(rotor, wanted, moves).is_near(least, 1e-6)
+      and moves != best_moves(rotor, wanted, 3)
+  }
+}
+
+fn largest_rotor() -> Rotor {
   var rotor = Rotor(48)
   masses: List<Grams> = [0.1, 0.25, 0.5, 1.0, 1.5, 2.0, 3.0, 5.0, 10.0, 20.0]
   for place, mass in masses { rotor.stock(mass, place % 3 + 1) }
@@ -190,5 +215,5 @@ test "it does as well on the largest ring, with a full tray" {
   rotor.keep_trial(true)
   for hole in [0, 13, 25] { rotor.block(hole) }
   for (hole, mass) in [(1, masses[8]), (26, masses[6]), (47, masses[2])] { rotor.fit(hole, mass) }
-  expect_best_of_sets(rotor, Vector.polar(size, angle))
+  rotor
 }
