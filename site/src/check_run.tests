@@ -134,3 +134,26 @@ test "a check run that's been typed isn't carried over to the next rotor" {
   for field in ["In hole", "Trial run size", "Trial run angle"] { tab.type(field, "5") }
   expect tab.value("Check run size") == ""
 }
+
+test "the first suggestion is only called No changes if it has no work in it" {
+  var job = Job { ..simple_job(), limit: 5.0 }
+  job.rotor.fit(6, 2.0)
+  job.add_check(Reading { size: 0.9, angle: 0.0 })
+
+  tab = open_job(job)
+  expect tab.texts(css(".offer"))[0] == "No changes 0.90 mm/s"
+  place(tab, "1 g", 2)
+  expect tab.texts(css(".offer"))[0] == "No changes 0.90 mm/s"
+  tab.click("Undo")
+
+  tab.click("Stays on")
+  expect tab.texts(css(".offer"))[0] == "Required only 3.13 mm/s"
+  expect listed(tab) == ["Add the 2 g trial weight to hole 4"]
+  tab.click("Undo")
+
+  tab.press_in(hole(7), "delete")
+  tab.click("Block a hole")
+  tab.click(hole(7))
+  expect tab.texts(css(".offer"))[0] == "Required only 3.90 mm/s"
+  expect listed(tab) == ["Remove 2 g from hole 7"]
+}
