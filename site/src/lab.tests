@@ -3,7 +3,7 @@
 import ./advice { suggest }
 import ./figures { Meter }
 import ./job { Job }
-import ./offers { choose, worth_offering }
+import ./offers { choose, title, worth_offering }
 import ./rig { Angle, Rig, trial_mass }
 import ./rotor { Grams, HoleCount, Rotor, Slot }
 import ./steps { Step, steps_to }
@@ -195,6 +195,11 @@ test "the advice holds when holes, the tray and the trial weight change between 
     // The suggestion's title counts the weights that are moved by choice.
     by_choice = moved.count(piece => piece is :weight(_)) - displaced - surplus
     expect by_choice == chosen.changes or (surplus > 0 and by_choice < chosen.changes)
+
+    // After a check run, the title says if there's work even though none of it is by choice.
+    if chosen.changes == 0 and not job.checks.is_empty() {
+      expect title(chosen, job) == if moved.is_empty() { "No changes" } else { "Required only" }
+    }
 
     // The meter rounds to a tenth of a degree. That's worth up to 0.1% of the last reading, and
     // through the trial, up to 0.5% of each gram that's been moved since.

@@ -109,8 +109,24 @@ spec fn is_least_work(one: Suggestion, others: [Suggestion], meter: Meter) -> Bo
 
 // Before a check run, every change is a weight to add.
 pub fn title(offer: Suggestion, job: Job) -> Text {
+  // "No changes" always leaves the real rotor as it was at the last check run.
+  claim if result == "No changes" {
+    job.checks.last() is some(check) and has_same_pieces(offer.rotor.holes, check.holes)
+  }
+
+  claim if offer.changes == 0 and job.checks.last() is some(check) {
+    result == if has_same_pieces(offer.rotor.holes, check.holes) { "No changes" } else { "Required only" }
+  }
+
   noun = if job.checks.is_empty() { "weight" } else { "change" }
   if offer.changes == 0 { "No {noun}s" } else { offer.changes.with_noun(noun, "{noun}s") }
+}
+
+// Whether the same weights are in the same holes, counting the trial weight.
+spec fn has_same_pieces(a: [Slot], b: [Slot]) -> Bool {
+  a.size == b.size and every hole in 0..a.size {
+    if a[hole].has_mass() or b[hole].has_mass() { a[hole] == b[hole] }
+  }
 }
 
 pub fn instruction(step: Step, job: Job) -> Text {
