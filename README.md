@@ -12,15 +12,6 @@ whose pages are experimental, and it has only been tried in Chromium.
     stet test --thorough --scripts    # runs the tests
     stet release                      # writes the site to site/dist
 
-## Questions for the owner
-
-1. **What's the smallest change that your meter can be trusted to show?** Today a trial is judged
-   only in proportion, so 0.004 to 0.005 counts as clear, though it may be all rounding. The
-   alternative is to ask for a least change in the meter's own unit too.
-2. **Should a weight that can't stay count as a change?** Today it doesn't, and nor does the trial
-   weight. The list still has those steps, so it can have more than three, and even "No changes" can
-   have some. Someone who read only that title would skip them. The alternative is to count them.
-
 ## Using it
 
 The first visit shows an example. **New job** clears it.
@@ -61,6 +52,7 @@ that work in place of making its next change, and says so.
 | The first suggestion has the last run's weights, less any that can't stay. One can't if its hole is now blocked or has the trial weight, or if there are too few of its size. One that's still on the drawing always stays. | Proved |
 | Each later suggestion is at most three changes from the first. It has more changes than the one before, and is predicted to leave less vibration. | Proved, though for one that's offered to meet the limit, the lower vibration is checked on every call. That its title's count is exact, and not just no lower, is only tested, and only while no size has run short. |
 | What's shown is one of those suggestions, and there's one whenever the trial was clear. Until you pick, it meets the limit if any of them does, with the fewest changes among them. If none does, it's the last on offer. | Proved. The meter's rounding, which says what meets the limit, is only tested. |
+| "No changes" leaves the rotor as it was at the last check run. If the first suggestion's weights differ from that run's, counting the trial weight, its title is "Required only". | Proved |
 | A pick only applies to the readings and check runs that it was made for. | Proved. That it's saved, and stays forgotten if those come back, is only tested. |
 | A suggestion is only left out if one with fewer changes shows the same figure, or if it changes nothing and doesn't meet the limit. | Proved, with the same exception |
 | Doing the listed steps in order, and skipping any that's done already, ends at the suggestion. That holds from the last run's weights and from the drawing's, and no step puts a second weight in a hole. | Proved |
@@ -102,7 +94,11 @@ These are only tested:
 
 - **The trial weight is a piece of its own,** of any mass, and isn't counted in the tray. If you
   borrowed it from there and it stays on, lower that count.
-- **"Barely changed"** means by less than 25% in size and less than 15° in angle.
+- **"Barely changed"** means by less than 25% in size and less than 15° in angle. A trial is judged
+  only in proportion. The page can't know the meter's last digit, so 0.004 to 0.005 counts as clear,
+  though it may be all rounding.
+- **The trial weight, and a weight that can't stay, don't count toward the three changes.** The list
+  still has those steps, so it can have more than three.
 - **"Best"** means the least unbalance left, plus 3% of the mass that's moved. So light weights win
   over heavy ones that pull against each other, even if those are a little closer on paper. But if
   none of those suggestions meets the limit, and some arrangement within three changes does, the best

@@ -3,7 +3,7 @@ import ./advice { Suggestion, can_be_built, has_clear_trial, has_rising_changes,
 import ./figures { Meter, grams, three_figures }
 import ./job { Job }
 import ./rotor { Slot }
-import ./steps { Step }
+import ./steps { Step, steps_to }
 import ./vector { Vector }
 
 // Leaves out any whose gain is too small for the meter to show. Changing nothing is only offered if
@@ -115,7 +115,18 @@ pub fn title(offer: Suggestion, job: Job) -> Text {
   }
 
   claim if offer.changes == 0 and job.checks.last() is some(check) {
-    result == if has_same_pieces(offer.rotor.holes, check.holes) { "No changes" } else { "Required only" }
+    result
+      == if has_same_pieces(offer.rotor.holes, check.holes) {
+        "No changes"
+      } else {
+        "Required only"
+      }
+  }
+
+  // The trial weight and a weight that can't stay aren't counted, but they still take work.
+  if offer.changes == 0 and job.checks.last() is some(check) {
+    holes = offer.rotor.holes
+    if not steps_to(holes, check.holes, holes).is_empty() { return "Required only" }
   }
 
   noun = if job.checks.is_empty() { "weight" } else { "change" }
