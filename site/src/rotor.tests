@@ -68,5 +68,7 @@ test "a saved rotor isn't read if it has a weight that the kit doesn't" {
   rotor.fit(0, 1.0)
   saved = json.encode(rotor)
   expect json.try_decode<Rotor>(saved) == rotor
-  expect json.try_decode<Rotor>(saved.replace(`"empty"`, `{"weight":[1.00]}`)) is none
+  overfull = saved.replace(`"empty"`, `{"weight":1.00}`)
+  expect json.try_decode<Rotor>(overfull) is none
+  expect json.try_decode<Rotor>(overfull.replace("[1.00,2]", "[1.00,5]")) is not none
 }
