@@ -20,7 +20,7 @@ The first visit shows an example. **New job** clears it.
    angles run with the hole numbers or against them. The page can't tell, and the wrong choice
    mirrors its advice. **Edit tray** says which weights you have.
 2. Enter the **first run**, and then the **trial run**. There's no advice until you've chosen the
-   trial's hole. Say whether its weight stays on, which in a new job it doesn't.
+   trial's hole. Say whether its weight stays on. A new job starts on "Comes off".
 3. Drag weights from the tray into holes, or click a weight and then a hole. The holes where it would
    help turn green. Drag one off the rotor to return it, and use **Block** on a hole that can't be used.
 4. Or pick a **suggestion** of one, two or three weights. It can be printed for the rig.
@@ -34,8 +34,8 @@ go, and Ctrl+Z undoes, except in a text field.
 The suggestion that you pick is saved, until a reading or the check runs change, or you start a new
 job. Picking isn't a step of Undo.
 
-A reload forgets Undo, and a check run that's typed but not recorded. If
-the saved job can't be read, the page shows the example. A tab that has missed another's work shows
+A reload forgets Undo, and a check run that's typed but not recorded. If the saved job can't be read,
+the page shows the example. Tabs share the job and the pick. One that has missed another's work shows
 that work in place of making its next change, and says so.
 
 ## The rules
@@ -52,9 +52,9 @@ that work in place of making its next change, and says so.
 | The first suggestion has the last run's weights, less any that can't stay. One can't if its hole is now blocked or has the trial weight, or if there are too few of its size. One that's still on the drawing always stays. | Proved |
 | Each later suggestion is at most three changes from the first. It has more changes than the one before, and is predicted to leave less vibration. | Proved, though for one that's offered to meet the limit, the lower vibration is checked on every call. That its title's count is exact, and not just no lower, is only tested, and only while no size has run short. |
 | What's shown is one of those suggestions, and there's one whenever the trial was clear. Until you pick, it meets the limit if any of them does, with the fewest changes among them. If none does, it's the last on offer. | Proved. The meter's rounding, which says what meets the limit, is only tested. |
+| A suggestion is only left out if one with fewer changes shows the same figure, or if it changes nothing and doesn't meet the limit. | Proved, with the same exception |
 | "No changes" leaves the rotor as it was at the last check run. If the first suggestion's weights differ from that run's, counting the trial weight, its title is "Required only". | Proved |
 | A pick only applies to the readings and check runs that it was made for. | Proved. That it's saved, and stays forgotten if those come back, is only tested. |
-| A suggestion is only left out if one with fewer changes shows the same figure, or if it changes nothing and doesn't meet the limit. | Proved, with the same exception |
 | Doing the listed steps in order, and skipping any that's done already, ends at the suggestion. That holds from the last run's weights and from the drawing's, and no step puts a second weight in a hole. | Proved |
 | No step is listed twice, or removes a weight that's neither on the drawing nor was on at the last run. Removals come first. | Proved |
 | A new job keeps the number of holes, the meter's direction, the unit and the limit, and forgets every run. The tray gets back the rotor's weights, unless they left with it. | Proved |
@@ -84,8 +84,8 @@ These are only tested:
 - **That a size which was measured is never rounded,** where it's shown or held against the limit.
 - **That the drawing is the real rotor.** The proofs take that on trust, and the page asks if it
   differs from the suggestion.
-- **Saving,** and tabs that share a job. A test sees that the job goes in the storage that outlasts a
-  crash, but killing the browser has only been tried by hand.
+- **Saving,** and tabs that share a job. Tests see that the job and the pick go in the storage that
+  outlasts a crash, but killing the browser has only been tried by hand.
 - **All that's typed, dragged and shown,** including the list's wording and the arrows on the dial.
 - **The printed sheet.** With the print styles on, it has the list, the drawing and the readings,
   within the paper's width. Where the pages break has no test, and nor does the Print button.

@@ -15,7 +15,7 @@ fn enter_runs(tab: BrowserTab) {
 fn expect_to_be_asked_for_the_hole(tab: BrowserTab) {
   expect predicted(tab) == "" and listed(tab).is_empty() and tab.count(role(:tab)) == 0
   expect tab.texts(css(".bore")).join("") == ""
-  expect tab.is_visible("The trial's hole is missing")
+  expect tab.is_visible("The trial's hole is missing") and tab.value("In hole") == ""
 }
 
 test "a new job gives no advice until the trial's hole is chosen" {
@@ -29,13 +29,12 @@ test "a new job gives no advice until the trial's hole is chosen" {
   expect_to_be_asked_for_the_hole(tab)
 
   tab.click("Choose the hole")
-  expect tab.is_focused("In hole") and tab.value("In hole") == ""
+  expect tab.is_focused("In hole")
   tab.type("In hole", "5")
   expect listed(tab) == ["Remove the 2 g trial weight from hole 5", "Add 3 g to hole 9"]
   expect tab.has_text(css("#outcome"), "That should leave 0.50 mm/s")
   tab.click("Undo")
   expect_to_be_asked_for_the_hole(tab)
-  expect tab.value("In hole") == ""
 }
 
 test "a trial weight that stays on is nowhere until its hole is chosen, or once that's gone" {
@@ -53,7 +52,7 @@ test "a trial weight that stays on is nowhere until its hole is chosen, or once 
   tab.type("Trial run size", "5")
   tab.type("Trial run angle", "36.9")
   expect_to_be_asked_for_the_hole(tab)
-  expect tab.value("In hole") == "" and tab.count(css(".seated")) == 0
+  expect tab.count(css(".seated")) == 0
 }
 
 test "a job from before the hole could be unchosen keeps its hole, even hole 1" {
