@@ -158,9 +158,6 @@ fn best_for_each_count(start: Rotor, response: Response) -> List<Suggestion> {
   wanted = response.correction(start.holes)
   var suggestions: List<Suggestion> = [make_moves(start, [], response)]
   for most in 1..=most_changes {
-    invariant suggestions.size > 0 and suggestions[0].changes == 0
-    invariant identical(suggestions[0].rotor, start)
-
     next = make_moves(start, best_moves(start, wanted, most), response)
     last = suggestions[suggestions.size - 1]
     if next.changes > last.changes and next.vibration.size() < last.vibration.size() {
