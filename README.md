@@ -27,6 +27,8 @@ The first visit shows an example. **New job** clears it.
 5. Run the rotor again, and record that as a **check run**. The advice then goes on from there, in up
    to three more changes. If the drawing isn't the suggestion, the page asks which is on the rotor,
    and so does **New job**.
+6. **Log this rotor** keeps its figures in the log, at the foot of the page. **Start from this**, on a
+   balanced record, begins the next rotor of that kind with no trial run.
 
 The arrow keys go round the holes, Enter picks up and puts down, Delete empties a hole, Escape lets
 go, and Ctrl+Z undoes, except in a text field.
@@ -37,6 +39,34 @@ job. Picking isn't a step of Undo.
 A reload forgets Undo, and a check run that's typed but not recorded. If the saved job can't be read,
 the page shows the example. Tabs share the job and the pick. One that has missed another's work shows
 that work in place of making its next change, and says so.
+
+### The log
+
+A job can be logged while it has a check run and suggestions, unless it's the example. A record has a
+name of 1 to 40 characters, the time, the number of holes, the limit, the first run, and the last
+check run with the weights that were on for it. Only deleting it changes or loses it, and Undo doesn't
+touch the log. If the log can't be read or saved, the page says so and overwrites nothing.
+
+Only a "Balanced" record lends a response. That's the change from its first run to its last check run,
+divided by the combined unbalance of that run's weights. It's the trial's response instead if that
+change wouldn't pass as a trial, or if the weights combine to less than half the trial's mass. A job
+that borrowed passes on what it borrowed.
+
+### Borrowing
+
+A job that's started from a record takes its holes, blocked holes, unit, "Angles run" and limit. Holes,
+Unit and "Angles run" are locked, there's no trial weight, and advice starts with the first run. The
+job has its own copy of the response, so deleting the record doesn't affect it.
+
+**Run a trial instead** drops the response and the check runs, returns the drawing's weights to the
+tray, and keeps the first run. Starting and ceasing to borrow are each one step of Undo.
+
+### Stray runs
+
+Each check run is held against the prediction for its weights from the check run before, or else from
+the first run. It's stray if the two are further apart than half the first run's size, unless it's
+within the limit. While a borrowing job has a stray run, there's no prediction, suggestion or further
+check run. A job with its own trial goes on advising, with a warning.
 
 ## The rules
 
