@@ -74,8 +74,8 @@
 .tag {
   position: absolute;
   z-index: 1;
-  top: calc(50% + var(--y) * 45%);
-  left: calc(50% + var(--x) * 45%);
+  top: calc(50% + var(--top));
+  left: calc(50% + var(--left));
   padding: 0 0.45em;
   border: 1px solid #1c2833;
   border-radius: 1em;

@@ -103,14 +103,19 @@ view Advised(hole: Size) {
   step = plan.to_do.first_where(it => it.hole == hole and it.verb is :add and not it.is_drawn)
     else return
 
-  // The tag goes on the side toward the shaft, where it can't be taken for the next hole's.
-  inward = point_at(-1.0, hole_degrees(hole, bench.rotor.holes.size))
+  // The tag starts at the dial's rim and reaches outward, so that however long it is, it's clear of
+  // the angles' labels. `reach` is how far it's pushed that way, where 1 is half its own size.
+  outward = point_at(1.0, hole_degrees(hole, bench.rotor.holes.size))
+  start = outward.scaled(layout.tag_radius - layout.ring_radius)
+  reach = outward.scaled(1.0 / max(outward.x.abs(), outward.y.abs()))
 
   if step.piece is :weight(mass) {
     <span
       class="advised {tone(step.piece)}"
-      style.--x="{inward.x.round_to(2)}"
-      style.--y="{inward.y.round_to(2)}"
+      style.--left="{percent(start.x).round_to(2)}cqw"
+      style.--top="{percent(start.y).round_to(2)}cqw"
+      style.--x="{reach.x.round_to(2)}"
+      style.--y="{reach.y.round_to(2)}"
     >
       <span class="tag">"+{trimmed("{mass}")}"</span>
     </span>

@@ -6,6 +6,7 @@ import ./vector { Vector }
 pub const width = 640.0
 pub const disc_radius = 290.0
 pub const ring_radius = 252.0
+pub const tag_radius = 218.0
 pub const dial_radius = 212.0
 pub const plot_radius = 184.0
 pub const number_radius = 306.0
