@@ -70,13 +70,22 @@
 .ghost-piece { position: absolute; inset: 0; opacity: 0.7 }
 
 .advised { position: absolute; inset: 4%; border: 2px dashed #1c2833; border-radius: 50%; pointer-events: none }
+.unwanted { inset: -6%; border: 3px solid #b4322a }
 
-.tag {
+.tags {
   position: absolute;
   z-index: 1;
   top: calc(50% + var(--top));
   left: calc(50% + var(--left));
-  padding: 0 0.45em;
+  display: flex;
+  gap: 1px;
+  translate: calc((var(--x) - 1) * 50%) calc((var(--y) - 1) * 50%);
+}
+
+.stacked { flex-direction: column }
+
+.tag {
+  padding: 0 0.3em;
   border: 1px solid #1c2833;
   border-radius: 1em;
   background: var(--tone);
@@ -84,8 +93,10 @@
   font-size: max(10px, 2.1cqw);
   font-weight: 700;
   line-height: 1.35;
-  translate: calc((var(--x) - 1) * 50%) calc((var(--y) - 1) * 50%);
+  text-align: center;
 }
+
+.minus { background: #b4322a; color: #fff }
 
 .seated { position: absolute; inset: 0; filter: drop-shadow(0 2px 2px #0006) }
 

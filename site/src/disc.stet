@@ -98,28 +98,37 @@ view Hole(hole: Size, slot: Slot, is_tab_stop: Bool, on.visit) {
   </button>
 }
 
-// Marks a hole in which the chosen suggestion wants a weight that isn't there yet.
+// Marks a hole whose weight the chosen suggestion removes, or in which it wants one that isn't
+// there yet. It may do both.
 view Advised(hole: Size) {
-  step = plan.to_do.first_where(it => it.hole == hole and it.verb is :add and not it.is_drawn)
-    else return
+  steps = plan.to_do.filter(it => it.hole == hole and it.piece is :weight(_) and not it.is_drawn)
 
-  // The tag starts at the dial's rim and reaches outward, so that however long it is, it's clear of
-  // the angles' labels. `reach` is how far it's pushed that way, where 1 is half its own size.
+  if steps.is_empty() { return }
+
+  // The tags start at the dial's rim and reach outward, so that however long they are, they're
+  // clear of the angles' labels. `reach` is how far they're pushed that way, in halves of their own
+  // size.
   outward = point_at(1.0, hole_degrees(hole, bench.rotor.holes.size))
   start = outward.scaled(layout.tag_radius - layout.ring_radius)
   reach = outward.scaled(1.0 / max(outward.x.abs(), outward.y.abs()))
 
-  if step.piece is :weight(mass) {
+  <span class="advised" class.unwanted={steps.any(step => step.verb is :remove)}>
     <span
-      class="advised {tone(step.piece)}"
+      class="tags"
+      class.stacked={outward.x.abs() > outward.y.abs()}
       style.--left="{percent(start.x).round_to(2)}cqw"
       style.--top="{percent(start.y).round_to(2)}cqw"
       style.--x="{reach.x.round_to(2)}"
       style.--y="{reach.y.round_to(2)}"
     >
-      <span class="tag">"+{trimmed("{mass}")}"</span>
+      for step in steps key step.verb {
+        :weight(mass) = step.piece else continue
+        <span class="tag {tone(step.piece)}" class.minus={step.verb is :remove}>
+          "{if step.verb is :remove { "−" } else { "+" }}{trimmed("{mass}")}"
+        </span>
+      }
     </span>
-  }
+  </span>
 }
 
 // The ring is one stop for Tab, and the arrow keys go round it.
