@@ -6,7 +6,7 @@ import ./example { example_job }
 import ./figures { Meter, grams }
 import ./job { Job }
 import ./pick { Pick }
-import ./response { Response, find_response }
+import ./response { Response, find_response, first_stray }
 import ./rotor { Refusal, Rotor, max_sizes }
 
 // The parts of a job that are typed, for each of which a run of keys is one step of Undo.
@@ -35,6 +35,7 @@ pub live rotor = @job.rotor
 pub live meter = Meter(@job)
 pub live finding = find_response(@job)
 pub live response: Response? = if @finding is :known(known) { known } else { none }
+pub live stray = first_stray(@job)
 pub live can_undo = @history.can_undo()
 pub live can_redo = @history.can_redo()
 

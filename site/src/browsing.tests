@@ -28,4 +28,11 @@ pub fn place(tab: BrowserTab, mass: Str, number: Int) {
   tab.click(hole(number))
 }
 
+// If the page asks which weights are on the rotor, the caller has to answer.
+pub fn enter_check(tab: BrowserTab, size: Str, angle: Str) {
+  tab.type("Check run size", size)
+  tab.type("Check run angle", angle)
+  tab.press("enter")
+}
+
 pub fn listed(tab: BrowserTab) -> List<Text> { tab.texts(css(".steps .words")) }

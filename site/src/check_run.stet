@@ -5,6 +5,7 @@ import ./entry { ReadingFields }
 import ./job { Run }
 import ./plan
 import ./reading { Entry }
+import ./response { missed_prediction }
 import ./rotor { Slot }
 import ./runs { RunHeading }
 import ./which_weights { WhichWeights }
@@ -63,12 +64,18 @@ view Recorded(index: Size, check: Run) {
   live vibration = check.reading.vector(bench.job.direction)
 
   <li>
-    <span>
+    <div>
       <b class.success={bench.meter.is_within_limit(@vibration)}>
         {bench.meter.reading(@vibration)}
       </b>
       <small class="muted">" with {weights_on(check.holes)}"</small>
-    </span>
+      if missed_prediction(bench.job, index) is some(predicted) {
+        <p class="stray note">
+          <span class="badge warning">"Stray"</span>
+          " The prediction was {bench.meter.reading(predicted)}."
+        </p>
+      }
+    </div>
     <button
       class="ghost icon small screen-only"
       aria-label="Discard check run {index + 1}"

@@ -8,8 +8,20 @@ pub view Guidance() {
   match bench.finding {
     :incomplete => <MissingReading/>
     :weak_trial => <WeakTrial/>
-    :known(response) => <Suggestions response={response}/>
+    :known(response) => {
+      if bench.stray is not none { <StrayWarning/> }
+      <Suggestions response={response}/>
+    }
   }
+}
+
+view StrayWarning() {
+  <section id="stray" class="panel weak">
+    <h2 role="alert">"A check run was far from its prediction"</h2>
+    <p>
+      "Before you follow these suggestions, check the holes that the weights are in, the speed, and “Angles run”."
+    </p>
+  </section>
 }
 
 view MissingReading() {

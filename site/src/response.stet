@@ -1,7 +1,7 @@
 // How the rotor responds to weights, by the influence coefficient method. Vibration is taken to be
 // linear in unbalance, so what one trial weight did tells us what any weight will do in any hole.
-import ./job { Job }
-import ./reading { is_clear_change }
+import ./job { Job, Run }
+import ./reading { Direction, in_units, is_clear_change }
 import ./rotor { Grams, Slot }
 import ./vector { Vector }
 
@@ -22,6 +22,15 @@ pub fn find_response(job: Job) -> Finding {
     else => result is :incomplete
   }
 
+  finding = find_before_checks(job)
+  :known(response) = finding else return finding
+
+  // The latest run is the best guide.
+  :known(response.after(job.checks, job.direction))
+}
+
+// What's known from the first run and the trial alone.
+fn find_before_checks(job: Job) -> Finding {
   first = job.first.reading() else return :incomplete
   trial_mass = job.trial_mass else return :incomplete
   trial_hole = job.rotor.trial_hole else return :incomplete
@@ -31,15 +40,39 @@ pub fn find_response(job: Job) -> Finding {
   bare = first.vector(job.direction)
   trial = unbalance(trial_mass, trial_hole, job.rotor.holes.size)
   per_gram = second.vector(job.direction).minus(bare).over(trial)
-  var response = Response { per_gram, bare, trial_mass }
+  :known(Response { per_gram, bare, trial_mass })
+}
 
-  // The latest run is the best guide, so whatever it differs by is put down to the rotor itself.
-  if job.checks.last() is some(check) {
-    surprise = check.reading.vector(job.direction).minus(response.predict(check.holes))
-    response.bare = bare.plus(surprise)
+// Whatever the last of these runs differs by is put down to the rotor itself.
+fn Response.after(self, checks: [Run], direction: Direction) -> Response {
+  check = checks.last() else return self
+  surprise = check.reading.vector(direction).minus(@predict(check.holes))
+  Response { ..self, bare: @bare.plus(surprise) }
+}
+
+// If this check run is stray, returns the prediction that it missed. That's made from the run
+// before, so one surprise isn't held against all the runs that follow it.
+pub fn missed_prediction(job: Job, index: Size) -> Vector? {
+  require index < job.checks.size
+
+  first = try job.first.size
+  :known(response) = find_before_checks(job) else return none
+  check = job.checks[index]
+  if job.limit is some(limit) and check.reading.size <= limit { return none }
+  predicted = response.after(job.checks[..index], job.direction).predict(check.holes)
+  miss = check.reading.vector(job.direction).minus(predicted).size()
+
+  // Without this margin, rounding would decide a run that misses by exactly half.
+  if miss > in_units(first) / 2.0 + 1e-9 { predicted } else { none }
+}
+
+// The index of the earliest check run that's stray.
+pub fn first_stray(job: Job) -> Size? {
+  for index in 0..job.checks.size {
+    if missed_prediction(job, index) is not none { return index }
   }
 
-  :known(response)
+  none
 }
 
 pub fn hole_degrees(hole: Int, hole_count: Int) -> F64 { 360.0 * F64(hole) / F64(hole_count) }

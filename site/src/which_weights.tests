@@ -13,7 +13,10 @@ test "after the list is followed at the rig alone, its weight and hole aren't ad
   tab.press("enter")
   tab.click("As suggested")
   expect listed(tab) == ["Add 1 g to hole 6", "Add 1 g to hole 8"]
-  expect tab.texts(css(".checks li")) == ["3.00 mm/s at 0° with 1 weight on"]
+
+  // The prediction was 0.998, so the run missed it by just over half of the first.
+  expect tab.texts(css(".checks li"))
+    == ["3.00 mm/s at 0° with 1 weight on Stray The prediction was 1.00 mm/s at 0°."]
 }
 
 // These are the steps that take the drawing for the real rotor.
