@@ -1,5 +1,7 @@
+import ./example { example_job }
 import ./job { Job }
-import ./reading { Entry }
+import ./reading { Entry, Reading }
+import ./record { Record }
 import ./response { Response, find_response }
 import ./rotor { Rotor }
 import ./vector { Vector }
@@ -18,6 +20,26 @@ pub fn simple_job() -> Job {
     trial_mass: 2.0,
     second: Entry { size: 5.0, angle: 36.9 },
   }
+}
+
+// The same runs, with the example's tray, hole 10 blocked and a limit of 0.5.
+pub fn small_job() -> Job {
+  var rotor = example_job().rotor.emptied(12)
+  rotor.move_trial(3)
+  rotor.block(9)
+  Job { ..simple_job(), rotor, limit: 0.5 }
+}
+
+// The small job, once 3 g in hole 7 has balanced it.
+pub fn checked_job() -> Job {
+  var job = small_job()
+  job.rotor.fit(6, 3.0)
+  job.add_check(Reading { size: 0.4, angle: 120.0 })
+  job
+}
+
+pub fn record_of(job: Job) -> Record {
+  Record.of_job(job, "T-7", Clock.now()) else panic("the job can't be logged")
 }
 
 pub fn response_of(job: Job) -> Response {

@@ -2,6 +2,7 @@
 import json { Json }
 import ./reading { Amplitude, Direction, Entry, Reading }
 import ./rotor { Grams, HoleCount, Rotor, Slot, count_of }
+import ./vector { Vector }
 
 pub table Unit      | symbol: Str {
   mm_per_second     | "mm/s"
@@ -11,6 +12,9 @@ pub table Unit      | symbol: Str {
 }
 
 pub Unit is Json
+
+// The vibration that a gram in the first hole adds.
+pub type PerGram = Vector where it.size() > 0.0
 
 // A reading, and what was on the rotor when it was taken.
 pub data Run is Json { reading: Reading, holes: List<Slot> }

@@ -1,6 +1,8 @@
+import json { Json }
+
 // A size with a direction, such as a vibration or an unbalance. They multiply and divide as complex
 // numbers do.
-pub data Vector { x: F64 = 0.0, y: F64 = 0.0 }
+pub data Vector is Json { x: F64 = 0.0, y: F64 = 0.0 }
 
 pub fn Vector.polar(size: F64, degrees: F64) -> Vector {
   radians = degrees.to_radians()

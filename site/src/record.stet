@@ -1,0 +1,90 @@
+// What the log keeps of a finished rotor, and the response that it lends to the next of its kind.
+import json { Json }
+import unicode
+import ./example { is_example }
+import ./job { Job, PerGram, Run, Unit }
+import ./reading { Amplitude, Direction, Reading, is_clear_change }
+import ./response { find_response, in_grams, unbalance }
+import ./rotor { Grams, Slot, max_holes, min_holes }
+import ./vector { Vector }
+
+pub const longest_name = 40
+
+pub type Name = Text where 1 <= it.char_count() <= longest_name
+
+// Nothing changes a record once it's made. `check` is the last check run.
+pub type Record {
+  pub readonly name: Name,
+  pub readonly logged_at: Moment,
+  pub readonly first: Reading,
+  pub readonly check: Run,
+  pub readonly trial_mass: Grams?,
+  pub readonly limit: Amplitude?,
+  pub readonly unit: Unit,
+  pub readonly direction: Direction,
+  pub readonly lent: PerGram?,
+}
+  claim min_holes <= @check.holes.size <= max_holes
+  // Only a rotor that was measured to be balanced lends a response.
+  claim (@lent is not none) == (@limit is some(limit) and @check.reading.size <= limit)
+
+pub Record is Json
+
+pub fn read_name(typed: Str) -> Name? { Name.of(unicode.trim(typed)) }
+
+pub fn can_be_logged(job: Job) -> Bool {
+  not job.checks.is_empty() and find_response(job) is :known(_) and not is_example(job)
+}
+
+// It's none if the job can't be logged.
+pub fn Record.of_job(job: Job, name: Name, logged_at: Moment) -> Record? {
+  if is_example(job) { return none }
+  :known(response) = find_response(job) else return none
+  first = try job.first.reading()
+  check = try job.checks.last()
+  Record {
+    name,
+    logged_at,
+    first,
+    check,
+    trial_mass: job.trial_mass,
+    limit: job.limit,
+    unit: job.unit,
+    direction: job.direction,
+    lent: if job.limit is some(limit) and check.reading.size <= limit {
+      measured_response(job, first, check) else response.per_gram
+    } else {
+      none
+    },
+  }
+}
+
+// It's none if there was no limit.
+pub fn Record.is_balanced(self) -> Bool? { @check.reading.size <= try @limit }
+
+// What a gram does, going by the change from the first run to a check run. It's none if that change
+// or its weights were too small to learn from.
+fn measured_response(job: Job, first: Reading, check: Run) -> Vector? {
+  trial_mass = try job.trial_mass
+  if not is_clear_change(first, check.reading) { return none }
+  combined = combined_unbalance(check.holes, trial_mass)
+
+  // Without this margin, rounding would decide weights that make exactly half.
+  if combined.size() < in_grams(trial_mass) / 2.0 - 1e-9 { return none }
+  check.reading.vector(job.direction).minus(first.vector(job.direction)).over(combined)
+}
+
+fn combined_unbalance(holes: [Slot], trial_mass: Grams) -> Vector {
+  var sum = Vector {}
+  for hole, slot in holes {
+    mass = match slot {
+      :weight(mass) => mass
+      :trial => trial_mass
+      :empty | :blocked => continue
+    }
+
+    sum = sum.plus(unbalance(mass, hole, holes.size))
+  }
+
+  sum
+}
