@@ -8,6 +8,7 @@ import ./disc { Disc }
 import ./example { has_example_reading }
 import ./guidance { Guidance }
 import ./hand
+import ./log_table { LogTable }
 import ./readout { Readout }
 import ./runs { FirstRun, TrialRun }
 import ./setup { Setup }
@@ -39,6 +40,7 @@ view Page() {
       </div>
       <div class="runs" key={bench.form_edition}><FirstRun/><TrialRun/><Setup/></div>
     </main>
+    <LogTable/>
     <CarriedPiece/>
     <toasts.ToastList/>
     <tooltips.Tooltips/>

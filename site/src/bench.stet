@@ -96,7 +96,7 @@ fn save(next: Job) {
 
 // A tab that was frozen may have missed another's saves. This returns true if it had, since
 // whatever was just asked for was then meant for an older job.
-fn catch_up() -> Bool {
+pub fn catch_up() -> Bool {
   shown = copy (@job, @picked)
   @store.read_again()
   @pick_store.read_again()

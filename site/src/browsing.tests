@@ -36,3 +36,12 @@ pub fn enter_check(tab: BrowserTab, size: Str, angle: Str) {
 }
 
 pub fn listed(tab: BrowserTab) -> List<Text> { tab.texts(css(".steps .words")) }
+
+pub fn log_as(tab: BrowserTab, name: Str) {
+  tab.click("Log this rotor")
+  tab.type("Name", name)
+  tab.click("Log it")
+}
+
+// What the newest record shows, a column at a time.
+pub fn logged(tab: BrowserTab) -> List<Text> { tab.texts(css("#log tbody td"))[..8] }

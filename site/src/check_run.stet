@@ -3,6 +3,7 @@ import icons { Icon }
 import ./bench
 import ./entry { ReadingFields }
 import ./job { Run }
+import ./log_rotor { LogRotor }
 import ./plan
 import ./reading { Entry }
 import ./response { missed_prediction }
@@ -37,6 +38,7 @@ pub view CheckRun() {
     } else {
       <p class="note">"Once weights are fitted, a further run can refine the advice."</p>
     }
+    <LogRotor/>
   </section>
 }
 

@@ -1,5 +1,5 @@
 // How masses, angles and vibrations are written.
-import ./job { Job }
+import ./job { Job, Unit }
 import ./reading { Amplitude, Direction, in_units }
 import ./rotor { Grams, Slot }
 import ./vector { Vector }
@@ -31,6 +31,13 @@ pub fn describe(slot: Slot) -> Text {
 
 pub fn whole_degrees(degrees: F64) -> Text {
   "{degrees.round().to_int_clamped(-720, 720).floor_mod(360)}°"
+}
+
+pub fn each_gram(per_gram: Vector, unit: Unit) -> Text {
+  turn = (per_gram.degrees() + 180.0).floor_mod(360.0) - 180.0
+  way = if turn < 0.0 { "counterclockwise" } else { "clockwise" }
+  size = "{three_figures(per_gram.size())} {unit.symbol}"
+  "Each gram adds {size}, {turn.abs().to_fixed(0)}° {way} of its hole."
 }
 
 // Writes a vibration as the job's own meter would show it.

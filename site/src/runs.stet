@@ -1,8 +1,7 @@
 // The forms for the first run and the trial run.
 import ./bench
 import ./entry { MassField, ReadingFields }
-import ./figures
-import ./response { Response }
+import ./figures { each_gram }
 
 // A check run's record of the rotor would be wrong if the trial weight then changed its mass or
 // hole.
@@ -66,7 +65,9 @@ pub view TrialRun() {
     if @is_trial_settled {
       <p class="note screen-only">"Discard the check runs to change its mass or hole."</p>
     }
-    if bench.response is some(response) { <Sensitivity response={response}/> }
+    if bench.response is some(response) {
+      <p id="response" class="note">{each_gram(response.per_gram, bench.job.unit)}</p>
+    }
   </section>
 }
 
@@ -94,14 +95,4 @@ view TrialChoice(label: Str, stays_on: Bool) {
   >
     {label}
   </button>
-}
-
-view Sensitivity(response: Response) {
-  live turn = (response.per_gram.degrees() + 180.0).floor_mod(360.0) - 180.0
-  live way = if @turn < 0.0 { "counterclockwise" } else { "clockwise" }
-
-  <p id="response" class="note">
-    "Each gram adds {figures.three_figures(response.per_gram.size())} {bench.meter.unit}, "
-    "{@turn.abs().to_fixed(0)}° {@way} of its hole."
-  </p>
 }

@@ -1,0 +1,61 @@
+// The button that logs the job, and the question about its name.
+import widgets/dialog
+import ./bench
+import ./example { is_example }
+import ./logbook
+import ./offers { arrangement }
+import ./record { can_be_logged, longest_name, read_name }
+
+pub view LogRotor() {
+  if can_be_logged(bench.job) {
+    <LogButton/>
+  } else if is_example(bench.job) and not bench.job.checks.is_empty() {
+    <p class="note screen-only">"The example can't be logged."</p>
+  }
+}
+
+view LogButton() {
+  var is_asking = false
+
+  <button class="screen-only" on.click={@is_asking = true}>"Log this rotor"</button>
+  if @is_asking { <NameDialog on.close={@is_asking = false}/> }
+}
+
+view NameDialog(on.close) {
+  var typed = ""
+  var was_refused = false
+  live is_wrong = @was_refused and read_name(@typed) is none
+
+  fn submit() {
+    name = read_name(@typed) else {
+      @was_refused = true
+      return
+    }
+
+    if logbook.add(name) { Window.focus("log") }
+    on.close()
+  }
+
+  check = bench.job.checks.last() else return
+
+  <dialog.Dialog aria-label="Name the record" on.close={on.close()}>
+    <h2>"Log this rotor"</h2>
+    <p>
+      "Its last check run read {bench.meter.reading(check.reading.vector(bench.job.direction))}, "
+      "with {arrangement(check.holes, bench.job)}."
+    </p>
+    <form on.submit={submit()}>
+      <label>
+        "Name"
+        <input aria-label="Name" autocomplete="off" aria-invalid={@is_wrong} value={edit @typed}/>
+        if @is_wrong {
+          <small class="danger" role="alert">"A name has 1 to {longest_name} characters."</small>
+        }
+      </label>
+      <footer>
+        <button type="button" class="ghost" on.click={on.close()}>"Cancel"</button>
+        <button class="primary">"Log it"</button>
+      </footer>
+    </form>
+  </dialog.Dialog>
+}

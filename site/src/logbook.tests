@@ -1,0 +1,120 @@
+import json
+import test_tabs { BrowserTab, css, open_tab, wait }
+import ./browsing { enter_check, listed, log_as, logged, open_job, place }
+import ./fixtures { checked_job, record_of, small_job }
+import ./job { Job }
+import ./reading { Reading }
+
+with test_tabs
+
+fn names(tab: BrowserTab) -> List<Text> { tab.texts(css("#log td b")) }
+
+test "a record has what was measured, and outlasts Undo and a reload" {
+  tab = open_job(small_job())
+  expect tab.count("Log this rotor") == 0
+  enter_check(tab, "0.4", "120")
+  tab.click("As suggested")
+  place(tab, "1 g", 2)
+  for name in ["   ", "x".repeat(41)] {
+    log_as(tab, name)
+    expect tab.is_visible("A name has 1 to 40 characters.") and names(tab).is_empty()
+    tab.click("Cancel")
+  }
+
+  job = tab.stored(:unsent, "job")
+  log_as(tab, " T-7 ")
+  record: List<Text> = [
+    "T-7",
+    "Mar 1, 2027, 9:00 AM",
+    "12",
+    "0.5 mm/s",
+    "4.00 mm/s at 0°",
+    "0.40 mm/s at 120°",
+    "3 g in hole 7",
+    "Balanced Each gram adds 1.4 mm/s, 5° counterclockwise of its hole.",
+  ]
+  expect logged(tab) == record and tab.stored(:unsent, "job") == job and tab.is_focused(css("#log"))
+  expect tab.has_text(css("#response"), "Each gram adds 1.5 mm/s")
+
+  tab.click("Undo")
+  expect tab.is_visible("Hole 2, empty") and logged(tab) == record
+  tab.click("Undo")
+  tab.type("Unit", "mils")
+  tab.reload()
+  expect logged(tab) == record
+}
+
+test "a record is over the limit by its reading, and has no verdict without a limit" {
+  (limit, shown, verdict) = each(("0.5", "0.5 mm/s", "Over the limit"), ("", "None", ""))
+  var job = small_job()
+  job.rotor.fit(6, 3.0)
+  job.add_check(Reading { size: 0.6, angle: 120.5 })
+  tab = open_job(job)
+  tab.type("Limit", limit)
+  log_as(tab, "A")
+  expect logged(tab)[3..].list()
+    == [shown, "4.00 mm/s at 0°", "0.60 mm/s at 120.5°", "3 g in hole 7", verdict]
+}
+
+test "a record lists the trial weight if that was on for the run" {
+  var job = small_job()
+  job.rotor.keep_trial(true)
+  job.rotor.fit(7, 3.0)
+  job.rotor.fit(8, 0.5)
+  job.add_check(Reading { size: 0.45, angle: 200.0 })
+  tab = open_job(job)
+  tab.click("Comes off")
+  log_as(tab, "A")
+  expect logged(tab)[6..].list() == [
+    "the 2 g trial weight in hole 4, 3 g in hole 8, 0.5 g in hole 9",
+    "Balanced Each gram adds 1.55 mm/s, 3° clockwise of its hole.",
+  ]
+}
+
+test "the example can't be logged" {
+  tab = open_tab("/")
+  enter_check(tab, "12", "100")
+  tab.click("As suggested")
+  expect tab.count("Log this rotor") == 0 and tab.is_visible("The example can't be logged.")
+}
+
+test "two tabs keep each other's records, newest first, and names may repeat" {
+  (tab, other) = (open_job(checked_job()), open_tab("/"))
+  log_as(tab, "A")
+  log_as(other, "B")
+  log_as(tab, "A")
+  for one in [tab, other] {
+    expect names(one) == ["A", "B", "A"]
+    one.reload()
+    expect names(one) == ["A", "B", "A"]
+  }
+}
+
+test "a tab that missed another's change to the job doesn't log the old one" {
+  tab = open_job(checked_job())
+  tab.store(:unsent, "job", json.encode(Job { ..checked_job(), limit: 0.3 }), is_heard: false)
+  log_as(tab, "A")
+  expect tab.is_visible("Another tab has changed the job. Look it over, and try again.")
+  expect names(tab).is_empty() and tab.value("Limit") == "0.3"
+}
+
+test "a record that can't be read is reported, and left as it is" {
+  tab = open_job(checked_job())
+  damaged = each("damaged", json.encode(record_of(checked_job())).replace("0.500", "0.300"))
+  tab.store_file("log/old", damaged.bytes)
+  tab.reload()
+  log_as(tab, "A")
+  expect tab.is_visible("1 record in the log can't be read. Nothing has been overwritten.")
+  expect names(tab) == ["A"] and tab.stored_file("log/old")?.text() == damaged
+}
+
+test "a save that fails is reported, and loses no earlier record" {
+  tab = open_job(checked_job())
+  log_as(tab, "A")
+  expect not tab.has_text(css("#log"), "The log couldn't be saved")
+  tab.set_storage_full(true)
+  log_as(tab, "B")
+  expect tab.has_text(css("#log"), "The log couldn't be saved")
+  tab.reload()
+  expect names(tab) == ["A"]
+}
