@@ -51,4 +51,7 @@ html, body { background: var(--sidebar) }
   :root { print-color-adjust: exact; -webkit-print-color-adjust: exact }
   .screen-only { display: none !important }
   .panel { break-inside: avoid }
+
+  /* The page behind a record would otherwise take up blank sheets. */
+  .app:has(> #record-sheet) > :not(#record-sheet) { display: none }
 }

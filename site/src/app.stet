@@ -1,3 +1,4 @@
+import widgets/dialog
 import widgets/shortcuts
 import widgets/toasts
 import widgets/tooltips
@@ -9,11 +10,15 @@ import ./example { has_example_reading }
 import ./guidance { Guidance }
 import ./hand
 import ./log_table { LogTable }
+import ./logbook
 import ./readout { Readout }
 import ./runs { FirstRun, TrialRun }
 import ./setup { Setup }
 import ./toolbar { Toolbar }
 import ./tray { Tray }
+
+// A record is only deleted once someone has said yes.
+claim before logbook.delete(_) { dialog.confirm returned true }
 
 view Page() {
   var listener = shortcuts.Listener()
@@ -42,6 +47,7 @@ view Page() {
     </main>
     <LogTable/>
     <CarriedPiece/>
+    <dialog.ConfirmDialog/>
     <toasts.ToastList/>
     <tooltips.Tooltips/>
   </div>

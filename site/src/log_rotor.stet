@@ -44,7 +44,7 @@ view NameDialog(on.close) {
       "Its last check run read {bench.meter.reading(check.reading.vector(bench.job.direction))}, "
       "with {arrangement(check.holes, bench.job)}."
     </p>
-    <form on.submit={submit()}>
+    <form style.margin-top="12px" on.submit={submit()}>
       <label>
         "Name"
         <input aria-label="Name" autocomplete="off" aria-invalid={@is_wrong} value={edit @typed}/>

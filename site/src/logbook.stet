@@ -25,3 +25,5 @@ pub fn add(name: Name) -> Bool {
   @store.set("{uuid.v7_after(newest, now, Random.bytes(16))}", record)
   true
 }
+
+pub fn delete(id: Str) { @store.remove(id) }

@@ -118,3 +118,36 @@ test "a save that fails is reported, and loses no earlier record" {
   tab.reload()
   expect names(tab) == ["A"]
 }
+
+test "only the record that was pressed is deleted, and only after a yes" {
+  tab = open_job(checked_job())
+  for name in ["A", "B", "C"] { log_as(tab, name) }
+  tab.click("Delete B")
+  tab.click("Cancel")
+  expect names(tab) == ["C", "B", "A"]
+
+  // Another tab's record moves the rows while the question is open.
+  other = open_tab("/")
+  tab.click("Delete B")
+  log_as(other, "D")
+  tab.click(css("dialog .danger"))
+  expect names(tab) == ["D", "C", "A"] and tab.is_disabled("Undo")
+
+  log_as(other, "E")
+  tab.reload()
+  expect names(tab) == ["E", "D", "C", "A"]
+}
+
+test "the longest name, with a weight in each of 48 holes, fits a phone, a tablet and a laptop" {
+  var job = small_job()
+  job.set_hole_count(48)
+  job.rotor.stock(999.99, 48)
+  for hole in 0..48 { job.rotor.fit(hole, 999.99) }
+  job.add_check(Reading { size: 0.125, angle: -359.9 })
+  tab = open_job(job)
+  log_as(tab, "W".repeat(40))
+  for width in [340, 800, 1000, 1280] {
+    tab.resize(width, 800)
+    expect not tab.overflows_horizontally(css("html, #log, #log div"))
+  }
+}

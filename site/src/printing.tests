@@ -1,7 +1,7 @@
 // The sheet that's printed for the rig.
 import test_tabs { BrowserTab, css, open_tab }
-import ./browsing { hole, listed, open_job, predicted }
-import ./fixtures { simple_job }
+import ./browsing { hole, listed, log_as, open_job, predicted }
+import ./fixtures { checked_job, simple_job }
 import ./job { Job }
 import ./reading { Entry, Reading }
 
@@ -78,4 +78,30 @@ test "after a weak trial, the sheet asks for another and has no advice" {
   print(tab)
   expect_on_paper(tab, [css("h2", text: "The trial barely changed the reading")])
   expect listed(tab).is_empty() and predicted(tab) == ""
+}
+
+test "a record is printed by itself, and the rig's sheet leaves the log out" {
+  tab = open_job(checked_job())
+  for name in ["T-7", "T-8"] { log_as(tab, name) }
+  tab.click("Print T-7")
+  print(tab)
+  facts: List<Text> = [
+    "T-7",
+    "Mar 1, 2027, 9:00 AM",
+    "12",
+    "0.5 mm/s",
+    "4.00 mm/s at 0°",
+    "0.40 mm/s at 120°",
+    "3 g in hole 7",
+    "Balanced Each gram adds 1.4 mm/s, 5° counterclockwise of its hole.",
+  ]
+  expect tab.texts(css("dd")) == facts
+  for fact in facts { expect_on_paper(tab, [css("dd", text: fact)]) }
+  expect not [css("#disc"), css("#log"), "Close"].any(target => tab.is_visible(target))
+
+  tab.set_printing(false)
+  tab.click("Close")
+  print(tab)
+  expect tab.is_visible(css("#disc"))
+  expect not tab.is_visible(css("#log")) and not tab.is_visible("Log this rotor")
 }
