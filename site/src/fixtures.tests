@@ -42,6 +42,14 @@ pub fn record_of(job: Job) -> Record {
   Record.of_job(job, "T-7", Clock.now()) else panic("the job can't be logged")
 }
 
+// The rotor after that one, which borrows its response and reads 5 at 80°.
+pub fn borrowing_job() -> Job {
+  var job = checked_job()
+  record_of(job).begin_next(edit job, true)
+  job.first = Entry { size: 5.0, angle: 80.0 }
+  job
+}
+
 pub fn response_of(job: Job) -> Response {
   :known(response) = find_response(job) else panic("the job has no response")
   response

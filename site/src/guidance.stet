@@ -8,6 +8,7 @@ pub view Guidance() {
   match bench.finding {
     :incomplete => <MissingReading/>
     :weak_trial => <WeakTrial/>
+    :in_doubt => {}
     :known(response) => {
       if bench.stray is not none { <StrayWarning/> }
       <Suggestions response={response}/>

@@ -19,8 +19,20 @@ pub type PerGram = Vector where it.size() > 0.0
 // A reading, and what was on the rotor when it was taken.
 pub data Run is Json { reading: Reading, holes: List<Slot> }
 
+// A response that's borrowed from a record, with the ring and the meter that it holds for. It's a
+// copy, so it outlasts the record.
+pub data Loan is Json {
+  name: Text,
+  logged_at: Moment,
+  per_gram: PerGram,
+  hole_count: HoleCount,
+  unit: Unit,
+  direction: Direction,
+}
+
 // `first` is the reading with no weights on, and `second` is the one with only the trial weight.
-// `checks` are later runs, and a vibration of up to `limit` counts as balanced.
+// `checks` are later runs, and a vibration of up to `limit` counts as balanced. A job that has a
+// `loan` has no trial at all, and keeps the loan's ring and meter.
 pub data Job is Json {
   rotor: Rotor,
   first: Entry = Entry {},
@@ -30,7 +42,12 @@ pub data Job is Json {
   limit: Amplitude? = none,
   unit: Unit = :mm_per_second,
   direction: Direction = :with_holes,
+  loan: Loan? = none,
 } where checks.all(check => check.holes.size == rotor.holes.size)
+  and (loan is not some(lent)
+    or (lent.hole_count == rotor.holes.size and lent.unit == unit and lent.direction == direction
+      and trial_mass is none and second == Entry {} and rotor.trial_hole is none
+      and not rotor.keeps_trial and not checks.any(check => check.holes.has(:trial))))
 
 // What was on the real rotor when it was last run.
 pub fn Job.last_measured(self) -> List<Slot> {
@@ -103,6 +120,7 @@ pub fn Job.start_over(edit self, leaves_weights: Bool) {
   // Nothing that was learned about the last rotor is used for this one.
   claim @first == Entry {} and @trial_mass is none and @second == Entry {} and @checks.is_empty()
   claim @rotor.is_bare() and @rotor.trial_hole is none and not @rotor.keeps_trial
+  claim @loan is none
 
   // The tray gets back the last rotor's weights, unless they left with it.
   claim every mass: Grams {

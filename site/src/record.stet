@@ -2,7 +2,7 @@
 import json { Json }
 import unicode
 import ./example { is_example }
-import ./job { Job, PerGram, Run, Unit }
+import ./job { Job, Loan, PerGram, Run, Unit }
 import ./reading { Amplitude, Direction, Reading, is_clear_change }
 import ./response { find_response, in_grams, unbalance }
 import ./rotor { Grams, Slot, max_holes, min_holes }
@@ -62,8 +62,34 @@ pub fn Record.of_job(job: Job, name: Name, logged_at: Moment) -> Record? {
 // It's none if there was no limit.
 pub fn Record.is_balanced(self) -> Bool? { @check.reading.size <= try @limit }
 
+// Begins on another rotor of this kind, which borrows the record's response.
+pub fn Record.begin_next(self, edit job: Job, leaves_weights: Bool) {
+  per_gram = @lent else panic("the record lends nothing")
+  hole_count = @check.holes.size
+  job.start_over(leaves_weights)
+  var rotor = job.rotor.emptied(hole_count)
+  for hole, slot in @check.holes {
+    if slot is :blocked { rotor.block(hole) }
+  }
+
+  job = Job {
+    rotor,
+    limit: @limit,
+    unit: @unit,
+    direction: @direction,
+    loan: Loan {
+      name: @name,
+      logged_at: @logged_at,
+      per_gram,
+      hole_count,
+      unit: @unit,
+      direction: @direction,
+    },
+  }
+}
+
 // What a gram does, going by the change from the first run to a check run. It's none if that change
-// or its weights were too small to learn from.
+// or its weights were too small to learn from, or if the job borrowed and so had no trial.
 fn measured_response(job: Job, first: Reading, check: Run) -> Vector? {
   trial_mass = try job.trial_mass
   if not is_clear_change(first, check.reading) { return none }

@@ -1,5 +1,5 @@
 import ./example { example_job }
-import ./fixtures { checked_job, is_about, record_of, small_job }
+import ./fixtures { borrowing_job, checked_job, is_about, record_of, small_job }
 import ./reading { Entry }
 
 fn lends(job: Job, size: F64, degrees: F64) -> Bool {
@@ -72,4 +72,25 @@ test "a record reads back exactly as it was saved" (check: Reading) {
   var job = Job { ..checked_job(), limit: check.size }
   job.add_check(check)
   expect json.try_decode<Record>(json.encode(record_of(job))) == record_of(job)
+}
+
+test "a job that borrowed passes on what it borrowed" {
+  var job = borrowing_job()
+  job.rotor.fit(8, 2.0)
+  job.rotor.fit(10, 2.0)
+  job.add_check(Reading { size: 0.3, angle: 350.0 })
+  expect lends(job, 1.405, -4.7) and record_of(job).lent == record_of(checked_job()).lent
+}
+
+test "a job that borrows can't be read with another ring or meter, or with a trial" {
+  saved = json.encode(borrowing_job())
+  expect json.try_decode<Job>(saved) == borrowing_job()
+  (from, to) = each(
+    (`"hole_count":12`, `"hole_count":16`),
+    (`"unit":"mm_per_second","direction":"with_holes"}`, `"unit":"mils","direction":"with_holes"}`),
+    (`"direction":"with_holes"}`, `"direction":"against_holes"}`),
+    (`"keeps_trial":false`, `"keeps_trial":false,"trial_hole":0`),
+  )
+
+  expect json.try_decode<Job>(saved.replace(from, to)) is none
 }

@@ -7,37 +7,45 @@ import ./vector { Vector }
 
 // `per_gram` is the vibration that a gram in the first hole adds, and `bare` is the vibration with
 // no weights on.
-pub type Response { pub readonly per_gram: Vector, pub readonly bare: Vector, trial_mass: Grams }
+pub type Response { pub readonly per_gram: Vector, pub readonly bare: Vector, trial_mass: Grams? }
 
-pub type Finding = incomplete | weak_trial | known(Response)
+// It's `in_doubt` if the response is borrowed, and a check run is stray.
+pub type Finding = incomplete | weak_trial | in_doubt | known(Response)
 
 // This is the only way to get a Response, and so a prediction or a suggestion.
 pub fn find_response(job: Job) -> Finding {
-  claim match (job.first.reading(), job.trial_mass, job.rotor.trial_hole, job.second.reading()) {
-    (some(first), some(_), some(_), some(second)) => if is_clear_change(first, second) {
-      result is :known(_)
-    } else {
-      result is :weak_trial
+  claim if job.loan is none {
+    match (job.first.reading(), job.trial_mass, job.rotor.trial_hole, job.second.reading()) {
+      (some(first), some(_), some(_), some(second)) => if is_clear_change(first, second) {
+        result is :known(_)
+      } else {
+        result is :weak_trial
+      }
+      else => result is :incomplete
     }
-    else => result is :incomplete
   }
 
   finding = find_before_checks(job)
   :known(response) = finding else return finding
+  if job.loan is not none and first_stray(job) is not none { return :in_doubt }
 
   // The latest run is the best guide.
   :known(response.after(job.checks, job.direction))
 }
 
-// What's known from the first run and the trial alone.
+// What's known from the first run and the trial or the loan.
 fn find_before_checks(job: Job) -> Finding {
   first = job.first.reading() else return :incomplete
+  bare = first.vector(job.direction)
+  if job.loan is some(loan) {
+    return :known(Response { per_gram: loan.per_gram, bare, trial_mass: none })
+  }
+
   trial_mass = job.trial_mass else return :incomplete
   trial_hole = job.rotor.trial_hole else return :incomplete
   second = job.second.reading() else return :incomplete
   if not is_clear_change(first, second) { return :weak_trial }
 
-  bare = first.vector(job.direction)
   trial = unbalance(trial_mass, trial_hole, job.rotor.holes.size)
   per_gram = second.vector(job.direction).minus(bare).over(trial)
   :known(Response { per_gram, bare, trial_mass })
@@ -87,7 +95,10 @@ pub fn unbalance(mass: Grams, hole: Int, hole_count: Int) -> Vector {
 pub fn Response.effect(self, holes: [Slot], hole: Size) -> Vector {
   match holes[hole] {
     :weight(mass) => @per_gram.times(unbalance(mass, hole, holes.size))
-    :trial => @per_gram.times(unbalance(@trial_mass, hole, holes.size))
+    :trial => {
+      mass = @trial_mass else panic("a job that borrows has a trial weight")
+      @per_gram.times(unbalance(mass, hole, holes.size))
+    }
     :empty | :blocked => Vector {}
   }
 }

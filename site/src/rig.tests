@@ -3,6 +3,7 @@
 import ./advice { suggest }
 import ./job { Job }
 import ./reading { Amplitude, Degrees, Direction, Entry }
+import ./record { Record }
 import ./rotor { Grams, Rotor, Slot }
 import ./steps { Step, steps_to }
 
@@ -94,5 +95,41 @@ test "the real rotor ends up as predicted" (
     expect rig.vibration(holes).is_near(best.vibration.size(), 0.06 * F64(rig.gain))
     job.rotor = best.rotor
     job.add_check(rig.meter(holes).reading() else panic("the meter is blank"))
+  }
+}
+
+test "the next rotor of a kind ends up as predicted, with no trial of its own" (
+  first_rig: Rig,
+  next_flaw: Tenths,
+  next_flaw_angle: Angle,
+  hole_count: Holes,
+  stays_on: Bool,
+) {
+  var rig = first_rig
+  var rotor = Rotor(hole_count)
+  sizes: List<Grams> = [0.5, 1.0, 2.0, 5.0]
+  for mass in sizes { rotor.stock(mass, 9) }
+  rotor.move_trial(1)
+  var job = Job { rotor, first: rig.meter(rotor.holes), trial_mass, direction: rig.direction }
+  job.rotor.keep_trial(true)
+  job.second = rig.meter(job.rotor.holes)
+  job.rotor.keep_trial(stays_on)
+
+  // The second rotor borrows from the first, and the third from the second.
+  for turn in 0..3 {
+    best = suggest(job).last() else panic("there's no advice")
+    doubt = 0.1 * F64(rig.gain)
+    expect rig.motion(best.rotor.holes, 0.0).is_near(best.vibration.x, doubt)
+    expect rig.motion(best.rotor.holes, 90.0).is_near(best.vibration.y, doubt)
+
+    check = rig.meter(best.rotor.holes).reading() else panic("the meter is blank")
+    job.rotor = best.rotor
+    job.add_check(check)
+    job.limit = check.size
+    record = Record.of_job(job, "A", Clock.now()) else panic("the job can't be logged")
+    record.begin_next(edit job, true)
+    job.limit = none
+    (rig.flaw, rig.flaw_angle) = (next_flaw, (next_flaw_angle + 100 * turn) % 360)
+    job.first = rig.meter(job.rotor.holes)
   }
 }

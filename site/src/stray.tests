@@ -1,7 +1,8 @@
 // Check runs that are far from their predictions.
 import test_tabs { css, open_tab }
+import ./advice { suggest }
 import ./browsing { enter_check }
-import ./fixtures { is_about, simple_job }
+import ./fixtures { borrowing_job, is_about, simple_job }
 import ./job { Job }
 import ./reading { Amplitude, Degrees, Entry, Reading }
 import ./response { first_stray, missed_prediction }
@@ -60,4 +61,13 @@ test "a miss of exactly half the first run isn't stray, and any more is" (
   (size, is_stray) = each((half, false), (half - 1, true), (3 * half, false), (3 * half + 1, true))
   job.add_check(Reading { size: Amplitude.units(size), angle })
   expect (first_stray(job) is not none) == is_stray
+}
+
+test "a borrowed response gives no advice while any run is stray" {
+  (size, is_stray) = each((Amplitude(7.5), false), (Amplitude(7.51), true))
+  var job = borrowing_job()
+  for _ in 0..2 {
+    job.add_check(Reading { size, angle: 80.0 })
+    expect suggest(job).is_empty() == is_stray
+  }
 }
