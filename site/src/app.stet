@@ -3,6 +3,7 @@ import widgets/shortcuts
 import widgets/toasts
 import widgets/tooltips
 import ./bench
+import ./borrowed { Borrowed }
 import ./carry { CarriedPiece }
 import ./check_run { CheckRun }
 import ./disc { Disc }
@@ -43,7 +44,11 @@ view Page() {
         <Guidance/>
         <CheckRun/>
       </div>
-      <div class="runs" key={bench.form_edition}><FirstRun/><TrialRun/><Setup/></div>
+      <div class="runs" key={bench.form_edition}>
+        <FirstRun/>
+        if bench.job.loan is some(loan) { <Borrowed loan={loan}/> } else { <TrialRun/> }
+        <Setup/>
+      </div>
     </main>
     <LogTable/>
     <CarriedPiece/>

@@ -6,6 +6,7 @@ import ./example { example_job }
 import ./figures { Meter, grams }
 import ./job { Job }
 import ./pick { Pick }
+import ./record { Record }
 import ./response { Response, find_response, first_stray }
 import ./rotor { Refusal, Rotor, max_sizes }
 
@@ -32,6 +33,7 @@ live has_saved = @store.found is not none or @store.is_unreadable
 pub live job = if @has_saved { @store.value } else { @earlier_store.value }
 pub live picked: Size? = @pick_store.value?.changes_for(@job)
 pub live rotor = @job.rotor
+pub live is_borrowing = @job.loan is not none
 pub live meter = Meter(@job)
 pub live finding = find_response(@job)
 pub live response: Response? = if @finding is :known(known) { known } else { none }
@@ -66,8 +68,13 @@ pub fn change_trial(make_change: fn(edit Rotor) fails Refusal) {
   }
 }
 
-pub fn start_over(leaves_weights: Bool) {
-  if change(job => job.start_over(leaves_weights)) { @form_edition += 1 }
+pub fn start_over(leaves_weights: Bool, lender: Record?) {
+  has_started = change(job => match lender {
+    some(record) => record.begin_next(edit job, leaves_weights)
+    none => job.start_over(leaves_weights)
+  })
+
+  if has_started { @form_edition += 1 }
 }
 
 pub fn pick(changes: Size) {

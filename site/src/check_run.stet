@@ -15,8 +15,13 @@ pub view CheckRun() {
   // The form goes while an earlier reading is being corrected, so what's typed in it is kept here.
   var typed = Entry {}
 
+  // A job that borrows has no trial, so there it goes with the first run.
   task forget_with_the_trial {
-    run while bench.job.trial_mass is none and bench.job.second == Entry {}
+    run while if bench.is_borrowing {
+      bench.job.first == Entry {}
+    } else {
+      bench.job.trial_mass is none and bench.job.second == Entry {}
+    }
 
     @typed = Entry {}
   }

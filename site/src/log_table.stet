@@ -6,6 +6,7 @@ import extra/data_table
 import widgets/dialog
 import ./facts { Fact, FactOf }
 import ./logbook
+import ./new_job
 import ./record { Record }
 import ./record_sheet { RecordSheet }
 
@@ -52,7 +53,7 @@ view Trouble() {
 view Records() {
   live columns = Fact.all.map(
     fact => data_table.column(fact.name, fact.label, sortable: false, has_data: false)
-  ) + [data_table.actions_column("Actions", width: 96)]
+  ) + [data_table.actions_column("Actions", width: 200)]
   live table = data_table.table(logbook.newest_first.map(id => Line { id }), it => it.id, @columns)
 
   <data_table.Table table={@table} label="Finished rotors" class="in-pane">
@@ -72,6 +73,9 @@ view Cell(id: Str, field: Str) {
 
 view Actions(id: Str, record: Record) {
   <div class="actions">
+    if record.lent is not none {
+      <button class="small" on.click={new_job.begin(record)}>"Start from this"</button>
+    }
     <button
       class="ghost icon small"
       aria-label="Print {record.name}"

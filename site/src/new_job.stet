@@ -4,30 +4,36 @@ import widgets/dialog
 import ./bench
 import ./example { is_example }
 import ./plan
+import ./record { Record }
 import ./which_weights { WhichWeights }
 
 type Question = which_weights | where_they_go
 
+var asking: Question? = none
+
+// The record that the next job will borrow from, once the questions are answered.
+var lender: Record? = none
+
+live fitted = bench.rotor.holes.count(slot => slot is :weight(_))
+
+pub fn begin(from: Record?) {
+  @lender = from
+  if is_example(bench.job) { return start(false) }
+  if plan.differs_from_drawing { @asking = :which_weights } else { see_to_weights() }
+}
+
+fn see_to_weights() {
+  if @fitted > 0 { @asking = :where_they_go } else { start(false) }
+}
+
+fn start(leaves_weights: Bool) {
+  @asking = none
+  bench.start_over(leaves_weights, @lender)
+  Window.focus("first-size")
+}
+
 pub view NewJob() {
-  var asking: Question? = none
-  live fitted = bench.rotor.holes.count(slot => slot is :weight(_))
-
-  fn start(leaves_weights: Bool) {
-    @asking = none
-    bench.start_over(leaves_weights)
-    Window.focus("first-size")
-  }
-
-  fn begin() {
-    if is_example(bench.job) { return start(false) }
-    if plan.differs_from_drawing { @asking = :which_weights } else { see_to_weights() }
-  }
-
-  fn see_to_weights() {
-    if @fitted > 0 { @asking = :where_they_go } else { start(false) }
-  }
-
-  <button on.click={begin()}>
+  <button on.click={begin(none)}>
     <Icon class="wide-only" name={icons.plus}/>"New job"
   </button>
   if @asking is some(:which_weights) {

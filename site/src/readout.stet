@@ -11,6 +11,8 @@ pub view Readout(holes: List<Slot>, is_preview: Bool) {
     </h2>
     if bench.response is some(response) and bench.job.first.reading() is some(first) {
       <Prediction before={first.vector(bench.job.direction)} now={response.predict(holes)}/>
+    } else if bench.is_borrowing {
+      <p class="waiting">"There's no prediction until the first run is in."</p>
     } else {
       <p class="waiting">"There's no prediction until a trial has shown how the rotor responds."</p>
     }
