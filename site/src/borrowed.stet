@@ -1,5 +1,6 @@
 // Step 2 of a job that borrows its response, in place of the trial run.
 import locale
+import ./bench
 import ./figures { each_gram }
 import ./job { Loan }
 import ./runs { RunHeading }
@@ -12,5 +13,10 @@ pub view Borrowed(loan: Loan) {
     </p>
     <p>"The speed and the sensors must be the same as they were for that rotor."</p>
     <p id="response" class="note">{each_gram(loan.per_gram, loan.unit)}</p>
+    <button class="screen-only" on.click={run_a_trial()}>"Run a trial instead"</button>
   </section>
+}
+
+pub fn run_a_trial() {
+  if bench.change(job => job.stop_borrowing()) { Window.focus("trial-mass") }
 }

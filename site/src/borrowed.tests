@@ -1,8 +1,8 @@
 import test_tabs { BrowserTab, css, open_tab, role }
-import ./browsing { enter_check, listed, log_as, logged, open_job, place, predicted }
+import ./browsing { bin, enter_check, listed, log_as, logged, open_job, place, predicted }
 import ./fixtures { borrowing_job, checked_job, small_job }
 import ./job { Job }
-import ./reading { Entry, Reading }
+import ./reading { Amplitude, Entry, Reading }
 
 with test_tabs
 
@@ -156,4 +156,89 @@ test "a check run that's been typed isn't carried from one borrowing job to the 
   tab.click("As drawn")
   enter_first(tab, "5", "80")
   expect tab.value("Check run size") == ""
+}
+
+fn open_stray_job() -> BrowserTab {
+  tab = open_job(borrowing_job())
+  enter_check(tab, "3", "9")
+  tab.click("As suggested")
+  tab
+}
+
+fn expect_no_advice(tab: BrowserTab) {
+  expect tab.texts(css(".stray")) == ["Stray The prediction was 0.47 mm/s at 9°."]
+  expect tab.has_text(css("#in-doubt"), "The check run of 3.00 mm/s at 9° was far from")
+  expect predicted(tab) == "" and tab.count(role(:tab)) == 0 and listed(tab).is_empty()
+  expect tab.count(css(".predicted, .effect, .tag, .helps")) == 0
+  expect tab.count("Check run size") == 0 and tab.count("Log this rotor") == 0
+}
+
+test "a stray run stops a borrowing job, until it's within the limit or discarded" {
+  tab = open_stray_job()
+  expect_no_advice(tab)
+  tab.reload()
+  tab.click(bin("1 g"))
+  expect_no_advice(tab)
+  tab.press("escape")
+
+  tab.type("Limit", "3")
+  expect predicted(tab) == "3.00 mm/s at 9°" and tab.count(role(:tab)) > 0
+  tab.type("Limit", "0.5")
+  expect_no_advice(tab)
+  tab.click(each("Discard that run", "Discard check run 1"))
+  expect_first_advice(tab, "9")
+}
+
+test "it's the stray run that's discarded, and not the last" {
+  var job = borrowing_job()
+  sizes: List<Amplitude> = [5.1, 8.0, 7.0]
+  for size in sizes { job.add_check(Reading { size, angle: 80.0 }) }
+  tab = open_job(job)
+  tab.click("Discard that run")
+  expect tab.texts(css(".checks b")) == ["5.10 mm/s at 80°", "7.00 mm/s at 80°"]
+  expect predicted(tab) == "7.00 mm/s at 80°"
+}
+
+test "running a trial instead keeps the first run, bares the rotor, and is one step of Undo" {
+  strip = "Take every weight off the rotor before the trial."
+  tab = open_stray_job()
+  tab.click(css("{each("#in-doubt", ".runs")} button", text: "Run a trial instead"))
+  expect tab.value("First run size") == "5" and tab.value("First run angle") == "80"
+  expect tab.is_visible("2 g, 2 in the tray") and tab.is_visible("Hole 10, blocked")
+  expect tab.count(css(".seated")) == 1 and tab.count(css(".checks li")) == 0
+  expect tab.value("In hole") == "" and locked_fields.all(field => tab.is_enabled(field))
+  expect tab.is_visible(strip) and predicted(tab) == "" and tab.is_focused("Trial weight")
+
+  tab.click("Undo")
+  expect_no_advice(tab)
+  expect tab.is_visible(css("#lender")) and tab.is_visible("Hole 9, 2 g")
+  expect not tab.is_visible(strip)
+
+  // The reminder lasts until the trial has been run.
+  tab.click("Redo")
+  tab.reload()
+  tab.type("Trial weight", "2")
+  tab.type("In hole", "1")
+  expect tab.is_visible(strip)
+  tab.type("Trial run size", "7")
+  tab.type("Trial run angle", "80")
+  expect not tab.is_visible(strip) and tab.has_text(css("#response"), "1 mm/s, 80° clockwise")
+}
+
+test "a trial is on offer even before the first run, or while all is well" {
+  tab = open_job(each(borrowing_job(), Job { ..borrowing_job(), first: Entry {} }))
+  tab.click("Run a trial instead")
+  expect tab.count(css("#lender")) == 0 and tab.value("Trial weight") == ""
+}
+
+test "nothing that's pressed or typed makes a borrowing job or the log panic" {
+  set_time_limit(240s)
+  tab = open_job(checked_job())
+  log_as(tab, "T-7")
+  tab.click("Start from this")
+  tab.click("Stay on the rotor")
+  enter_first(tab, "5", "80")
+  enter_check(tab, "2.9", "9")
+  tab.click("As suggested")
+  tab.run_random_steps(100)
 }

@@ -40,7 +40,7 @@ pub view CheckRun() {
     }
     if bench.response is not none {
       <CheckForm typed={edit @typed}/>
-    } else {
+    } else if bench.finding is not :in_doubt {
       <p class="note">"Once weights are fitted, a further run can refine the advice."</p>
     }
     <LogRotor/>

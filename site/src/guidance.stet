@@ -1,5 +1,6 @@
 // What to do next: enter a reading, run another trial, or fit some weights.
 import ./bench
+import ./borrowed { run_a_trial }
 import ./figures { grams }
 import ./reading { least_change_percent, least_turn_degrees }
 import ./suggestions { Suggestions }
@@ -8,7 +9,7 @@ pub view Guidance() {
   match bench.finding {
     :incomplete => <MissingReading/>
     :weak_trial => <WeakTrial/>
-    :in_doubt => {}
+    :in_doubt => <InDoubt/>
     :known(response) => {
       if bench.stray is not none { <StrayWarning/> }
       <Suggestions response={response}/>
@@ -22,6 +23,22 @@ view StrayWarning() {
     <p>
       "Before you follow these suggestions, check the holes that the weights are in, the speed, and “Angles run”."
     </p>
+  </section>
+}
+
+view InDoubt() {
+  index = bench.stray else return
+  reading = bench.meter.reading(bench.job.checks[index].reading.vector(bench.job.direction))
+
+  <section id="in-doubt" class="panel weak">
+    <h2 role="alert">"The borrowed response may be wrong"</h2>
+    <p>
+      "The check run of {reading} was far from its prediction. Run a trial on this rotor, or discard that run if it was a mistake."
+    </p>
+    <button class="primary screen-only" on.click={run_a_trial()}>"Run a trial instead"</button>
+    <button class="screen-only" on.click={bench.change(job => _ = job.checks.remove(index))}>
+      "Discard that run"
+    </button>
   </section>
 }
 

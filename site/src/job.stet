@@ -43,6 +43,7 @@ pub data Job is Json {
   unit: Unit = :mm_per_second,
   direction: Direction = :with_holes,
   loan: Loan? = none,
+  has_dropped_loan: Bool = false,
 } where checks.all(check => check.holes.size == rotor.holes.size)
   and (loan is not some(lent)
     or (lent.hole_count == rotor.holes.size and lent.unit == unit and lent.direction == direction
@@ -80,6 +81,16 @@ pub fn Job.forget_trial(edit self) {
   claim identical(@rotor, old @rotor) and @first == old @first and @has_meter_of(old self)
 
   (@trial_mass, @second, @checks) = (none, Entry {}, [])
+}
+
+// The trial that follows has to be run on the bare rotor, as the first run was.
+pub fn Job.stop_borrowing(edit self) {
+  var rotor = copy @rotor
+  for hole in 0..rotor.holes.size {
+    if rotor.holes[hole] is :weight(_) { rotor.clear(hole) }
+  }
+
+  self = Job { ..self, rotor, checks: [], loan: none, has_dropped_loan: true }
 }
 
 // The readings are kept, as it may only be that the count was wrong. But a trial's reading means

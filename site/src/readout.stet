@@ -11,6 +11,8 @@ pub view Readout(holes: List<Slot>, is_preview: Bool) {
     </h2>
     if bench.response is some(response) and bench.job.first.reading() is some(first) {
       <Prediction before={first.vector(bench.job.direction)} now={response.predict(holes)}/>
+    } else if bench.finding is :in_doubt {
+      <p class="waiting">"There's no prediction while a check run is stray."</p>
     } else if bench.is_borrowing {
       <p class="waiting">"There's no prediction until the first run is in."</p>
     } else {

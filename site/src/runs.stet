@@ -2,6 +2,7 @@
 import ./bench
 import ./entry { MassField, ReadingFields }
 import ./figures { each_gram }
+import ./reading { Entry }
 
 // A check run's record of the rotor would be wrong if the trial weight then changed its mass or
 // hole.
@@ -40,6 +41,9 @@ pub view TrialRun() {
       hint="with one trial weight"
       is_done={bench.response is not none}
     />
+    if bench.job.has_dropped_loan and bench.job.second == Entry {} and not @is_trial_settled {
+      <p class="alert warning" role="alert">"Take every weight off the rotor before the trial."</p>
+    }
     <div class="pair">
       <MassField
         id="trial-mass"
