@@ -5,3 +5,4 @@
 /* Names and lists of weights can be long, and mustn't push the buttons out of sight. */
 #log :global(:is(td, th)) { white-space: normal }
 #log :global(td b) { display: block; min-width: 6em; overflow-wrap: anywhere }
+#log :global(td .note) { max-width: 15em }
