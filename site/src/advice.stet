@@ -2,7 +2,7 @@
 import ./figures { Meter }
 import ./job { Job }
 import ./reading { is_clear_change }
-import ./response { Response, find_response }
+import ./response { Response, find_response, has_stray_run }
 import ./rotor { Rotor, Slot }
 import ./search { Move, best_moves, best_moves_that_suffice }
 import ./vector { Vector }
@@ -16,7 +16,15 @@ pub data Suggestion { rotor: Rotor, changes: Size, vibration: Vector }
 // The first suggestion changes no weights. Each later one leaves less vibration than the one
 // before.
 pub fn suggest(job: Job) -> List<Suggestion> {
-  claim result.is_empty() == not has_clear_trial(job)
+  claim result.is_empty() == not has_grounds_for_advice(job)
+
+  // A borrowed response only advises on the ring and the meter that it was found with.
+  claim if job.loan is some(loan) {
+    job.unit == loan.unit and job.direction == loan.direction and every suggestion in result {
+      suggestion.rotor.holes.size == loan.hole_count and not suggestion.rotor.holes.has(:trial)
+    }
+  }
+
   claim every suggestion in result { can_be_built(suggestion.rotor.holes, job.rotor) }
   claim every suggestion in result { is_same_rotor(suggestion.rotor, job.rotor) }
   claim every suggestion in result {
@@ -52,7 +60,15 @@ pub fn suggest(job: Job) -> List<Suggestion> {
   ending_with(enough, suggestions)
 }
 
-pub spec fn has_clear_trial(job: Job) -> Bool {
+pub spec fn has_grounds_for_advice(job: Job) -> Bool {
+  if job.loan is none {
+    has_clear_trial(job)
+  } else {
+    job.first.reading() is not none and not has_stray_run(job)
+  }
+}
+
+spec fn has_clear_trial(job: Job) -> Bool {
   job.trial_mass is not none
     and job.rotor.trial_hole is not none
     and job.first.reading() is some(first)

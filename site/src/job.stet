@@ -44,11 +44,17 @@ pub data Job is Json {
   direction: Direction = :with_holes,
   loan: Loan? = none,
   has_dropped_loan: Bool = false,
-} where checks.all(check => check.holes.size == rotor.holes.size)
-  and (loan is not some(lent)
-    or (lent.hole_count == rotor.holes.size and lent.unit == unit and lent.direction == direction
-      and trial_mass is none and second == Entry {} and rotor.trial_hole is none
-      and not rotor.keeps_trial and not checks.any(check => check.holes.has(:trial))))
+}
+  where checks.all(check => check.holes.size == rotor.holes.size)
+    and (loan is not some(lent)
+      or (lent.hole_count == rotor.holes.size
+        and lent.unit == unit
+        and lent.direction == direction
+        and trial_mass is none
+        and second == Entry {}
+        and rotor.trial_hole is none
+        and not rotor.keeps_trial
+        and not checks.any(check => check.holes.has(:trial))))
 
 // What was on the real rotor when it was last run.
 pub fn Job.last_measured(self) -> List<Slot> {
@@ -85,6 +91,14 @@ pub fn Job.forget_trial(edit self) {
 
 // The trial that follows has to be run on the bare rotor, as the first run was.
 pub fn Job.stop_borrowing(edit self) {
+  claim @loan is none and @checks.is_empty() and @first == old @first and @has_meter_of(old self)
+  claim @trial_mass == old @trial_mass and @second == old @second
+
+  // Every weight goes back to the tray, and the blocked holes stay blocked.
+  claim @rotor.has_setup_of(old @rotor) and every hole, slot in old @rotor.holes {
+    @rotor.holes[hole] == if slot is :weight(_) { Slot.empty } else { slot }
+  }
+
   var rotor = copy @rotor
   for hole in 0..rotor.holes.size {
     if rotor.holes[hole] is :weight(_) { rotor.clear(hole) }
@@ -150,6 +164,8 @@ pub fn Job.start_over(edit self, leaves_weights: Bool) {
     limit: @limit,
     unit: @unit,
     direction: @direction,
+    loan: none,
+    has_dropped_loan: false,
   }
 }
 

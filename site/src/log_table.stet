@@ -23,7 +23,9 @@ pub view LogTable() {
     if not logbook.records.is_empty() {
       // A new record takes the table back to its first page.
       <Records key={logbook.newest_first.first()}/>
-    } else if not logbook.is_loading and not logbook.is_unavailable and logbook.unreadable_count == 0 {
+    } else if not logbook.is_loading
+        and not logbook.is_unavailable
+        and logbook.unreadable_count == 0 {
       <p class="note">"No rotors are logged yet. You can log one once it has a check run."</p>
     }
   </section>
@@ -64,6 +66,7 @@ view Records() {
 
 view Cell(id: Str, field: Str) {
   record = logbook.records.get(id) else return
+
   if Fact.from_name(field) is some(fact) {
     <FactOf record={record} fact={fact}/>
   } else {
@@ -74,7 +77,7 @@ view Cell(id: Str, field: Str) {
 view Actions(id: Str, record: Record) {
   <div class="actions">
     if record.lent is not none {
-      <button class="small" on.click={new_job.begin(record)}>"Start from this"</button>
+      <button class="small" on.click={new_job.begin(copy record)}>"Start from this"</button>
     }
     <button
       class="ghost icon small"

@@ -1,5 +1,5 @@
 // Which suggestions are worth showing, and the words for them.
-import ./advice { Suggestion, can_be_built, has_clear_trial, has_rising_changes, suggest }
+import ./advice { Suggestion, can_be_built, has_grounds_for_advice, has_rising_changes, suggest }
 import ./figures { Meter, grams, three_figures }
 import ./job { Job }
 import ./rotor { Slot }
@@ -78,7 +78,7 @@ pub proof fn shown_advice_keeps_the_rules(job: Job, picked: Size?, meter: Meter)
   claim if suggest(job) returns suggestions
       and worth_offering(suggestions, meter) returns offers
       and choose(offers, picked, meter) returns shown {
-    (shown is not none) == has_clear_trial(job)
+    (shown is not none) == has_grounds_for_advice(job)
       and if shown is some(offer) {
         is_among(offer, suggestions)
           and can_be_built(offer.rotor.holes, job.rotor)

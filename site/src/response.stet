@@ -25,6 +25,17 @@ pub fn find_response(job: Job) -> Finding {
     }
   }
 
+  claim if job.loan is some(loan) {
+    match result {
+      :incomplete => job.first.reading() is none
+      :weak_trial => false
+      :in_doubt => has_stray_run(job)
+      :known(response) => job.first.reading() is not none
+        and not has_stray_run(job)
+        and identical(response.per_gram, loan.per_gram)
+    }
+  }
+
   finding = find_before_checks(job)
   :known(response) = finding else return finding
   if job.loan is not none and first_stray(job) is not none { return :in_doubt }
@@ -62,6 +73,7 @@ fn Response.after(self, checks: [Run], direction: Direction) -> Response {
 // before, so one surprise isn't held against all the runs that follow it.
 pub fn missed_prediction(job: Job, index: Size) -> Vector? {
   require index < job.checks.size
+  claim if job.limit is some(limit) and job.checks[index].reading.size <= limit { result is none }
 
   first = try job.first.size
   :known(response) = find_before_checks(job) else return none
@@ -76,11 +88,20 @@ pub fn missed_prediction(job: Job, index: Size) -> Vector? {
 
 // The index of the earliest check run that's stray.
 pub fn first_stray(job: Job) -> Size? {
+  claim (result is not none) == has_stray_run(job)
+  claim if result is some(index) {
+    index < job.checks.size and missed_prediction(job, index) is not none
+  }
+
   for index in 0..job.checks.size {
     if missed_prediction(job, index) is not none { return index }
   }
 
   none
+}
+
+pub spec fn has_stray_run(job: Job) -> Bool {
+  any index in 0..job.checks.size { missed_prediction(job, index) is not none }
 }
 
 pub fn hole_degrees(hole: Int, hole_count: Int) -> F64 { 360.0 * F64(hole) / F64(hole_count) }

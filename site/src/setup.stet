@@ -12,20 +12,32 @@ pub view Setup() {
     <div class="pair">
       <label>
         "Holes"
-        <select disabled={bench.is_borrowing} value={bench.rotor.holes.size} on.change={set_hole_count(value)}>
+        <select
+          disabled={bench.is_borrowing}
+          value={bench.rotor.holes.size}
+          on.change={set_hole_count(value)}
+        >
           for count in min_holes..=max_holes { <option value="{count}">"{count}"</option> }
         </select>
       </label>
       <label>
         "Angles run"
-        <select disabled={bench.is_borrowing} value={bench.job.direction} on.change={bench.change(job => job.direction = value)}>
+        <select
+          disabled={bench.is_borrowing}
+          value={bench.job.direction}
+          on.change={bench.change(job => job.direction = value)}
+        >
           <option value={Direction.with_holes.name}>"With holes"</option>
           <option value={Direction.against_holes.name}>"Against holes"</option>
         </select>
       </label>
       <label>
         "Unit"
-        <select disabled={bench.is_borrowing} value={bench.job.unit} on.change={bench.change(job => job.unit = value)}>
+        <select
+          disabled={bench.is_borrowing}
+          value={bench.job.unit}
+          on.change={bench.change(job => job.unit = value)}
+        >
           for unit in Unit.all { <option value={unit.name}>{unit.symbol}</option> }
         </select>
       </label>
@@ -37,7 +49,9 @@ pub view Setup() {
       />
     </div>
     if bench.is_borrowing {
-      <p class="note screen-only">"Holes, Unit and “Angles run” are locked while the job borrows."</p>
+      <p class="note screen-only">
+        "Holes, Unit and “Angles run” are locked while the job borrows."
+      </p>
     }
     <p class="note screen-only">
       "Angles run with the holes if moving the unbalance to the next hole number raises the meter's angle."
