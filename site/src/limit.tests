@@ -3,10 +3,11 @@ import test_tabs { BrowserTab, css, open_tab }
 import ./advice { suggest }
 import ./browsing { listed, open_job }
 import ./figures { Meter }
-import ./fixtures { response_of, simple_job }
+import ./fixtures { record_of, response_of, simple_job }
 import ./job { Job }
 import ./offers { choose, worth_offering }
 import ./reading { Amplitude, Degrees, Entry, Reading }
+import ./response { first_stray }
 import ./rotor { Grams, Rotor, Slot }
 
 fn figures(tab: BrowserTab) -> List<Text> { tab.texts(css(".offer span")) }
@@ -149,6 +150,12 @@ fn set_up(hole_count: FewHoles, trial_angle: u8, steps: [Setup]) -> Job {
   var job = Job { ..simple_job(), rotor: Rotor(hole_count) }
   job.second = Entry { size: 1.0, angle: degrees(trial_angle) }
   job.rotor.move_trial(1)
+  after_steps(job, steps)
+}
+
+fn after_steps(take start: Job, steps: [Setup]) -> Job {
+  var job = start
+  hole_count = job.rotor.holes.size
   for mass in masses { job.rotor.stock(mass, 1) }
   for step in steps {
     _ = match step {
@@ -172,7 +179,27 @@ test "the best arrangement that meets the limit is offered, if the usual ones do
   steps: Setups,
 ) {
   set_time_limit(120s)
-  job = set_up(hole_count, trial_angle, steps)
+  expect_closest_limits_to_be_met(set_up(hole_count, trial_angle, steps))
+}
+
+test "a job that borrows meets the limit in the same way" (
+  hole_count: FewHoles,
+  trial_angle: u8,
+  steps: Setups,
+) {
+  set_time_limit(120s)
+  var job = Job { ..set_up(hole_count, trial_angle, []), limit: 4.0 }
+  job.add_check(Reading { size: 4.0, angle: 0.0 })
+  record_of(job).begin_next(edit job, false)
+  (job.first, job.limit) = (Entry { size: 7.0, angle: 45.0 }, none)
+
+  // A job that borrows has no trial weight to switch, and no advice until its stray runs are gone.
+  job = after_steps(job, steps.filter(step => step is not :switch_trial))
+  while first_stray(job) is some(index) { _ = job.checks.remove(index) }
+  expect_closest_limits_to_be_met(job)
+}
+
+fn expect_closest_limits_to_be_met(job: Job) {
   arrangements = arrangements_from(suggest(job)[0].rotor)
   response = response_of(job)
   sizes = arrangements.map(it => response.predict(it.holes).size()).sorted()

@@ -1,5 +1,5 @@
 import json
-import test_tabs { BrowserTab, css, open_tab, wait }
+import test_tabs { BrowserTab, css, open_tab }
 import ./browsing { enter_check, listed, log_as, logged, open_job, place }
 import ./fixtures { checked_job, record_of, small_job }
 import ./job { Job }
@@ -150,4 +150,41 @@ test "the longest name, with a weight in each of 48 holes, fits a phone, a table
     tab.resize(width, 800)
     expect not tab.overflows_horizontally(css("html, #log, #log div"))
   }
+}
+
+test "a job from before there was a log opens with the same advice, and an empty log" {
+  holes = `["empty","empty",{"weight":2.00},"empty","blocked","empty"]`
+  saved = [
+    `{"rotor":{"holes":`
+      + holes
+      + `,"kit":[[0.50,4],[2.00,2]],"trial_hole":1,"keeps_trial":false},`,
+    `"first":{"size":4.000,"angle":300.0},"trial_mass":2.00,"second":{"size":5.000,"angle":36.9},`,
+    `"checks":[{"reading":{"size":2.000,"angle":100.0},"holes":` + holes + `}],`,
+    `"limit":0.500,"unit":"mils","direction":"with_holes"}`,
+  ]
+
+  tab = open_tab("/")
+  tab.store(:unsent, "job", saved.join(""))
+  tab.reload()
+  expect tab.texts(css(".offer")) == ["1 change 1.08 mils", "2 changes 0.92 mils"]
+  expect listed(tab) == ["Add 0.5 g to hole 4", "Add 0.5 g to hole 6"]
+  expect tab.has_text(css("#log"), "No rotors are logged yet.")
+}
+
+test "a long log is in pages, and a new record is seen at the top of the first" {
+  tab = open_job(checked_job())
+  saved = json.encode(record_of(checked_job()))
+  for number in 10..40 {
+    tab.store_file(
+      "log/00000000-0000-7000-8000-0000000000{number}",
+      saved.replace("T-7", "{number}").bytes,
+    )
+  }
+
+  tab.reload()
+  expect names(tab) == List.filled_by(25, row => "{39 - row}")
+  tab.click("Next page")
+  expect names(tab) == ["14", "13", "12", "11", "10"]
+  log_as(tab, "A")
+  expect names(tab)[..2] == ["A", "39"]
 }
