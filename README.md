@@ -23,7 +23,8 @@ The first visit shows an example. **New job** clears it.
    trial's hole. Say whether its weight stays on. A new job starts on "Comes off".
 3. Drag weights from the tray into holes, or click a weight and then a hole. The holes where it would
    help turn green. Drag one off the rotor to return it, and use **Block** on a hole that can't be used.
-4. Or pick a **suggestion** of one, two or three weights. It can be printed for the rig.
+4. Or pick a **suggestion** of one, two or three weights. The drawing tags the weights to add, and
+   rings those to remove in red. It can be printed for the rig.
 5. Run the rotor again, and record that as a **check run**. The advice then goes on from there, in up
    to three more changes. If the drawing isn't the suggestion, the page asks which is on the rotor,
    and so does **New job**.
@@ -75,25 +76,34 @@ check run. A job with its own trial goes on advising, with a warning.
 | A suggestion uses only the tray's weights, counting those that have gone from it onto the rotor. | Proved |
 | A hole has at most one weight, and a blocked hole has none. | By the type of a hole. That a suggestion leaves the same holes blocked is proved. |
 | A suggestion has the trial weight in its hole if it stays on, and nowhere if it comes off. Its figure is the prediction for that very arrangement. | Proved. The prediction's arithmetic is only tested. |
-| There's no prediction or suggestion until both runs are in, the trial's hole is chosen, and the trial has changed the size by 25% or the angle by 15°. | Proved |
+| Unless the job borrows, there's no prediction or suggestion until both runs are in, the trial's hole is chosen, and the trial has changed the size by 25% or the angle by 15°. | Proved |
 | The drawing never has more weights of a size than there are. | Proved, and checked when a saved job is read |
 | A new job has no trial hole, and the drawing has no trial weight until it has one. | Proved. That only your choice gives it one, and that the "T" follows it, is only tested. |
 | Moving a piece, moving or switching the trial weight, and counting the tray change nothing else. The one exception is a weight in the hole that the trial weight takes, which goes back to the tray. | Proved |
 | The first suggestion has the last run's weights, less any that can't stay. One can't if its hole is now blocked or has the trial weight, or if there are too few of its size. One that's still on the drawing always stays. | Proved |
 | Each later suggestion is at most three changes from the first. It has more changes than the one before, and is predicted to leave less vibration. | Proved, though for one that's offered to meet the limit, the lower vibration is checked on every call. That its title's count is exact, and not just no lower, is only tested, and only while no size has run short. |
-| What's shown is one of those suggestions, and there's one whenever the trial was clear. Until you pick, it meets the limit if any of them does, with the fewest changes among them. If none does, it's the last on offer. | Proved. The meter's rounding, which says what meets the limit, is only tested. |
+| What's shown is one of those suggestions, and there's one whenever the trial was clear, or a borrowing job has its first run and no stray one. Until you pick, it meets the limit if any of them does, with the fewest changes among them. If none does, it's the last on offer. | Proved. The meter's rounding, which says what meets the limit, is only tested. |
 | A suggestion is only left out if one with fewer changes shows the same figure, or if it changes nothing and doesn't meet the limit. | Proved, with the same exception |
 | "No changes" leaves the rotor as it was at the last check run. If the first suggestion's weights differ from that run's, counting the trial weight, its title is "Required only". | Proved |
 | A pick only applies to the readings and check runs that it was made for. | Proved. That it's saved, and stays forgotten if those come back, is only tested. |
 | Doing the listed steps in order, and skipping any that's done already, ends at the suggestion. That holds from the last run's weights and from the drawing's, and no step puts a second weight in a hole. | Proved |
 | No step is listed twice, or removes a weight that's neither on the drawing nor was on at the last run. Removals come first. | Proved |
-| A new job keeps the number of holes, the meter's direction, the unit and the limit, and forgets every run. The tray gets back the rotor's weights, unless they left with it. | Proved |
+| A new job keeps the number of holes, the meter's direction, the unit and the limit, forgets every run, and never borrows. The tray gets back the rotor's weights, unless they left with it. | Proved |
 | Another number of holes keeps "Stays on", the meter's settings and the stock of weights. It drops the check runs, and if the trial's hole is gone, it drops the trial's reading and leaves no hole chosen. | Proved |
 | **Enter another trial** drops the old trial's reading, its mass and the check runs, and keeps its hole. | Proved |
+| A job can be logged just when it has a check run and suggestions, and isn't the example. Its record has the first run, the last check run and that run's weights, whatever is on the drawing. | Proved |
+| A record is "Balanced", and lends a response, just when its last check run is within its limit. One whose job borrowed lends what was borrowed. | Proved. What any other record lends is only tested. |
+| The page only deletes a record after a yes. | Proved. That it's the one you pressed, and that nothing else changes or loses one, is only tested. |
+| **Start from this** takes the record's response, holes, blocked holes, unit, direction and limit, with no weights or runs. It leaves the tray as New job would. | Proved |
+| A borrowing job has no trial weight, and keeps the number of holes, unit and direction that it borrowed with. | Checked on every change, and when a saved job is read. That its suggestions then have that ring and no trial weight is proved. |
+| A borrowing job has no prediction or suggestion before its first run, or while any check run is found to be stray. A run within the limit never is. | Proved. Finding which other runs are stray is only tested. |
+| **Run a trial instead** drops the borrowed response and the check runs, and returns the drawing's weights to the tray. It keeps the first run, the blocked holes and the meter's settings. | Proved |
 
-The proofs are about the functions in the rules' files, for calls that don't panic. They stop at the
-page's state and views, so that each button calls the right one, and that its answer is drawn, is
-only tested.
+The rules about suggestions hold for a borrowing job too, by the same proofs.
+
+The proofs are about the functions in the rules' files, for calls that don't panic. Apart from the
+yes before a deletion, they stop at the page's state and views, so that each button calls the right
+one, and that its answer is drawn, is only tested.
 
 Of the search for weights, it's only proved that it makes no more moves than it's allowed. Its moves
 are checked on every call, by the same proved code that fits a dragged weight, and one that broke a
@@ -103,12 +113,12 @@ These are only tested:
 - **The predictions.** They're compared with sums worked by hand, and with an imaginary rig that
   shares none of the page's arithmetic and follows the list as a technician would. Between its runs,
   holes are blocked and freed, weights are bought and lost, the trial weight is switched, and the
-  rotor's own flaw shifts.
+  rotor's own flaw shifts. It also balances three rotors of a kind from one trial.
 - **That the search finds the best moves.** It's compared with trying every order of moves on up to
   7 holes, and every set of moves on up to 48, including a tray of 10 sizes.
 - **That a suggestion meets the limit whenever three changes can,** and so that the page only asks
   for other sizes when none can. The advice is compared with every arrangement on up to 12 holes, and
-  the search with every set of moves on 48.
+  the search with every set of moves on 48. Borrowing jobs are compared on up to 9 holes.
 - **That the trial's mass and hole can't be edited while there's a check run.** The form's fields are
   disabled, and nothing else stops it.
 - **That a size which was measured is never rounded,** where it's shown or held against the limit.
@@ -116,9 +126,13 @@ These are only tested:
   differs from the suggestion.
 - **Saving,** and tabs that share a job. Tests see that the job and the pick go in the storage that
   outlasts a crash, but killing the browser has only been tried by hand.
+- **The log's storage.** Each record has a key of its own, so no tab writes over another's. Tests cover
+  two tabs, a damaged record and a full disk. A tab that missed another's record, a killed browser, a
+  browser that refuses to open the log, and a log of 1,600 records have only been tried by hand.
 - **All that's typed, dragged and shown,** including the list's wording and the arrows on the dial.
 - **The printed sheet.** With the print styles on, it has the list, the drawing and the readings,
-  within the paper's width. Where the pages break has no test, and nor does the Print button.
+  within the paper's width, and a record is printed by itself. Where the pages break has no test, and
+  nor does the call that opens the browser's print dialog.
 
 ## What the brief left open
 
@@ -140,6 +154,17 @@ These are only tested:
 - **The rotor is taken to be linear,** with every run at one speed and every hole at one radius. A
   check run corrects the rotor's own vibration, but not its response to a gram.
 - **The unit is only a label.** Changing it converts nothing.
+- **"The example"** is a job that still has both of the example's readings. A real rotor may match one
+  by chance, so that job can be logged, though the page still shows "Example readings".
+- **A record's blocked holes** are those of its last check run. One that you block afterward is only
+  drawn, so the next rotor doesn't get it.
+- **A record gives its angles as they were typed,** and not to the nearest degree.
+- **A record that couldn't be saved** stays in the list, under a warning, until the page closes or a
+  later save gets through.
+- **Whether a run is stray isn't saved.** It's worked out afresh, so changing the limit or the first
+  run, or discarding a run, can mark or clear the others.
+- **A trial weight that comes off has no mark on the drawing,** since it isn't drawn there. It's in
+  the list.
 - A rotor has 3 to 48 evenly spaced holes, and the tray has up to 10 sizes.
 
 ## The code
@@ -148,9 +173,9 @@ It's all in site/src.
 
 | | |
 |-|-|
-| The rules, with no vars or views | rotor, reading, job, response, search, advice, offers, pick, steps, placing |
+| The rules, with no vars or views | rotor, reading, job, response, search, advice, offers, pick, steps, placing, record |
 | Words and geometry | vector, numerals, figures, layout, plot, example |
-| The state | bench (the job, the pick and Undo), hand and carry (the held piece), plan (the chosen suggestion) |
+| The state | bench (the job, the pick and Undo), hand and carry (the held piece), plan (the chosen suggestion), logbook (the records) |
 | The views | app, and the rest |
 
 Of Stet's own parts it uses the look, icons, tabs, dialog, toasts, tooltips, shortcuts, data_table,
