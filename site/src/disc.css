@@ -72,6 +72,9 @@
 .advised { position: absolute; inset: 4%; border: 2px dashed #1c2833; border-radius: 50%; pointer-events: none }
 .unwanted { inset: -6%; border: 3px solid #b4322a }
 
+/* A tag can reach over the next hole, which would otherwise hide its sign. */
+.hole:has(.advised) { z-index: 1 }
+
 .tags {
   position: absolute;
   z-index: 1;
