@@ -19,8 +19,9 @@ The first visit shows an example. **New job** clears it.
 1. Set the number of holes, the unit and the limit that counts as balanced. Say whether the meter's
    angles run with the hole numbers or against them. The page can't tell, and the wrong choice
    mirrors its advice. **Edit tray** says which weights you have.
-2. Enter the **first run**, and then the **trial run**. There's no advice until you've chosen the
-   trial's hole. Say whether its weight stays on. A new job starts on "Comes off".
+2. Enter the **first run**, and then the **trial run**. Type the trial weight's mass, or pick it
+   **From the tray**. There's no advice until you've chosen the trial's hole. Say whether its weight
+   stays on. A new job starts on "Comes off".
 3. Drag weights from the tray into holes, or click a weight and then a hole. The holes where it would
    help turn green. Drag one off the rotor to return it, and use **Block** on a hole that can't be used.
 4. Or pick a **suggestion** of one, two or three weights. The drawing tags the weights to add, and
@@ -40,6 +41,18 @@ job. Picking isn't a step of Undo.
 A reload forgets Undo, and a check run that's typed but not recorded. If the saved job can't be read,
 the page shows the example. Tabs share the job and the pick. One that has missed another's work shows
 that work in place of making its next change, and says so.
+
+### A trial weight from the tray
+
+**From the tray** offers each size that has at least one in the tray. Picking one is a step of Undo,
+and keeps the trial's reading, its hole and "Stays on". Typing in "Trial weight" or clearing it makes
+the trial weight a piece of its own again. **Enter another trial**, **New job** and **Start from this**
+drop the pick too. While there's a check run, nothing changes the trial weight's mass, its hole, or
+whether it was picked.
+
+A picked weight is still one of the tray's. On "Stays on" it's out of the tray, so it can't also be
+dragged or suggested, and New job asks whether it leaves with the rotor. On "Comes off" it's back in
+the tray, and a suggestion may use it once the list has had it removed.
 
 ### The log
 
@@ -136,8 +149,12 @@ These are only tested:
 
 ## What the brief left open
 
-- **The trial weight is a piece of its own,** of any mass, and isn't counted in the tray. If you
-  borrowed it from there and it stays on, lower that count.
+- **A trial weight that's typed is a piece of its own,** of any mass, and isn't counted in the tray.
+- **A picked trial weight leaves the tray as soon as it's on "Stays on",** even before it has a hole.
+- **"Stays on" is refused if the tray has none left of the picked size,** unless one is in the trial's
+  own hole. The page doesn't take a weight out of another hole for you.
+- **Editing the tray never drops the pick.** If a picked weight has come off, its size can be counted
+  down to 0 or removed, and the trial still stands.
 - **"Barely changed"** means by less than 25% in size and less than 15° in angle. A trial is judged
   only in proportion. The page can't know the meter's last digit, so 0.004 to 0.005 counts as clear,
   though it may be all rounding.
@@ -166,6 +183,7 @@ These are only tested:
 - **A trial weight that comes off has no mark on the drawing,** since it isn't drawn there. It's in
   the list.
 - A rotor has 3 to 48 evenly spaced holes, and the tray has up to 10 sizes.
+- **A run's label on the dial** moves to a clear place nearby if it would cover a ring's figure.
 
 ## The code
 
