@@ -1,9 +1,10 @@
 // The dial in the middle of the rotor, with the arrow of the predicted vibration.
 import ./bench
-import ./figures { trimmed, whole_degrees }
+import ./figures { whole_degrees }
+import ./labels { ring_figures, run_labels }
 import ./layout { coordinates, point_at }
 import ./piece { tone }
-import ./plot { Link, Scale, arrow_path, chain, label_point }
+import ./plot { Link, Scale, arrow_path, chain }
 import ./reading { in_units }
 import ./rotor { Slot }
 import ./vector { Vector }
@@ -22,12 +23,8 @@ pub view Dial(holes: List<Slot>, is_zoomed: Bool) {
     Scale(@tips.map(tip => tip.size()).max() else 10.0)
   }
 
-  // The two runs have their labels on the sides that face away from each other.
-  live trial_side = if @first is some(a) and @second is some(b) and a.x * b.y < a.y * b.x {
-    -1.0
-  } else {
-    1.0
-  }
+  live labels =
+    run_labels(@first.map(it => @scale.point(it)), @second.map(it => @scale.point(it)), @scale)
 
   <svg id="dial" viewBox="-320 -320 640 640" role="img" aria-label="Polar plot of the vibration">
     <clipPath id="dial-edge"><circle r={layout.plot_radius + 6.0}/></clipPath>
@@ -53,11 +50,11 @@ pub view Dial(holes: List<Slot>, is_zoomed: Bool) {
           d={arrow_path(Vector {}, @scale.point(vibration), 6.0)}
         />
       }
-      if @first is some(vibration) {
-        <Mark label="First run" point={@scale.point(vibration)} side={-@trial_side}/>
+      if @first is some(vibration) and @labels.0 is some(place) {
+        <Mark label="First run" point={@scale.point(vibration)} label_at={place}/>
       }
-      if @second is some(vibration) {
-        <Mark label="Trial run" point={@scale.point(vibration)} side={@trial_side}/>
+      if @second is some(vibration) and @labels.1 is some(place) {
+        <Mark label="Trial run" point={@scale.point(vibration)} label_at={place}/>
       }
     </g>
     <circle class="shaft" r="2.5"/>
@@ -74,15 +71,9 @@ view Grid(scale: Scale) {
       {whole_degrees(F64(degrees) * bench.job.direction.sign)}
     </text>
   }
-  for ring in 1..=scale.rings {
-    size = scale.step * F64(ring)
-    <circle class="grid" r={scale.length(size)}/>
-    <text
-      class="ring-size"
-      transform="translate({coordinates(point_at(scale.length(size) - 9.0, 345.0))})"
-    >
-      {trimmed(size.to_fixed(4))}
-    </text>
+  for figure in ring_figures(scale) {
+    <circle class="grid" r={scale.length(scale.step * F64(figure.ring))}/>
+    <text class="ring-size" transform="translate({coordinates(figure.center)})">{figure.text}</text>
   }
 }
 
@@ -91,9 +82,9 @@ fn upright(degrees: Int) -> Int {
   if 90 < degrees < 270 { degrees - 180 } else { degrees }
 }
 
-view Mark(label: Str, point: Vector, side: F64) {
+view Mark(label: Str, point: Vector, label_at: Vector) {
   <g class="mark">
     <circle r="4" transform="translate({coordinates(point)})"/>
-    <text transform="translate({coordinates(label_point(point, side))})">{label}</text>
+    <text transform="translate({coordinates(label_at)})">{label}</text>
   </g>
 }

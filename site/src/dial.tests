@@ -1,5 +1,5 @@
-import test_tabs { css }
-import ./browsing { open_job, points_to, predicted }
+import test_tabs { BrowserTab, css, open_tab }
+import ./browsing { enter_check, open_job, points_to, predicted }
 import ./fixtures { simple_job }
 import ./job { Job }
 import ./reading { Entry }
@@ -64,4 +64,35 @@ test "the trace shrinks with the vibration" {
   job.rotor.fit(6, 2.0)
   tab = open_job(job)
   expect points_to(tab, ".before", 0.0, -22.0) and points_to(tab, ".now", 0.0, -5.5)
+}
+
+fn expect_clear_figures(tab: BrowserTab) {
+  labels = tab.bounding_boxes(css(".mark text"))
+  expect labels.size == 2
+  for figure in tab.bounding_boxes(css(".ring-size")) {
+    expect not labels.any(label => label.overlaps(figure))
+  }
+}
+
+test "after a check run on the example, no label covers a ring's figure" {
+  tab = open_tab("/")
+  tab.resize(each(340, 1280), 800)
+  enter_check(tab, "12", "100")
+  tab.click("As suggested")
+  expect tab.texts(css(".ring-size")) == ["5", "10", "15", "20"]
+  expect_clear_figures(tab)
+}
+
+test "as the runs pass over the rings' figures, their labels keep clear of them" {
+  set_time_limit(120s)
+  (first, second) = each(("4.9", "2"), ("30000", "99999"))
+  tab = open_job(simple_job())
+  tab.resize(each(340, 1280), 800)
+  tab.type("First run size", first)
+  tab.type("Trial run size", second)
+  for degrees in -60..=30 by 15 {
+    tab.type("First run angle", "{degrees}")
+    tab.type("Trial run angle", "{-30 - degrees}")
+    expect_clear_figures(tab)
+  }
 }

@@ -52,17 +52,6 @@ pub fn arrow_path(from: Vector, to: Vector, thickness: F64) -> Text {
   "M {points.join(" L ")} Z"
 }
 
-// Where a point's label goes, to be clear of an arrow from the shaft. It's clockwise of the point
-// if `side` is 1, and counterclockwise if it's -1.
-pub fn label_point(point: Vector, side: F64) -> Vector {
-  aside = Vector.polar(side, point.degrees() + 90.0)
-  label = point.plus(Vector { x: aside.x * 46.0, y: aside.y * 22.0 })
-  if point.size() > layout.plot_radius + 1.0 { return label }
-
-  // Near the rim it's drawn inward, or it would be cut off.
-  label.scaled(min(1.0, 152.0 / label.size()))
-}
-
 expect Scale(7.2) == Scale { step: 2.0, rings: 4 }
 expect Scale(10.0) == Scale { step: 2.0, rings: 5 }
 expect Scale(110.0) == Scale { step: 50.0, rings: 3 }
