@@ -3,7 +3,7 @@ import ./figures { Meter }
 import ./job { Job }
 import ./reading { is_clear_change }
 import ./response { Response, find_response, has_stray_run }
-import ./rotor { Rotor, Slot }
+import ./rotor { Grams, Rotor, Slot }
 import ./search { Move, best_moves, best_moves_that_suffice }
 import ./vector { Vector }
 
@@ -100,10 +100,19 @@ pub spec fn can_be_built(holes: [Slot], now: Rotor) -> Bool {
   holes.size == now.holes.size and every hole in 0..holes.size {
     (holes[hole] is :blocked) == (now.holes[hole] is :blocked)
       and (holes[hole] is :trial) == (now.keeps_trial and hole == now.trial_hole)
-      and if holes[hole] is :weight(mass) {
-        holes.count(slot => slot == :weight(mass)) <= (now.kit.get(mass) else 0)
-      }
+      and (if holes[hole] is :weight(mass) { has_enough(mass, holes, now) })
+      and (if holes[hole] is :trial and now.tray_trial is some(mass) {
+        has_enough(mass, holes, now)
+      })
   }
+}
+
+// Whether there's a weight of this mass for each hole that calls for one. The trial's hole does, if
+// the trial weight is one of them.
+spec fn has_enough(mass: Grams, holes: [Slot], now: Rotor) -> Bool {
+  holes.count(slot => slot == :weight(mass))
+      + (if now.tray_trial == mass and holes.has(:trial) { 1 } else { 0 })
+    <= (now.kit.get(mass) else 0)
 }
 
 // Whether the two have the same weights to hand, the same blocked holes and the same trial.

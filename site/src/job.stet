@@ -1,7 +1,7 @@
 // Everything that's known about balancing one rotor. It's saved, and Undo brings it back.
 import json { Json }
 import ./reading { Amplitude, Direction, Entry, Reading }
-import ./rotor { Grams, HoleCount, Rotor, Slot, count_of }
+import ./rotor { Grams, HoleCount, Rotor, Slot }
 import ./vector { Vector }
 
 pub table Unit      | symbol: Str {
@@ -46,6 +46,7 @@ pub data Job is Json {
   has_dropped_loan: Bool = false,
 }
   where checks.all(check => check.holes.size == rotor.holes.size)
+    and (rotor.tray_trial is none or rotor.tray_trial == trial_mass)
     and (loan is not some(lent)
       or (lent.hole_count == rotor.holes.size
         and lent.unit == unit
@@ -81,12 +82,37 @@ pub fn Job.add_check(edit self, reading: Reading) {
   @checks.push(Run { reading, holes: @rotor.holes })
 }
 
+// Makes one of the tray's weights the trial weight.
+pub fn Job.pick_trial(edit self, mass: Grams) {
+  claim succeeds == ((old @rotor).in_tray(mass) > 0)
+  claim if fails {
+    identical(self, old self)
+  } else {
+    @trial_mass == mass and @rotor.tray_trial == mass and @has_only_swapped_trial(old self)
+  }
+
+  var rotor = copy @rotor
+  rotor.pick_trial(mass)
+  self = Job { ..self, rotor, trial_mass: mass }
+}
+
+// Makes the trial weight a piece of its own, even if the tray has that mass.
+pub fn Job.type_trial(edit self, mass: Grams?) {
+  claim succeeds and @trial_mass == mass and @rotor.tray_trial is none
+  claim @has_only_swapped_trial(old self)
+
+  @rotor.pick_trial(none)
+  @trial_mass = mass
+}
+
 // Check runs go too, since they may have had the old trial weight on.
 pub fn Job.forget_trial(edit self) {
   claim @trial_mass is none and @second == Entry {} and @checks.is_empty()
-  claim identical(@rotor, old @rotor) and @first == old @first and @has_meter_of(old self)
+  claim @rotor.tray_trial is none and @rotor.differs_only_in_pick(old @rotor)
+  claim @first == old @first and @has_meter_of(old self)
 
-  (@trial_mass, @second, @checks) = (none, Entry {}, [])
+  @type_trial(none)
+  (@second, @checks) = (Entry {}, [])
 }
 
 // The trial that follows has to be run on the bare rotor, as the first run was.
@@ -113,6 +139,7 @@ pub fn Job.set_hole_count(edit self, count: HoleCount) {
   claim succeeds and @rotor.holes.size == count
   claim @rotor.keeps_trial == old @rotor.keeps_trial and identical(@rotor.kit, old @rotor.kit)
   claim @first == old @first and @trial_mass == old @trial_mass and @has_meter_of(old self)
+  claim @rotor.tray_trial == old @rotor.tray_trial
 
   // A trial's reading is never put down to another hole, and no hole is chosen in place of its own.
   claim if old @rotor.trial_hole is some(hole) and hole >= count {
@@ -129,12 +156,11 @@ pub fn Job.set_hole_count(edit self, count: HoleCount) {
   }
 
   if count == @rotor.holes.size { return }
-  var rotor = @rotor.emptied(count)
+  var rotor = @rotor.emptied_for_same_trial(count)
   if @rotor.trial_hole is some(hole) {
     if hole < count { rotor.move_trial(hole) } else { @second = Entry {} }
   }
 
-  rotor.keep_trial(@rotor.keeps_trial)
   self = Job { ..self, rotor, checks: [] }
 }
 
@@ -145,18 +171,18 @@ pub fn Job.start_over(edit self, leaves_weights: Bool) {
   // Nothing that was learned about the last rotor is used for this one.
   claim @first == Entry {} and @trial_mass is none and @second == Entry {} and @checks.is_empty()
   claim @rotor.is_bare() and @rotor.trial_hole is none and not @rotor.keeps_trial
-  claim @loan is none
+  claim @rotor.tray_trial is none and @loan is none
 
   // The tray gets back the last rotor's weights, unless they left with it.
   claim every mass: Grams {
     @rotor.in_tray(mass)
-      == (old @rotor).in_tray(mass)
-        + if leaves_weights { 0 } else { count_of(old @rotor.holes, mass) }
+      == (old @rotor).in_tray(mass) + if leaves_weights { 0 } else { (old @rotor).in_use(mass) }
   }
 
   var rotor = copy @rotor
   if leaves_weights {
     for hole in 0..rotor.holes.size { rotor.give_up(hole) }
+    rotor.give_up_trial()
   }
 
   self = Job {
@@ -167,6 +193,12 @@ pub fn Job.start_over(edit self, leaves_weights: Bool) {
     loan: none,
     has_dropped_loan: false,
   }
+}
+
+// Whether this is `before` with nothing changed but which weight is the trial weight.
+spec fn Job.has_only_swapped_trial(self, before: Job) -> Bool {
+  @rotor.differs_only_in_pick(before.rotor)
+    and identical(self, Job { ..before, rotor: @rotor, trial_mass: @trial_mass })
 }
 
 // Whether the two read the meter in the same way, and have the same limit.

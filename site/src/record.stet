@@ -6,7 +6,7 @@ import ./example { is_example }
 import ./job { Job, Loan, PerGram, Run, Unit }
 import ./reading { Amplitude, Direction, Entry, Reading, is_clear_change }
 import ./response { find_response, in_grams, unbalance }
-import ./rotor { Grams, Slot, count_of, max_holes, min_holes }
+import ./rotor { Grams, Slot, max_holes, min_holes }
 import ./vector { Vector }
 
 pub const longest_name = 40
@@ -104,7 +104,7 @@ pub fn Record.begin_next(self, edit job: Job, leaves_weights: Bool) {
   claim every mass: Grams {
     job.rotor.in_tray(mass)
       == (old job).rotor.in_tray(mass)
-        + if leaves_weights { 0 } else { count_of((old job).rotor.holes, mass) }
+        + if leaves_weights { 0 } else { (old job).rotor.in_use(mass) }
   }
 
   per_gram = @lent else panic("the record lends nothing")

@@ -12,19 +12,27 @@ pub type Grams = Decimal(2) where 0.01 <= it <= 999.99, "must be from 0.01 to 99
 pub type TrayCount = Int where 0 <= it <= max_in_tray, "must be from 0 to 99"
 
 // A hole has just one of these, so it can't have two weights, or a weight while it's blocked. The
-// trial weight is a piece of its own, and is never counted in the tray.
+// trial weight is `trial` even if it was picked from the tray.
 pub type Slot = empty | blocked | trial | weight(Grams)
 pub Slot is Json
 
-pub type Refusal = hole_is_blocked | hole_is_taken | none_left | size_is_in_use | too_many_sizes
+pub type Refusal =
+  | hole_is_blocked
+  | hole_is_taken
+  | none_left
+  | none_left_for_trial
+  | size_is_in_use
+  | too_many_sizes
 
 // `kit` says how many weights there are of each mass, on the rotor and in the tray together.
-// `trial_hole` is none until someone has chosen it.
+// `trial_hole` is none until someone has chosen it. `tray_trial` is the trial weight's mass if it's
+// one of the kit, and none if it's a piece of its own.
 pub type Rotor {
   pub readonly holes: List<Slot>,
   pub readonly kit: Map<Grams, Int>,
   pub readonly trial_hole: Size?,
   pub readonly keeps_trial: Bool,
+  pub readonly tray_trial: Grams? = none,
 }
   claim min_holes <= @holes.size <= max_holes
   claim if @trial_hole is some(hole) { hole < @holes.size }
@@ -33,6 +41,10 @@ pub type Rotor {
   // allow(slow-guard): There are at most 48 holes.
   claim every slot in @holes {
     if slot is :weight(mass) { count_of(@holes, mass) <= (@kit.get(mass) else 0) }
+  }
+  // That's so even counting a trial weight from the tray, if it stays on.
+  claim if @keeps_trial and @tray_trial is some(mass) {
+    count_of(@holes, mass) < (@kit.get(mass) else 0)
   }
   // The trial weight is in its hole if it stays on, and otherwise it's nowhere on the rotor.
   claim every hole in 0..@holes.size {
@@ -62,8 +74,14 @@ pub fn Rotor.new(hole_count: HoleCount) -> Rotor {
 pub fn Rotor.emptied(self, hole_count: HoleCount) -> Rotor {
   claim result.holes.size == hole_count and identical(result.kit, @kit)
   claim result.is_bare() and result.trial_hole is none and not result.keeps_trial
+  claim result.tray_trial is none
 
   Rotor { ..Rotor(hole_count), kit: @kit }
+}
+
+// The same, but it has this one's trial weight too, which is yet to be given a hole.
+pub fn Rotor.emptied_for_same_trial(self, hole_count: HoleCount) -> Rotor {
+  Rotor { ..@emptied(hole_count), keeps_trial: @keeps_trial, tray_trial: @tray_trial }
 }
 
 // Every mass that the tray has a bin for, lightest first.
@@ -74,10 +92,20 @@ pub fn Rotor.sizes(self) -> List<Grams> {
   @kit.keys().sorted()
 }
 
-pub fn Rotor.in_tray(self, mass: Grams) -> Int {
-  claim result + @holes.count(slot => slot == :weight(mass)) == (@kit.get(mass) else 0)
+// How many of the kit's weights of a mass are out of the tray. A trial weight that was picked from
+// there is out for as long as it stays on, even before it has a hole.
+pub fn Rotor.in_use(self, mass: Grams) -> Int {
+  claim result
+    == @holes.count(slot => slot == :weight(mass))
+      + if @keeps_trial and @tray_trial == mass { 1 } else { 0 }
 
-  (@kit.get(mass) else 0) - count_of(@holes, mass)
+  count_of(@holes, mass) + if @keeps_trial and @tray_trial == mass { 1 } else { 0 }
+}
+
+pub fn Rotor.in_tray(self, mass: Grams) -> Int {
+  claim result + @in_use(mass) == (@kit.get(mass) else 0)
+
+  (@kit.get(mass) else 0) - @in_use(mass)
 }
 
 // Takes a weight from the tray, and bolts it into a hole.
@@ -122,18 +150,50 @@ pub fn Rotor.give_up(edit self, hole: Size) {
   }
 
   claim @trial_hole == old @trial_hole and @keeps_trial == old @keeps_trial
+  claim @tray_trial == old @tray_trial
 
   :weight(mass) = @holes[hole] else return
   @holes[hole] = :empty
   @kit[mass] = (@kit.get(mass) else panic("a weight has no bin")) - 1
 }
 
+// The same for a trial weight from the tray, if it stays on.
+pub fn Rotor.give_up_trial(edit self) {
+  claim every mass: Grams { @in_tray(mass) == (old self).in_tray(mass) }
+  claim @holes == old @holes and not (@keeps_trial and @tray_trial is not none)
+
+  if @keeps_trial and @tray_trial is some(mass) {
+    @kit[mass] = (@kit.get(mass) else panic("the trial weight has no bin")) - 1
+    @tray_trial = none
+  }
+}
+
+// Makes one of the tray's weights the trial weight. With none, that's a piece of its own.
+pub fn Rotor.pick_trial(edit self, mass: Grams?) {
+  claim fails == (mass is some(size) and (old self).in_tray(size) <= 0)
+  claim @tray_trial == (if fails { old @tray_trial } else { mass })
+  claim @differs_only_in_pick(old self)
+
+  if mass is some(size) and @in_tray(size) <= 0 { fail Refusal.none_left }
+  @tray_trial = mass
+}
+
 // Says whether the trial weight stays on. If another weight has its hole, that goes back to the
 // tray.
 pub fn Rotor.keep_trial(edit self, stays_on: Bool) {
-  claim fails == (stays_on and old @trial_hole is some(hole) and (old @holes)[hole] is :blocked)
+  spec in_its_hole = if old @trial_hole is some(hole) { (old @holes)[hole] } else { Slot.empty }
+  spec has_run_out = not old @keeps_trial
+    and old @tray_trial is some(mass)
+    and (old self).in_tray(mass) <= 0
+    and in_its_hole != :weight(mass)
+  claim fails == (stays_on and (in_its_hole is :blocked or has_run_out))
   claim if fails { identical(self, old self) } else { @keeps_trial == stays_on }
   claim @trial_hole == old @trial_hole and @has_only_moved_trial(old self)
+
+  if stays_on and not @keeps_trial and @tray_trial is some(mass) {
+    is_in_its_hole = @trial_hole is some(hole) and @holes[hole] == :weight(mass)
+    if @in_tray(mass) <= 0 and not is_in_its_hole { fail Refusal.none_left_for_trial }
+  }
 
   if @trial_hole is some(hole) {
     if stays_on {
@@ -171,15 +231,15 @@ pub fn Rotor.stock(edit self, mass: Grams, count: TrayCount) {
   claim @has_only_restocked(old self, mass)
 
   if not @kit.has(mass) and @kit.size >= max_sizes { fail Refusal.too_many_sizes }
-  @kit[mass] = count_of(@holes, mass) + count
+  @kit[mass] = @in_use(mass) + count
 }
 
 pub fn Rotor.drop_size(edit self, mass: Grams) {
-  claim fails == (old @holes).has(:weight(mass))
+  claim fails == ((old @holes).has(:weight(mass)) or (old @keeps_trial and old @tray_trial == mass))
   claim if fails { identical(self, old self) } else { not @kit.has(mass) }
   claim @has_only_restocked(old self, mass)
 
-  if count_of(@holes, mass) > 0 { fail Refusal.size_is_in_use }
+  if @in_use(mass) > 0 { fail Refusal.size_is_in_use }
   _ = @kit.swap_remove(mass)
 }
 
@@ -201,6 +261,7 @@ spec fn Rotor.has_only_changed(self, before: Rotor, hole: Int, slot: Slot) -> Bo
 // weight whose hole the trial weight now has.
 spec fn Rotor.has_only_moved_trial(self, before: Rotor) -> Bool {
   identical(@kit, before.kit)
+    and @tray_trial == before.tray_trial
     and @holes.size == before.holes.size
     and every hole in 0..@holes.size {
       if @holes[hole] is :trial {
@@ -216,7 +277,16 @@ spec fn Rotor.has_only_restocked(self, before: Rotor, mass: Grams) -> Bool {
   @holes == before.holes
     and @trial_hole == before.trial_hole
     and @keeps_trial == before.keeps_trial
+    and @tray_trial == before.tray_trial
     and every other: Grams { other == mass or @kit.get(other) == before.kit.get(other) }
+}
+
+// Whether the two are the same, apart from whether the trial weight is from the tray, and which.
+pub spec fn Rotor.differs_only_in_pick(self, other: Rotor) -> Bool {
+  @holes == other.holes
+    and identical(@kit, other.kit)
+    and @trial_hole == other.trial_hole
+    and @keeps_trial == other.keeps_trial
 }
 
 pub spec fn Rotor.is_bare(self) -> Bool {
@@ -229,4 +299,5 @@ pub spec fn Rotor.has_setup_of(self, other: Rotor) -> Bool {
     and identical(@kit, other.kit)
     and @trial_hole == other.trial_hole
     and @keeps_trial == other.keeps_trial
+    and @tray_trial == other.tray_trial
 }

@@ -44,6 +44,46 @@ test "a trial weight that stays on has its hole to itself" {
   expect rotor.keep_trial(true) fails Refusal.hole_is_blocked
 }
 
+test "a trial weight from the tray is out of it just while it stays on" {
+  var rotor = small_rotor()
+  expect rotor.pick_trial(3.0) fails Refusal.none_left
+  rotor.pick_trial(1.0)
+  expect rotor.in_tray(1.0) == 2
+  rotor.keep_trial(true)
+  expect rotor.in_tray(1.0) == 1
+  rotor.move_trial(0)
+  rotor.fit(1, 1.0)
+  expect rotor.fit(2, 1.0) fails Refusal.none_left
+  rotor.keep_trial(false)
+  rotor.fit(2, 1.0)
+}
+
+test "a trial weight from the tray can't stay on while all its size are in other holes" {
+  var rotor = small_rotor()
+  rotor.pick_trial(1.0)
+  rotor.move_trial(0)
+  rotor.fit(1, 1.0)
+  rotor.fit(2, 1.0)
+  expect rotor.keep_trial(true) fails Refusal.none_left_for_trial
+  rotor.move_trial(2)
+  rotor.keep_trial(true)
+  expect rotor.holes[..3] == [:empty, :weight(1.0), :trial] and rotor.in_tray(1.0) == 0
+}
+
+test "counting the tray leaves a trial weight that was picked from it" {
+  var rotor = small_rotor()
+  rotor.pick_trial(1.0)
+  rotor.keep_trial(true)
+  rotor.stock(1.0, 0)
+  expect rotor.in_tray(1.0) == 0
+  expect rotor.drop_size(1.0) fails Refusal.size_is_in_use
+  rotor.keep_trial(false)
+  expect rotor.in_tray(1.0) == 1
+  rotor.drop_size(1.0)
+  expect rotor.tray_trial == 1.0
+  expect rotor.keep_trial(true) fails Refusal.none_left_for_trial
+}
+
 test "counting the tray leaves the rotor's weights alone" {
   var rotor = small_rotor()
   rotor.fit(0, 1.0)

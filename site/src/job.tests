@@ -1,0 +1,50 @@
+import json
+import ./fixtures { small_job }
+
+// The tray's only 3 g is the trial weight.
+fn picked_job(stays_on: Bool) -> Job {
+  var job = small_job()
+  job.pick_trial(3.0)
+  job.rotor.keep_trial(stays_on)
+  job
+}
+
+test "a picked trial weight goes back to the tray when another takes its place" {
+  var job = picked_job(true)
+  expect job.rotor.in_tray(3.0) == 0
+  match each("pick", "type", "forget") {
+    "pick" => job.pick_trial(5.0)
+    "type" => job.type_trial(3.0)
+    else => job.forget_trial()
+  }
+
+  expect job.rotor.in_tray(3.0) == 1 and job.rotor.holes[3] is :trial
+}
+
+test "another number of holes keeps the pick, even if the trial's hole is gone" {
+  stays_on = each(false, true)
+  var job = picked_job(stays_on)
+  job.rotor.stock(3.0, 0)
+  job.set_hole_count(each(HoleCount(3), HoleCount(8)))
+  expect job.rotor.tray_trial == 3.0 and job.rotor.in_tray(3.0) == 0
+  expect job.rotor.keeps_trial == stays_on
+}
+
+test "a picked trial weight only leaves with its rotor if it stays on" {
+  (stays_on, leaves_weights) = (each(false, true), each(false, true))
+  var job = picked_job(stays_on)
+  job.start_over(leaves_weights)
+  expect job.rotor.in_tray(3.0) == if stays_on and leaves_weights { 0 } else { 1 }
+  expect job.rotor.tray_trial is none
+}
+
+test "a saved job isn't read if its picked weight has another mass, or is used twice" {
+  saved = json.encode(picked_job(true))
+  expect json.try_decode<Job>(saved) == picked_job(true)
+  (from, to) = each(
+    (`"trial_mass":3.00`, `"trial_mass":2.00`),
+    (`"holes":["empty"`, `"holes":[{"weight":3.00}`),
+  )
+
+  expect json.try_decode<Job>(saved.replace(from, to)) is none
+}
