@@ -123,7 +123,8 @@ fn explain(refusal: Refusal) -> Text {
     :hole_is_blocked => "That hole is blocked."
     :hole_is_taken => "That hole already has a weight."
     :none_left => "There are none of those left in the tray."
-    :none_left_for_trial => "The tray has none of the trial weight's size left, so it can't stay on."
+    :none_left_for_trial =>
+      "The tray has none of the trial weight's size left, so it can't stay on."
     :size_is_in_use => "Take the weights of that size off the rotor first."
     :too_many_sizes => "The tray has room for {max_sizes} sizes."
   }

@@ -7,7 +7,17 @@ import ./reading { Reading }
 
 with test_tabs
 
-type Act = place | fit | weigh_trial | move_trial | set_limit | set_holes | undo | redo | pick
+type Act =
+  | place
+  | fit
+  | weigh_trial
+  | pick_trial
+  | move_trial
+  | set_limit
+  | set_holes
+  | undo
+  | redo
+  | pick
 
 test "a tab that missed another's work shows it, and doesn't save over it" {
   set_time_limit(120s)
@@ -24,6 +34,7 @@ test "a tab that missed another's work shows it, and doesn't save over it" {
     :place => place(tab, "2 g", 3)
     :fit => tab.click("Fit on the drawing")
     :weigh_trial => tab.type("Trial weight", "3")
+    :pick_trial => tab.type("From the tray", "1 g")
     :move_trial => tab.type("In hole", "12")
     :set_limit => tab.type("Limit", "1")
     :set_holes => tab.type("Holes", "6")
@@ -35,8 +46,9 @@ test "a tab that missed another's work shows it, and doesn't save over it" {
   expect tab.stored(:unsent, "job") == json.encode(newer) and tab.stored(:unsent, "pick") is none
   expect tab.is_visible("Another tab has changed the job. Look it over, and try again.")
   expect tab.is_visible("Hole 7, blocked") and not tab.has_text(css("body"), "Undo brings")
-  expect ["Trial weight", "In hole", "Limit", "Holes"].map(field => tab.value(field))
-    == ["2", "3", "", "12"]
+  expect ["Trial weight", "From the tray", "In hole", "Limit", "Holes"].map(
+    field => tab.value(field)
+  ) == ["2", "", "3", "", "12"]
 
   place(tab, "2 g", 3)
   tab.reload()

@@ -51,6 +51,14 @@ test "the sheet says what the advice was worked out from" {
   expect_on_paper(tab, [css("#example"), css("#predicted")])
 }
 
+test "the sheet says that the trial weight is from the tray" {
+  tab = open_tab("/")
+  tab.type("From the tray", "3 g")
+  print(tab)
+  expect_on_paper(tab, ["Trial weight", css("p", text: "The 3 g trial weight is from the tray.")])
+  expect not tab.is_visible("From the tray")
+}
+
 test "the sheet keeps steps that are drawn already, and has no ticks or controls" {
   var job = Job { ..simple_job(), limit: 0.1 }
   job.rotor.keep_trial(true)

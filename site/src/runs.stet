@@ -1,7 +1,7 @@
 // The forms for the first run and the trial run.
 import ./bench
 import ./entry { MassField, ReadingFields }
-import ./figures { each_gram }
+import ./figures { each_gram, grams }
 import ./reading { Entry }
 
 // A check run's record of the rotor would be wrong if the trial weight then changed its mass or
@@ -51,10 +51,14 @@ pub view TrialRun() {
         aria-label="Trial weight"
         disabled={@is_trial_settled}
         mass={bench.job.trial_mass}
-        on.enter={bench.change(job => job.trial_mass = value, typed_in: :trial_mass)}
+        on.enter={bench.change(job => job.type_trial(value), typed_in: :trial_mass)}
       />
+      <TrayTrial/>
       <TrialHole/>
     </div>
+    if bench.rotor.tray_trial is some(mass) {
+      <p id="trial-source" class="note">"The {grams(mass)} trial weight is from the tray."</p>
+    }
     <ReadingFields
       id="trial-size"
       run="Trial run"
@@ -73,6 +77,30 @@ pub view TrialRun() {
       <p id="response" class="note">{each_gram(response.per_gram, bench.job.unit)}</p>
     }
   </section>
+}
+
+// The picked size stays in the list once the tray has run out of it, so that the field can show it.
+view TrayTrial() {
+  live offered = bench.rotor.sizes().filter(mass => bench.rotor.in_tray(mass) > 0)
+  live listed = match bench.rotor.tray_trial {
+    some(mass) if not @offered.has(mass) => (@offered + [mass]).sorted()
+    else => @offered
+  }
+
+  <label class="screen-only">
+    "From the tray"
+    <select
+      id="tray-trial"
+      disabled={@is_trial_settled or @offered.is_empty()}
+      value={bench.rotor.tray_trial}
+      on.change={if value is some(mass) { bench.change(job => job.pick_trial(mass)) }}
+    >
+      <option value="" disabled>"Not picked"</option>
+      for mass in @listed key mass {
+        <option value="{mass}" disabled={not @offered.has(mass)}>{grams(mass)}</option>
+      }
+    </select>
+  </label>
 }
 
 view TrialHole() {
