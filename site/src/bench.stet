@@ -60,10 +60,11 @@ pub fn change(make_change: fn(edit Job) fails Refusal, typed_in: Typed? = none) 
 }
 
 // Moves the trial weight, or puts it on or off, and says so if that displaces another weight.
+// If a picked trial weight goes on in place of one of its own size, the tray gains nothing.
 pub fn change_trial(make_change: fn(edit Rotor) fails Refusal) {
   before = copy @rotor
   if not change(job => make_change(edit job.rotor)) { return }
-  if @rotor.holes.find(:trial) is some(hole) and before.holes[hole] is :weight(mass) {
+  if @rotor.holes.find(:trial) is some(hole) and before.holes[hole] is :weight(mass) and @rotor.in_tray(mass) > before.in_tray(mass) {
     toasts.show("The trial weight needs that hole, so {grams(mass)} went back to the tray.")
   }
 }

@@ -14,7 +14,7 @@ var asking: Question? = none
 // The record that the next job will borrow from, once the questions are answered.
 var lender: Record? = none
 
-live fitted = bench.rotor.holes.count(slot => slot is :weight(_))
+live fitted = bench.rotor.sizes().sum(mass => bench.rotor.in_use(mass))
 
 pub fn begin(from: Record?) {
   @lender = from

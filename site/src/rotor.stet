@@ -59,7 +59,7 @@ pub fn Slot.has_mass(self) -> Bool {
   self is :trial | :weight(_)
 }
 
-pub fn count_of(holes: [Slot], mass: Grams) -> Int { holes.count(slot => slot == :weight(mass)) }
+fn count_of(holes: [Slot], mass: Grams) -> Int { holes.count(slot => slot == :weight(mass)) }
 
 pub fn Rotor.new(hole_count: HoleCount) -> Rotor {
   Rotor {

@@ -8,7 +8,7 @@ import ./bench
 import ./entry { MassField }
 import ./figures { grams }
 import ./piece { Piece }
-import ./rotor { Grams, TrayCount, count_of, max_in_tray }
+import ./rotor { Grams, TrayCount, max_in_tray }
 
 data Stock { mass: Grams, in_tray: Int, on_rotor: Int }
 Stock is fields.Fields
@@ -23,14 +23,21 @@ pub view TrayEditor(on.close) {
   live stocks = bench.rotor.sizes().map(mass => Stock {
     mass,
     in_tray: bench.rotor.in_tray(mass),
-    on_rotor: count_of(bench.rotor.holes, mass),
+    on_rotor: bench.rotor.in_use(mass),
   })
 
   live table = data_table.table(@stocks, stock => "{stock.mass}", @columns)
 
   <dialog.Dialog aria-label="Edit the tray" on.close={on.close()}>
     <h2>"What's in the tray?"</h2>
-    <p>"Suggestions use only these weights. Don't count the trial weight."</p>
+    <p>
+      "Suggestions use only these weights. "
+      if bench.rotor.tray_trial is some(mass) and not bench.rotor.keeps_trial {
+        "Count the {grams(mass)} trial weight, since it comes back to the tray."
+      } else {
+        "Don't count the trial weight."
+      }
+    </p>
     <data_table.Table table={@table} label="Weights" empty="The tray is empty." cards={false}>
       view cell(stock, field) { <Cell stock={stock} field={field}/> }
     </data_table.Table>

@@ -1,6 +1,6 @@
 // Picking the trial weight from the tray.
 import test_tabs { BrowserTab, css, open_tab }
-import ./browsing { enter_check, listed, log_as, logged, open_job, place, predicted }
+import ./browsing { enter_check, hole, listed, log_as, logged, open_job, place, predicted }
 import ./fixtures { small_job }
 import ./job { Job }
 import ./reading { Entry }
@@ -184,4 +184,91 @@ test "a weight can be picked by keyboard" {
   expect_picked(tab, "0.5")
   tab.press("ctrl+z")
   expect_picked(tab, "0.25")
+}
+
+test "the tray's only 3 g is suggested if it comes off, and not if it stays on" {
+  // The trial weight cancels half the vibration, and the tray is left with nothing better.
+  tab = open_picked("3 g")
+  enter_trial(tab, "2", "0")
+  tab.click("Edit tray")
+  for size in ["1 g", "2 g", "5 g"] { tab.type("How many of {size}", "0") }
+  tab.click("Done")
+  tab.click(css(".offer b", text: "1 weight"))
+  expect listed(tab) == ["Remove the 3 g trial weight from hole 4", "Add 3 g to hole 4"]
+  expect tab.is_visible("3 g, 1 in the tray")
+
+  tab.click("Stays on")
+  expect tab.is_disabled("3 g, 0 in the tray") and not offered(tab).has("3 g")
+  expect_picked(tab, "3")
+  for title in tab.texts(css(".offer b")) {
+    tab.click(css(".offer b", text: title))
+    expect not listed(tab).any(step => step.starts_with("Add 3 g"))
+  }
+
+  tab.type("Trial weight", "3")
+  expect tab.is_visible("3 g, 1 in the tray")
+  expect listed(tab).any(step => step.starts_with("Add 3 g"))
+}
+
+test "it can't stay on while it's drawn in another hole" {
+  tab = open_picked("3 g")
+  place(tab, "3 g", 7)
+  tab.click("Stays on")
+  expect tab.is_visible("The tray has none of the trial weight's size left, so it can't stay on.")
+  expect tab.is_visible("Hole 7, 3 g") and tab.is_visible("Hole 4, empty")
+
+  tab.click(hole(7))
+  tab.click(hole(4))
+  tab.click("Stays on")
+  expect tab.is_visible("Hole 4, trial weight") and tab.is_visible("3 g, 0 in the tray")
+  expect not tab.is_visible("The trial weight needs that hole, so 3 g went back to the tray.")
+}
+
+test "after a check run, the list moves it back to its hole if it's to stay on after all" {
+  tab = open_picked("3 g")
+  place(tab, "3 g", 7)
+  enter_check(tab, "1", "0")
+  tab.click("As drawn")
+  tab.press_in(hole(7), "delete")
+  tab.click("Stays on")
+  steps = listed(tab)
+  expect steps[0] == "Remove 3 g from hole 7" and steps.has("Add the 3 g trial weight to hole 4")
+  expect not steps.any(step => step.starts_with("Add 3 g"))
+}
+
+test "the tray's editor says whether to count it, and has it on the rotor while it stays on" {
+  tab = open_picked("3 g")
+  tab.click("Edit tray")
+  expect tab.has_text(css("dialog"), "Count the 3 g trial weight, since it comes back to the tray.")
+  tab.click("Done")
+  tab.click("Stays on")
+  tab.click("Edit tray")
+  expect tab.has_text(css("dialog"), "Don't count the trial weight.")
+  expect tab.texts(css("dialog td:nth-child(3)")) == ["0", "0", "0", "0", "1", "0"]
+  expect tab.value("How many of 3 g") == "0"
+  tab.click("Remove the 3 g size")
+  expect tab.is_visible("Take the weights of that size off the rotor first.")
+}
+
+test "one that has come off is still the trial weight when the tray no longer has its size" {
+  tab = open_picked("2 g")
+  enter_check(tab, "0.4", "120")
+  tab.click("As suggested")
+  tab.click("Edit tray")
+  tab.click("Remove the 2 g size")
+  tab.reload()
+  expect_picked(tab, "2")
+  expect tab.has_text(css("#response"), "Each gram adds 1.5 mm/s")
+}
+
+test "one that stays on can leave with its rotor" {
+  (answer, left) = each(("Stay on the rotor", 0), ("Back in the tray", 1))
+  tab = open_picked("3 g")
+  tab.click("Stays on")
+  tab.click("New job")
+  tab.click("As drawn")
+  expect tab.has_text(css("dialog"), "This rotor has 1 weight from the tray.")
+  tab.click(answer)
+  expect tab.is_visible("3 g, {left} in the tray")
+  expect_typed(tab, "")
 }
