@@ -44,8 +44,7 @@ pub live can_redo = @history.can_redo()
 // Makes a change as one step of Undo. If it's refused, this says why and returns false.
 pub fn change(make_change: fn(edit Job) fails Refusal, typed_in: Typed? = none) -> ignorable Bool {
   if catch_up() { return false }
-  var next = copy @job
-  make_change(edit next) catch refusal {
+  next = @job.after(make_change) catch refusal {
     toasts.show(explain(refusal))
     return false
   }
@@ -128,5 +127,6 @@ fn explain(refusal: Refusal) -> Text {
       "The tray has none of the trial weight's size left, so it can't stay on."
     :size_is_in_use => "Take the weights of that size off the rotor first."
     :too_many_sizes => "The tray has room for {max_sizes} sizes."
+    :trial_is_settled => "Discard the check runs to change the trial weight."
   }
 }

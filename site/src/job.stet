@@ -1,7 +1,7 @@
 // Everything that's known about balancing one rotor. It's saved, and Undo brings it back.
 import json { Json }
 import ./reading { Amplitude, Direction, Entry, Reading }
-import ./rotor { Grams, HoleCount, Rotor, Slot }
+import ./rotor { Grams, HoleCount, Refusal, Rotor, Slot }
 import ./vector { Vector }
 
 pub table Unit      | symbol: Str {
@@ -56,6 +56,25 @@ pub data Job is Json {
         and rotor.trial_hole is none
         and not rotor.keeps_trial
         and not checks.any(check => check.holes.has(:trial))))
+
+// The job as it is after a change. A check run's record of the rotor would be wrong if the trial
+// weight then became another, or had been in another hole.
+pub fn Job.after(self, make_change: fn(edit Job) fails Refusal) -> Job {
+  claim if succeeds and not result.checks.is_empty() {
+    result.trial_mass == @trial_mass
+      and result.rotor.trial_hole == @rotor.trial_hole
+      and result.rotor.tray_trial == @rotor.tray_trial
+  }
+
+  var next = copy self
+  make_change(edit next)
+  if not next.checks.is_empty() and next.trial() != @trial() { fail Refusal.trial_is_settled }
+  next
+}
+
+fn Job.trial(self) -> (Grams?, Size?, Grams?) {
+  (@trial_mass, @rotor.trial_hole, @rotor.tray_trial)
+}
 
 // What was on the real rotor when it was last run.
 pub fn Job.last_measured(self) -> List<Slot> {

@@ -1,5 +1,6 @@
 import json
 import ./fixtures { small_job }
+import ./reading { Reading }
 
 // The tray's only 3 g is the trial weight.
 fn picked_job(stays_on: Bool) -> Job {
@@ -36,6 +37,18 @@ test "a picked trial weight only leaves with its rotor if it stays on" {
   job.start_over(leaves_weights)
   expect job.rotor.in_tray(3.0) == if stays_on and leaves_weights { 0 } else { 1 }
   expect job.rotor.tray_trial is none
+}
+
+test "a check run settles the trial weight's mass, its hole and whether it was picked" {
+  var job = picked_job(false)
+  job.add_check(Reading { size: 1.0, angle: 0.0 })
+  expect job.after(it => it.pick_trial(2.0)) fails Refusal.trial_is_settled
+  expect job.after(it => it.type_trial(3.0)) fails Refusal.trial_is_settled
+  expect job.after(it => it.rotor.move_trial(0)) fails Refusal.trial_is_settled
+
+  expect job.after(it => it.rotor.keep_trial(true)).rotor.keeps_trial
+  expect job.after(it => it.rotor.drop_size(3.0)).rotor.tray_trial == 3.0
+  expect job.after(it => it.forget_trial()).trial_mass is none
 }
 
 test "a saved job isn't read if its picked weight has another mass, or is used twice" {

@@ -23,6 +23,7 @@ pub type Refusal =
   | none_left_for_trial
   | size_is_in_use
   | too_many_sizes
+  | trial_is_settled
 
 // `kit` says how many weights there are of each mass, on the rotor and in the tray together.
 // `trial_hole` is none until someone has chosen it. `tray_trial` is the trial weight's mass if it's

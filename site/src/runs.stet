@@ -4,8 +4,7 @@ import ./entry { MassField, ReadingFields }
 import ./figures { each_gram, grams }
 import ./reading { Entry }
 
-// A check run's record of the rotor would be wrong if the trial weight then changed its mass or
-// hole.
+// `Job.after` would refuse a change to the trial weight's mass, its hole or its pick.
 live is_trial_settled = not bench.job.checks.is_empty()
 
 pub view RunHeading(number: Int, title: Str, hint: Str, is_done: Bool) {
