@@ -63,7 +63,9 @@ pub fn change(make_change: fn(edit Job) fails Refusal, typed_in: Typed? = none) 
 pub fn change_trial(make_change: fn(edit Rotor) fails Refusal) {
   before = copy @rotor
   if not change(job => make_change(edit job.rotor)) { return }
-  if @rotor.holes.find(:trial) is some(hole) and before.holes[hole] is :weight(mass) and @rotor.in_tray(mass) > before.in_tray(mass) {
+  if @rotor.holes.find(:trial) is some(hole)
+      and before.holes[hole] is :weight(mass)
+      and @rotor.in_tray(mass) > before.in_tray(mass) {
     toasts.show("The trial weight needs that hole, so {grams(mass)} went back to the tray.")
   }
 }

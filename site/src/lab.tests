@@ -5,13 +5,14 @@ import ./figures { Meter }
 import ./job { Job }
 import ./offers { choose, title, worth_offering }
 import ./rig { Angle, Rig, trial_mass }
-import ./rotor { Grams, HoleCount, Rotor, Slot }
+import ./rotor { Grams, HoleCount, Refusal, Rotor, Slot }
 import ./steps { Step, steps_to }
 
 table Kind | mass: Grams {
   light    | 0.5
   medium   | 1.0
   large    | 2.0
+  as_trial | trial_mass
   heavy    | 5.0
 }
 
@@ -35,16 +36,37 @@ data Round { events: Events, picked: Pick?, new_flaw_angle: Angle? }
 
 type Rounds = List<Round> where 2 <= it.size <= 4
 
-// `holes` is the real rotor, and `owned` is every weight that's fit to use, wherever it is.
+// `holes` is the real rotor, and `owned` is every weight that's fit to use, wherever it is. That
+// includes the trial weight if it `is_picked`.
 data Lab {
   holes: List<Slot>,
   stripped: List<Bool>,
   owned: List<Grams>,
   trial_hole: Size,
+  is_picked: Bool,
   stays_on: Bool = false,
 }
 
-fn Lab.fitted(self, mass: Grams) -> Int { @holes.count(slot => slot == :weight(mass)) }
+// The size that a piece was taken from, if it came out of the tray.
+fn Lab.size_of(self, piece: Slot) -> Grams? {
+  match piece {
+    :weight(mass) => mass
+    :trial if @is_picked => trial_mass
+    else => none
+  }
+}
+
+fn Lab.fitted(self, mass: Grams) -> Int { @holes.count(slot => @size_of(slot) == mass) }
+
+// The weights that are owned, apart from a trial weight that's to stay on.
+fn Lab.spare(self) -> List<Grams> {
+  var spare = copy @owned
+  if @is_picked and @stays_on {
+    _ = spare.remove(spare.find(trial_mass) else panic("the trial weight isn't owned"))
+  }
+
+  spare
+}
 
 fn Lab.owns(self, mass: Grams) -> Int { @owned.count(other => other == mass) }
 
@@ -65,7 +87,7 @@ fn Lab.report(edit self, event: Event, edit drawing: Rotor) {
       @owned.push(kind.mass)
       drawing.stock(kind.mass, drawing.in_tray(kind.mass) + 1)
     }
-    :lose(kind) => if @owned.find(kind.mass) is some(at) {
+    :lose(kind) => if @spare().has(kind.mass) and @owned.find(kind.mass) is some(at) {
       _ = @owned.remove(at)
       if drawing.in_tray(kind.mass) == 0 {
         drawing.clear(drawing.holes.find(:weight(kind.mass)) else panic("the page lost a weight"))
@@ -73,13 +95,24 @@ fn Lab.report(edit self, event: Event, edit drawing: Rotor) {
 
       drawing.stock(kind.mass, drawing.in_tray(kind.mass) - 1)
     }
-    :switch_trial => if not @stripped[@trial_hole] {
-      @stays_on = not @stays_on
-      drawing.keep_trial(@stays_on)
-    }
+    :switch_trial => if not @stripped[@trial_hole] { @switch_trial(edit drawing) }
     :sketch(number, kind) => drawing.fit(Int(number) % @holes.size, kind.mass) catch _ { return }
     :erase(number) => if used_hole(drawing.holes, number) is some(hole) { drawing.clear(hole) }
   }
+}
+
+fn Lab.switch_trial(edit self, edit drawing: Rotor) {
+  piece = Slot.weight(trial_mass)
+  elsewhere = List
+    .filled_by(@holes.size, hole => hole)
+    .filter(hole => hole != @trial_hole and drawing.holes[hole] == piece)
+  if @is_picked and not @stays_on and elsewhere.size == @owns(trial_mass) {
+    expect drawing.keep_trial(true) fails Refusal.none_left_for_trial
+    drawing.clear(elsewhere.first() else return)
+  }
+
+  @stays_on = not @stays_on
+  drawing.keep_trial(@stays_on)
 }
 
 fn Lab.strip(edit self, hole: Size, edit drawing: Rotor) {
@@ -111,7 +144,7 @@ fn Lab.follow(edit self, steps: [Step], drawn: [Slot]) -> List<Slot> {
 
     if step.verb is :add {
       expect @holes[step.hole] is :empty and not @stripped[step.hole]
-      if step.piece is :weight(mass) { expect @fitted(mass) < @owns(mass) }
+      if @size_of(step.piece) is some(mass) { expect @fitted(mass) < @owns(mass) }
     }
 
     @holes[step.hole] = if step.verb is :add { step.piece } else { :empty }
@@ -123,7 +156,7 @@ fn Lab.follow(edit self, steps: [Step], drawn: [Slot]) -> List<Slot> {
 
 // How many weights have to come off because of their holes, and how many more for want of stock.
 fn Lab.must_remove(self) -> (Int, Int) {
-  var displaced = 0, surplus = 0, spare = copy @owned
+  var displaced = 0, surplus = 0, spare = @spare()
   for hole, slot in @holes {
     :weight(mass) = slot else continue
     if not @can_hold_weight(hole) {
@@ -141,9 +174,8 @@ fn Lab.must_remove(self) -> (Int, Int) {
 fn Lab.expect_in_order(self) {
   for hole, slot in @holes {
     expect (slot is :trial) == (@stays_on and hole == @trial_hole)
-    if slot is :weight(mass) {
-      expect @can_hold_weight(hole) and @fitted(mass) <= @owns(mass)
-    }
+    if slot is :weight(_) { expect @can_hold_weight(hole) }
+    if @size_of(slot) is some(mass) { expect @fitted(mass) <= @owns(mass) }
   }
 }
 
@@ -156,6 +188,7 @@ test "the advice holds when holes, the tray and the trial weight change between 
   first_rig: Rig,
   hole_count: HoleCount,
   trial_at: u8,
+  is_picked: Bool,
   rounds: Rounds,
 ) {
   set_time_limit(120s)
@@ -165,7 +198,10 @@ test "the advice holds when holes, the tray and the trial weight change between 
     stripped: List.filled(hole_count, false),
     owned: [0.5, 0.5, 1.0, 2.0, 2.0, 5.0],
     trial_hole: Int(trial_at) % hole_count,
+    is_picked,
   }
+
+  if is_picked { lab.owned.push(trial_mass) }
 
   var job = Job {
     rotor: Rotor(hole_count),
@@ -175,6 +211,7 @@ test "the advice holds when holes, the tray and the trial weight change between 
   }
 
   for mass in lab.owned { job.rotor.stock(mass, lab.owns(mass)) }
+  if is_picked { job.pick_trial(trial_mass) }
   job.rotor.move_trial(lab.trial_hole)
   lab.holes[lab.trial_hole] = :trial
   job.second = rig.meter(lab.holes)
@@ -210,6 +247,10 @@ test "the advice holds when holes, the tray and the trial weight change between 
 
     rig.flaw_angle = round.new_flaw_angle else rig.flaw_angle
     job.rotor = chosen.rotor
+    for kind in Kind.all {
+      expect job.rotor.in_tray(kind.mass) == lab.owns(kind.mass) - lab.fitted(kind.mass)
+    }
+
     job.add_check(rig.meter(lab.holes).reading() else panic("the meter is blank"))
   }
 }

@@ -113,9 +113,10 @@ fn arrangements_from(start: Rotor) -> List<Arrangement> {
     }
   }
 
-  all.filter(
-    it => start.kit.all((mass, count) => it.holes.count(slot => slot == :weight(mass)) <= count)
-  )
+  all.filter(it => start.kit.all((mass, count) => {
+    it.holes.count(slot => slot == :weight(mass) or (slot is :trial and start.tray_trial == mass))
+      <= count
+  }))
 }
 
 fn expect_limit_to_be_met(job: Job, arrangements: [Arrangement]) {
@@ -138,7 +139,15 @@ fn expect_limit_to_be_met(job: Job, arrangements: [Arrangement]) {
 type FewHoles = Int where 4 <= it <= 9
 type Kind = Int where 0 <= it <= 4
 type Count = Int where 0 <= it <= 3
-type Setup = stock(Kind, Count) | fit(u8, Kind) | block(u8) | switch_trial | check(u8, u8)
+
+type Setup =
+  | stock(Kind, Count)
+  | fit(u8, Kind)
+  | block(u8)
+  | switch_trial
+  | pick_trial(Kind)
+  | check(u8, u8)
+
 type Setups = List<Setup> where it.size <= 8
 
 const masses: List<Grams> = [0.25, 1.0, 3.0, 5.0, 12.0]
@@ -163,6 +172,7 @@ fn after_steps(take start: Job, steps: [Setup]) -> Job {
       :fit(hole, kind) => job.rotor.fit(Int(hole) % hole_count, masses[kind])
       :block(hole) => job.rotor.block(Int(hole) % hole_count)
       :switch_trial => job.rotor.keep_trial(not job.rotor.keeps_trial)
+      :pick_trial(kind) => job.pick_trial(masses[kind])
       :check(size, angle) =>
         job.add_check(Reading { size: Amplitude.units(Int(size) * 30), angle: degrees(angle) })
     } catch _ {
@@ -193,8 +203,8 @@ test "a job that borrows meets the limit in the same way" (
   record_of(job).begin_next(edit job, false)
   (job.first, job.limit) = (Entry { size: 7.0, angle: 45.0 }, none)
 
-  // A job that borrows has no trial weight to switch, and no advice until its stray runs are gone.
-  job = after_steps(job, steps.filter(step => step is not :switch_trial))
+  // A job that borrows has no trial weight, and no advice until its stray runs are gone.
+  job = after_steps(job, steps.filter(step => not (step is :switch_trial | :pick_trial(_))))
   while first_stray(job) is some(index) { _ = job.checks.remove(index) }
   expect_closest_limits_to_be_met(job)
 }
