@@ -86,11 +86,14 @@ check run. A job with its own trial goes on advising, with a warning.
 
 | Rule | How it's kept |
 |-|-|
-| A suggestion uses only the tray's weights, counting those that have gone from it onto the rotor. | Proved |
+| A suggestion uses only the tray's weights, counting those that have gone from it onto the rotor. A picked trial weight that stays on is one of them. | Proved |
 | A hole has at most one weight, and a blocked hole has none. | By the type of a hole. That a suggestion leaves the same holes blocked is proved. |
 | A suggestion has the trial weight in its hole if it stays on, and nowhere if it comes off. Its figure is the prediction for that very arrangement. | Proved. The prediction's arithmetic is only tested. |
 | Unless the job borrows, there's no prediction or suggestion until both runs are in, the trial's hole is chosen, and the trial has changed the size by 25% or the angle by 15°. | Proved |
-| The drawing never has more weights of a size than there are. | Proved, and checked when a saved job is read |
+| The drawing never has more weights of a size than there are, counting a picked trial weight that stays on. | Proved, and checked when a saved job is read |
+| Until there's a check run, a size can be picked as the trial weight just when the tray has one. That gives the trial its mass, and typing a mass drops the pick. Neither changes the readings, the holes or the stock of weights. | Proved |
+| A picked trial weight gives the same response to a gram as a typed one of that mass. | Proved |
+| While there's a check run, nothing changes the trial weight's mass, its hole, or whether it was picked. | Checked on every change. Undo and Redo only go back over changes that passed. |
 | A new job has no trial hole, and the drawing has no trial weight until it has one. | Proved. That only your choice gives it one, and that the "T" follows it, is only tested. |
 | Moving a piece, moving or switching the trial weight, and counting the tray change nothing else. The one exception is a weight in the hole that the trial weight takes, which goes back to the tray. | Proved |
 | The first suggestion has the last run's weights, less any that can't stay. One can't if its hole is now blocked or has the trial weight, or if there are too few of its size. One that's still on the drawing always stays. | Proved |
@@ -101,9 +104,9 @@ check run. A job with its own trial goes on advising, with a warning.
 | A pick only applies to the readings and check runs that it was made for. | Proved. That it's saved, and stays forgotten if those come back, is only tested. |
 | Doing the listed steps in order, and skipping any that's done already, ends at the suggestion. That holds from the last run's weights and from the drawing's, and no step puts a second weight in a hole. | Proved |
 | No step is listed twice, or removes a weight that's neither on the drawing nor was on at the last run. Removals come first. | Proved |
-| A new job keeps the number of holes, the meter's direction, the unit and the limit, forgets every run, and never borrows. The tray gets back the rotor's weights, unless they left with it. | Proved |
-| Another number of holes keeps "Stays on", the meter's settings and the stock of weights. It drops the check runs, and if the trial's hole is gone, it drops the trial's reading and leaves no hole chosen. | Proved |
-| **Enter another trial** drops the old trial's reading, its mass and the check runs, and keeps its hole. | Proved |
+| A new job keeps the number of holes, the meter's direction, the unit and the limit, forgets every run and a picked trial weight, and never borrows. The tray gets back the rotor's weights, unless they left with it. A picked trial weight can only leave if it stays on. | Proved |
+| Another number of holes keeps "Stays on", a picked trial weight, the meter's settings and the stock of weights. It drops the check runs, and if the trial's hole is gone, it drops the trial's reading and leaves no hole chosen. | Proved |
+| **Enter another trial** drops the old trial's reading, its mass and the check runs, and keeps its hole. Its weight is no longer picked. | Proved |
 | A job can be logged just when it has a check run and suggestions, and isn't the example. Its record has the first run, the last check run and that run's weights, whatever is on the drawing. | Proved |
 | A record is "Balanced", and lends a response, just when its last check run is within its limit. One whose job borrowed lends what was borrowed. | Proved. What any other record lends is only tested. |
 | The page only deletes a record after a yes. | Proved. That it's the one you pressed, and that nothing else changes or loses one, is only tested. |
@@ -126,14 +129,13 @@ These are only tested:
 - **The predictions.** They're compared with sums worked by hand, and with an imaginary rig that
   shares none of the page's arithmetic and follows the list as a technician would. Between its runs,
   holes are blocked and freed, weights are bought and lost, the trial weight is switched, and the
-  rotor's own flaw shifts. It also balances three rotors of a kind from one trial.
+  rotor's own flaw shifts. The trial weight may be typed or picked. The rig also balances three
+  rotors of a kind from one trial.
 - **That the search finds the best moves.** It's compared with trying every order of moves on up to
   7 holes, and every set of moves on up to 48, including a tray of 10 sizes.
 - **That a suggestion meets the limit whenever three changes can,** and so that the page only asks
   for other sizes when none can. The advice is compared with every arrangement on up to 12 holes, and
   the search with every set of moves on 48. Borrowing jobs are compared on up to 9 holes.
-- **That the trial's mass and hole can't be edited while there's a check run.** The form's fields are
-  disabled, and nothing else stops it.
 - **That a size which was measured is never rounded,** where it's shown or held against the limit.
 - **That the drawing is the real rotor.** The proofs take that on trust, and the page asks if it
   differs from the suggestion.
@@ -142,7 +144,8 @@ These are only tested:
 - **The log's storage.** Each record has a key of its own, so no tab writes over another's. Tests cover
   two tabs, a damaged record and a full disk. A tab that missed another's record, a killed browser, a
   browser that refuses to open the log, and a log of 1,600 records have only been tried by hand.
-- **All that's typed, dragged and shown,** including the list's wording and the arrows on the dial.
+- **All that's typed, dragged and shown,** including the list's wording, the sizes that "From the
+  tray" offers, and the arrows and labels on the dial.
 - **The printed sheet.** With the print styles on, it has the list, the drawing and the readings,
   within the paper's width, and a record is printed by itself. Where the pages break has no test, and
   nor does the call that opens the browser's print dialog.
@@ -153,8 +156,8 @@ These are only tested:
 - **A picked trial weight leaves the tray as soon as it's on "Stays on",** even before it has a hole.
 - **"Stays on" is refused if the tray has none left of the picked size,** unless one is in the trial's
   own hole. The page doesn't take a weight out of another hole for you.
-- **Editing the tray never drops the pick.** If a picked weight has come off, its size can be counted
-  down to 0 or removed, and the trial still stands.
+- **Editing the tray never changes the trial weight.** If a picked one comes off, its size can be
+  counted down to 0 or removed, and the trial still stands.
 - **"Barely changed"** means by less than 25% in size and less than 15° in angle. A trial is judged
   only in proportion. The page can't know the meter's last digit, so 0.004 to 0.005 counts as clear,
   though it may be all rounding.
@@ -192,11 +195,12 @@ It's all in site/src.
 | | |
 |-|-|
 | The rules, with no vars or views | rotor, reading, job, response, search, advice, offers, pick, steps, placing, record |
-| Words and geometry | vector, numerals, figures, layout, plot, example |
+| Words and geometry | vector, numerals, figures, layout, plot, labels, example |
 | The state | bench (the job, the pick and Undo), hand and carry (the held piece), plan (the chosen suggestion), logbook (the records) |
 | The views | app, and the rest |
 
 Of Stet's own parts it uses the look, icons, tabs, dialog, toasts, tooltips, shortcuts, data_table,
 undo, and sortable's `dragging`. It leaves the rest of sortable, since holes are fixed places and not
 a list to reorder. It leaves zoomable too, since the dial has to change its scale
-and renumber its rings while the holes stay put.
+and renumber its rings while the holes stay put. "From the tray" is a plain select, as "In hole" is,
+since it has at most 10 sizes and they need no markup.
