@@ -84,30 +84,35 @@ check run. A job with its own trial goes on advising, with a warning.
 
 ## The rules
 
+Suggestions are worked out from a **starting point**, which is the weights that were on for the last
+run. It's the first suggestion, though it's often not shown. A **change** is one weight added or
+removed from there. The trial weight, and a weight that can't stay, don't count as changes.
+
 | Rule | How it's kept |
 |-|-|
 | A suggestion uses only the tray's weights, counting those that have gone from it onto the rotor. A picked trial weight that stays on is one of them. | Proved |
-| A hole has at most one weight, and a blocked hole has none. | By the type of a hole. That a suggestion leaves the same holes blocked is proved. |
-| A suggestion has the trial weight in its hole if it stays on, and nowhere if it comes off. Its figure is the prediction for that very arrangement. | Proved. The prediction's arithmetic is only tested. |
+| A hole has at most one weight, and a blocked hole has none. | The page has no way to store anything else. It's proved that a suggestion leaves the same holes blocked. |
+| A suggestion has the trial weight in its hole if it stays on, and nowhere if it comes off. Its figure is the prediction for that very arrangement. | Proved. That the prediction is right, and counts a trial weight that stays on, is only tested. |
 | Unless the job borrows, there's no prediction or suggestion until both runs are in, the trial's hole is chosen, and the trial has changed the size by 25% or the angle by 15°. | Proved |
 | The drawing never has more weights of a size than there are, counting a picked trial weight that stays on. | Proved, and checked when a saved job is read |
 | Until there's a check run, a size can be picked as the trial weight just when the tray has one. That gives the trial its mass, and typing a mass drops the pick. Neither changes the readings, the holes or the stock of weights. | Proved |
 | A picked trial weight gives the same response to a gram as a typed one of that mass. | Proved |
 | While there's a check run, nothing changes the trial weight's mass, its hole, or whether it was picked. | Checked on every change. Undo and Redo only go back over changes that passed. |
-| A new job has no trial hole, and the drawing has no trial weight until it has one. | Proved. That only your choice gives it one, and that the "T" follows it, is only tested. |
-| Moving a piece, moving or switching the trial weight, and counting the tray change nothing else. The one exception is a weight in the hole that the trial weight takes, which goes back to the tray. | Proved |
-| The first suggestion has the last run's weights, less any that can't stay. One can't if its hole is now blocked or has the trial weight, or if there are too few of its size. One that's still on the drawing always stays. | Proved |
-| Each later suggestion is at most three changes from the first. It has more changes than the one before, and is predicted to leave less vibration. | Proved, though for one that's offered to meet the limit, the lower vibration is checked on every call. That its title's count is exact, and not just no lower, is only tested, and only while no size has run short. |
-| What's shown is one of those suggestions, and there's one whenever the trial was clear, or a borrowing job has its first run and no stray one. Until you pick, it meets the limit if any of them does, with the fewest changes among them. If none does, it's the last on offer. | Proved. The meter's rounding, which says what meets the limit, is only tested. |
-| A suggestion is only left out if one with fewer changes shows the same figure, or if it changes nothing and doesn't meet the limit. | Proved, with the same exception |
-| "No changes" leaves the rotor as it was at the last check run. If the first suggestion's weights differ from that run's, counting the trial weight, its title is "Required only". | Proved |
-| A pick only applies to the readings and check runs that it was made for. | Proved. That it's saved, and stays forgotten if those come back, is only tested. |
+| A new job has no trial hole, and the drawing has no trial weight until that hole is chosen. | Proved. That only you choose the hole, and that the "T" marks it, is only tested. |
+| Moving a weight or a block, moving or switching the trial weight, and counting the tray disturb no other weight or hole. But if the trial weight takes another weight's hole, that one goes back to the tray. | Proved |
+| The starting point has the last run's weights, less any that can't stay. A weight can't stay if its hole is now blocked or has the trial weight, or if there are too few of its size. One that's still in its hole on the drawing always stays. | Proved |
+| A suggestion has at most three changes. Each has more than the one before, and is predicted to leave less vibration. | Proved, except that when heavier weights are offered to meet the limit, their lower vibration is checked on every call. The count in a suggestion's title is only tested, and only while no size has run short. |
+| There's always a suggestion after a clear trial, or once a borrowing job has its first run and no stray run. It may be to change nothing. | Proved |
+| The page starts on the suggestion with the fewest changes that meets the limit. If none meets it, the page starts on the last. | Proved |
+| A suggestion is only hidden if one with fewer changes shows the same figure, or if it changes nothing and doesn't meet the limit. | Proved |
+| "No changes" leaves the rotor as it was at the last check run. If the starting point's weights differ from that run's, counting the trial weight, its title is "Required only". | Proved |
+| Your choice of a suggestion only applies to the readings and check runs that you made it for. | Proved. That it's saved, and stays forgotten if those readings come back, is only tested. |
 | Doing the listed steps in order, and skipping any that's done already, ends at the suggestion. That holds from the last run's weights and from the drawing's, and no step puts a second weight in a hole. | Proved |
 | No step is listed twice, or removes a weight that's neither on the drawing nor was on at the last run. Removals come first. | Proved |
-| A new job keeps the number of holes, the meter's direction, the unit and the limit, forgets every run and a picked trial weight, and never borrows. The tray gets back the rotor's weights, unless they left with it. A picked trial weight can only leave if it stays on. | Proved |
-| Another number of holes keeps "Stays on", a picked trial weight, the meter's settings and the stock of weights. It drops the check runs, and if the trial's hole is gone, it drops the trial's reading and leaves no hole chosen. | Proved |
+| A new job keeps the number of holes, the meter's direction, the unit and the limit, and never borrows. It forgets every run, the blocked holes and a picked trial weight. The tray gets back the rotor's weights, unless they left with it. A picked trial weight can only leave if it stays on. | Proved |
+| Changing the number of holes keeps "Stays on", a picked trial weight and the meter's settings. It returns the drawing's weights to the tray, unblocks every hole and drops the check runs. If the trial's hole is gone, it drops the trial's reading and leaves no hole chosen. | Proved |
 | **Enter another trial** drops the old trial's reading, its mass and the check runs, and keeps its hole. Its weight is no longer picked. | Proved |
-| A job can be logged just when it has a check run and suggestions, and isn't the example. Its record has the first run, the last check run and that run's weights, whatever is on the drawing. | Proved |
+| A job can be logged just when it has a check run and suggestions, and isn't the example. Its record has the first run, the last check run and that run's weights, whatever is on the drawing. | Proved. Recognizing the example is only tested. |
 | A record is "Balanced", and lends a response, just when its last check run is within its limit. One whose job borrowed lends what was borrowed. | Proved. What any other record lends is only tested. |
 | The page only deletes a record after a yes. | Proved. That it's the one you pressed, and that nothing else changes or loses one, is only tested. |
 | **Start from this** takes the record's response, holes, blocked holes, unit, direction and limit, with no weights or runs. It leaves the tray as New job would. | Proved |
@@ -117,13 +122,18 @@ check run. A job with its own trial goes on advising, with a warning.
 
 The rules about suggestions hold for a borrowing job too, by the same proofs.
 
-The proofs are about the functions in the rules' files, for calls that don't panic. Apart from the
-yes before a deletion, they stop at the page's state and views, so that each button calls the right
-one, and that its answer is drawn, is only tested.
-
-Of the search for weights, it's only proved that it makes no more moves than it's allowed. Its moves
-are checked on every call, by the same proved code that fits a dragged weight, and one that broke a
-rule would panic and not be shown. A search that never found a move would pass every proof.
+"Proved" has these limits:
+- **It covers each rule's own code, when that doesn't panic.** It's only tested that a button uses the
+  right rule, and that the page applies the answer unaltered and shows it. The yes before a deletion is
+  the one exception.
+- **It takes the rounding of figures as given.** That rounding says whether a prediction meets the limit
+  and whether two show the same figure, and it's only tested.
+- **It doesn't say that the suggestions are good.** A search that never found a weight would pass every
+  proof. It's proved that the search makes at most three changes. Each is checked on every call, as a
+  dragged weight is, and one that broke a rule would panic and not be shown.
+- **It takes your word for the real rotor and tray.** The tray's counts have to be right, the first run
+  has to have no weights on, the trial run only the trial weight, and a check run the weights as drawn.
+  REVIEWS.md has two cases in which the page's own instructions lead you astray on that.
 
 These are only tested:
 - **The predictions.** They're compared with sums worked by hand, and with an imaginary rig that
@@ -137,7 +147,7 @@ These are only tested:
   for other sizes when none can. The advice is compared with every arrangement on up to 12 holes, and
   the search with every set of moves on 48. Borrowing jobs are compared on up to 9 holes.
 - **That a size which was measured is never rounded,** where it's shown or held against the limit.
-- **That the drawing is the real rotor.** The proofs take that on trust, and the page asks if it
+- **That the page asks which weights are on the rotor,** at a check run or a new job, if the drawing
   differs from the suggestion.
 - **Saving,** and tabs that share a job. Tests see that the job and the pick go in the storage that
   outlasts a crash, but killing the browser has only been tried by hand.
