@@ -79,3 +79,84 @@ I used the page in Chromium, and found nothing else wrong in any of this:
   of 0.004 to 0.005 counts as clear, as README.md says and the owner has accepted.
 - **Doing and undoing:** dragging, picking by keyboard, Undo after a pick and after New job, a double
   click on "Log it", borrowing, two tabs that each log a rotor, and killing the browser.
+
+## 2027-01-09, second review, at daaaa3c
+
+I found three more bugs, which are all in undoing or in a second tab. The code hasn't changed since the
+review above, so its two still stand.
+
+The **small job** is as above, with a typed 2 g trial that reads 5 at 36.9°. That reading is typed last.
+
+### Bugs
+
+**1. Undo can't bring back a reading that was typed over.**
+
+- *Input.* Enter the small job, and pick "3 weights". A minute later, type the check run's 0.4 in the
+  trial's "Size" by mistake. Press the Undo button.
+- *Right answer.* The trial reads 5 at 36.9° again. It was a finished, saved reading, and typing over
+  it was a separate act, after the field had been left and other controls used.
+- *What it did.* It emptied both of the trial's fields, and said "Now fit a trial weight". Redo gave 0.4
+  at 36.9°. **No step of Undo or Redo has the 5,** and measuring it again means taking the fitted weights
+  off. A borrowing job loses its first run in the same way.
+
+**2. Ctrl+Z after "Run a trial instead" changes the first run.**
+
+- *Input.* In the small job, record 0.4 at 120° "As suggested", log it, and start from that record, with
+  the weights "Back in the tray". Type a first run of 5 at 80°. Click "Run a trial instead", and press
+  Ctrl+Z once.
+- *Right answer.* The borrowing comes back, since README.md makes that one step of Undo. Or nothing
+  happens, since the page has put the cursor in the empty "Trial weight", and Ctrl+Z isn't Undo in a text
+  field. Either way, the first run stays at 80°.
+- *What it did.* The cursor jumped to the first run's angle, which became **8** and was saved, with no
+  message. I went on with a 2 g trial in hole 4, which reads 7.97 at 83.7°. The list added 1 g to hole 6
+  and 0.25 g to hole 7, and promised 0.25, "within the limit". That leaves **5.73**.
+- *Also.* In the small job, one Ctrl+Z in the check run's empty "Size" turns the trial's 36.9 into 36. So
+  does the third Ctrl+Z after recording a check run with Enter, and that run stays recorded. The Undo
+  button brought the 80 back when I pressed it straight afterward.
+
+**3. New job's question comes back during the next rotor, and answering it clears that job.**
+
+- *Input.* In the small job, press New job, and leave "Which weights are on the rotor?" open. In a second
+  tab, press New job and "As drawn". The first tab now shows the empty job, and no question. There, type
+  the small job's runs again.
+- *Right answer.* The trial's angle is 36.9, and nothing is asked. The job that the question was about
+  has gone.
+- *What it did.* At the angle's first digit, the question opened by itself and took the other keys, so
+  the trial was saved as 5 at **3°**. It looks just like a check run's question, and doesn't mention a new
+  job. "As drawn" then cleared both runs. Undo brought them back, with the 3°.
+
+### For the owner to decide
+
+I saw each of these. They may be deliberate, but they could hurt someone.
+
+- **Should "Fit on the drawing" take removals off the list?** In the example, fit "2 weights" on the
+  drawing and bolt them on. Pick "3 weights", whose list removes the 2 g from holes 12 and 14. Press "Fit
+  on the drawing", and both removals vanish, while the additions stay with a tick. With the 2 g left in
+  hole 14, the promised 0.06 is 3.60.
+- **Should a job with a stray run lend its response?** In the small job, record 4.5 at 90°, as if the
+  flaw had shifted, and then 0.3 at 0°, both "As suggested". The record is "Balanced", with no word of the
+  stray run. It lends 0.877 mm/s a gram at 45° counterclockwise, where the trial found 1.5 at 0°. For a
+  next rotor of 4 at 0°, the list promises 0.26 and leaves 4.66. That follows README.md's rule.
+- **Should changing Holes have the fitted weights taken off?** In the small job, record 1.4 at 120°, "As
+  suggested", and correct Holes to 16. The list is to remove the trial weight, which is off, and add 3 g to
+  hole 8, though the only one is in hole 7. The notice doesn't say that the check runs went. One arrow key
+  on Holes drops them too, and the opposite arrow doesn't bring them back.
+- **Should "In hole" take a typed number?** With the focus on it in a new job, typing 11 chooses hole 10.
+  That's how a browser's select works, but all the advice is then a hole out.
+
+### What I tried
+
+I used the released page in Chromium, with real key, mouse and touch events, and found nothing else wrong
+in any of this:
+- **Random use.** About 6,900 presses and entries, across jobs, dialogs, borrowing and the log, gave no
+  panic. Undo and Redo restored the saved job exactly in 358 tries on buttons and selects, and 133 reloads
+  changed nothing that I compared: the fields, the drawing, the tray and the list.
+- **Storage.** With it full, or refused by the browser, the page went on working and said that it couldn't
+  save. Jobs that were saved by builds of 80f8379 and 465cd0b, and a record from the latter, opened with the
+  same figures. Coming Back to the page showed what another tab had done meanwhile.
+- **Touch,** at a phone's size: dragging on, across and off, tapping, a canceled touch and two fingers.
+  With a mouse, Undo and Escape in the middle of a drag.
+- **Ctrl+Z outside a text field,** including when the pressed button has gone or been disabled.
+- **Printing from dark mode,** which gave a light sheet of one page.
+- **A hard search.** With 48 holes, ten sizes from 1 to 1.09 g, a limit of 0, and no weights or 30 on, a
+  change took at most 0.2 s. A first run of 0 was fine too.
