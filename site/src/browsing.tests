@@ -1,6 +1,7 @@
 // Helpers for the page's tests.
 import json
 import test_tabs { BrowserTab, css, open_tab }
+import ./fixtures { small_job }
 import ./job { Job }
 
 pub fn open_job(job: Job) -> BrowserTab {
@@ -8,6 +9,34 @@ pub fn open_job(job: Job) -> BrowserTab {
   tab.store(:unsent, "job", json.encode(job))
   tab.reload()
   tab
+}
+
+// The small job with its runs typed in, so that Undo and the browser both remember the keys.
+pub fn type_small_job() -> BrowserTab {
+  tab = open_job(Job { rotor: small_job().rotor, limit: 0.5 })
+  enter_small_runs(tab)
+  tab
+}
+
+pub fn enter_small_runs(tab: BrowserTab) {
+  enter_reading(tab, "First run", "4", "0")
+  tab.type("Trial weight", "2")
+  tab.type("In hole", "4")
+  enter_reading(tab, "Trial run", "5", "36.9")
+}
+
+pub fn enter_reading(tab: BrowserTab, run: Str, size: Str, angle: Str) {
+  tab.type("{run} size", size)
+  tab.type("{run} angle", angle)
+}
+
+pub fn shown_reading(tab: BrowserTab, run: Str) -> Text {
+  "{tab.value("{run} size")} at {tab.value("{run} angle")}"
+}
+
+pub fn expect_advice(tab: BrowserTab, per_gram: Str, figures: [Str]) {
+  expect tab.has_text(css("#response"), "Each gram adds {per_gram} mm/s")
+  expect tab.texts(css(".offer span")) == figures.map(figure => "{figure} mm/s")
 }
 
 pub fn predicted(tab: BrowserTab) -> Text { tab.texts(css("#predicted")).join("") }

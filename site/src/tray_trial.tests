@@ -1,6 +1,6 @@
 // Picking the trial weight from the tray.
 import test_tabs { BrowserTab, css, open_tab }
-import ./browsing { enter_check, hole, listed, log_as, logged, open_job, place, predicted }
+import ./browsing { enter_check, expect_advice, hole, listed, log_as, logged, open_job, place, predicted }
 import ./fixtures { small_job }
 import ./job { Job }
 import ./reading { Entry }
@@ -38,11 +38,6 @@ fn expect_picked(tab: BrowserTab, mass: Str) {
 fn expect_typed(tab: BrowserTab, mass: Str) {
   expect tab.value("Trial weight") == mass and tab.value("From the tray") == ""
   expect tab.count(css("#trial-source")) == 0
-}
-
-fn expect_advice(tab: BrowserTab, per_gram: Str, figures: [Str]) {
-  expect tab.has_text(css("#response"), "Each gram adds {per_gram} mm/s")
-  expect tab.texts(css(".offer span")) == figures.map(figure => "{figure} mm/s")
 }
 
 fn expect_advice_from_2_g(tab: BrowserTab) {
