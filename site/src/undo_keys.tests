@@ -50,3 +50,48 @@ test "the undo keys in an empty field leave the trial and the check runs alone" 
     expect tab.count(css(".checks li")) == check_count
   }
 }
+
+// Goes once round the open dialog, or else the page, and returns the names of its text fields.
+fn find_fields(tab: BrowserTab) -> List<Text> {
+  var names = List<Text>()
+  for _ in 0..60 {
+    tab.press("tab")
+    if tab.count(css("input:focus")) == 0 { continue }
+    name = tab.name_of(css("input:focus"))
+    if names.has(name) { return names }
+    names.push(name)
+  }
+
+  names
+}
+
+test "no undo or redo key moves the cursor, or changes a field that the cursor isn't in" {
+  set_time_limit(240s)
+  (opener, field_count) =
+    each((none, 8), (some("Edit tray"), 7), (some("Log this rotor"), 1), (some("New job"), 0))
+
+  tab = open_in_chromium()
+  enter_check(tab, "0.4", "120")
+  tab.click("As suggested")
+  if opener is none { tab.click("Discard check run 1") }
+  tab.type("Limit", "0.6")
+  behind = find_fields(tab)
+  if opener is some(button) { tab.click(button) }
+  in_reach = find_fields(tab)
+  expect in_reach.size == field_count
+
+  // This gives the browser something to undo in every field.
+  for typed in in_reach.reversed() {
+    tab.type(typed, if typed == "Trial run size" { "7" } else { "1" })
+  }
+
+  for target in in_reach + if opener is none { [] } else { [css("dialog footer :last-child")] } {
+    others = (behind + in_reach).filter(field => field != target)
+    before = others.map(field => tab.value(field))
+    tab.focus(target)
+    for key in ["ctrl+z", "ctrl+z", "ctrl+z", "ctrl+shift+z", "ctrl+y"] {
+      tab.press(key)
+      expect tab.is_focused(target) and others.map(field => tab.value(field)) == before
+    }
+  }
+}
