@@ -33,7 +33,7 @@ The first visit shows an example. **New job** clears it.
    balanced record, begins the next rotor of that kind with no trial run.
 
 The arrow keys go round the holes, Enter picks up and puts down, Delete empties a hole, Escape lets
-go, and Ctrl+Z undoes, except in a text field.
+go, and Ctrl+Z undoes. In a text field, the browser's undo and redo do nothing, so use the Undo button.
 
 The suggestion that you pick is saved, until a reading or the check runs change, or you start a new
 job. Picking isn't a step of Undo.
@@ -149,6 +149,8 @@ These are only tested:
 - **That a size which was measured is never rounded,** where it's shown or held against the limit.
 - **That the page asks which weights are on the rotor,** at a check run or a new job, if the drawing
   differs from the suggestion.
+- **That the browser's undo and redo keys change no other field,** and don't move the cursor. They're
+  pressed in every text field, in Chromium.
 - **Saving,** and tabs that share a job. Tests see that the job and the pick go in the storage that
   outlasts a crash, but killing the browser has only been tried by hand.
 - **The log's storage.** Each record has a key of its own, so no tab writes over another's. Tests cover

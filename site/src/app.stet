@@ -1,3 +1,4 @@
+import browser
 import widgets/dialog
 import widgets/shortcuts
 import widgets/toasts
@@ -27,6 +28,7 @@ view Page() {
   <div
     class="app"
     on.keydown={if @listener.press(event, toolbar.commands) is some(id) { toolbar.run(id) }}
+    on.beforeinput={if is_browser_undo(event.handle) { event.prevent_default() }}
   >
     <header class="top">
       <h1>"Rotor Balance" <span class="wide-only">" Weight Placer"</span></h1>
@@ -56,4 +58,9 @@ view Page() {
     <toasts.ToastList/>
     <tooltips.Tooltips/>
   </div>
+}
+
+// The browser has one undo history for all the fields, so using it in one may change another.
+fn is_browser_undo(handle: EventHandle) -> Bool {
+  browser.event_of(handle)?.as<InputEvent>()?.input_type is some("historyUndo" | "historyRedo")
 }

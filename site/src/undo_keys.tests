@@ -95,3 +95,19 @@ test "no undo or redo key moves the cursor, or changes a field that the cursor i
     }
   }
 }
+
+test "the cursor stays put when the field that was typed in last has gone" {
+  set_time_limit(120s)
+  tab = open_in_chromium()
+  tab.click("Edit tray")
+  tab.type("Another weight", "2.5")
+  tab.click("Done")
+  tab.click("Check run size")
+  for key in ["ctrl+z", "ctrl+z", "ctrl+z", "ctrl+z", "ctrl+shift+z", "ctrl+y"] {
+    tab.press(key)
+    expect shown_reading(tab, "Trial run") == "5 at 36.9" and tab.is_focused("Check run size")
+  }
+
+  tab.press("7")
+  expect tab.value("Check run size") == "7"
+}
