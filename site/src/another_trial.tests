@@ -3,9 +3,9 @@ import test_tabs { BrowserTab, css }
 import ./browsing {
   enter_check, enter_reading, expect_advice, hole, listed, open_job, shown_reading,
 }
-import ./fixtures { small_job }
+import ./fixtures { borrowing_job, small_job }
 import ./job { Job }
-import ./reading { Degrees, Entry }
+import ./reading { Degrees, Entry, Reading }
 
 with test_tabs
 
@@ -68,4 +68,56 @@ test "with no other weight on, only the trial weight has to come off" {
   expect tab.is_visible(trial_off) and not tab.is_visible(all_off)
   tab.click("Enter another trial")
   expect tab.value("Trial weight") == "" and not tab.is_visible(warning)
+}
+
+// How the page has been told of a weight besides the trial weight.
+type Told = not_at_all | by_drawing | by_last_run | by_earlier_run
+
+// The ways that a job with a good trial can come to need another.
+type Loss = weak_reading | started_again | size_cleared | angle_cleared | hole_gone
+
+fn job_with_a_weight(told: Told, stays_on: Bool) -> Job {
+  var job = small_job()
+  job.rotor.keep_trial(stays_on)
+  if told is not :not_at_all { job.rotor.fit(0, 1.0) }
+  if told is :by_drawing { return job }
+  job.add_check(Reading { size: 5.5, angle: 0.0 })
+  job.rotor.clear(0)
+  if told is :by_earlier_run { job.add_check(Reading { size: 4.0, angle: 0.0 }) }
+  job
+}
+
+test "however a trial comes to be asked for, any other weights are to come off first" {
+  set_time_limit(120s)
+  (told, loss) = (Told.all[each(0..Told.all.size)], Loss.all[each(0..Loss.all.size)])
+  tab = open_job(job_with_a_weight(told, each(false, true)))
+  expect not tab.has_text(css("main"), "Take every weight off")
+  match loss {
+    :weak_reading | :started_again => {
+      enter_reading(tab, "Trial run", "4.1", "1")
+      if loss is :started_again { tab.click("Enter another trial") }
+    }
+    :size_cleared => tab.type("Trial run size", "")
+    :angle_cleared => tab.type("Trial run angle", "")
+    :hole_gone => {
+      tab.type("Holes", "3")
+      tab.type("In hole", "1")
+    }
+  }
+
+  expect tab.is_visible(
+    if loss is :weak_reading {
+      "The trial barely changed the reading"
+    } else {
+      "Now fit a trial weight"
+    }
+  )
+  expect tab.has_text(css("main"), "Take every weight off") == (told is not :not_at_all)
+}
+
+test "a job that's told to stop borrowing is told that its weights come off" {
+  var job = borrowing_job()
+  job.rotor.fit(8, 2.0)
+  job.add_check(Reading { size: 9.0, angle: 9.0 })
+  expect open_job(job).has_text(css("#in-doubt"), "For a trial, all the weights have to come off.")
 }
