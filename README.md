@@ -54,6 +54,17 @@ A picked weight is still one of the tray's. On "Stays on" it's out of the tray, 
 dragged or suggested, and New job asks whether it leaves with the rotor. On "Comes off" it's back in
 the tray, and a suggestion may use it once the list has had it removed.
 
+### Another trial
+
+A trial has to be run with no other weight on. If the drawing or any check run has one, a weak trial's
+message says to take every weight off. **Enter another trial** then returns the drawing's weights to
+the tray, in the same step of Undo.
+
+Step 2 gives that warning whenever the trial's mass or reading is missing, if the job has such weights.
+It also does once **Enter another trial** has dropped some, or changing Holes has done so and left a
+trial to run, and always after **Run a trial instead**. Those three hold until the next job. Clearing
+the trial by hand keeps the check runs, so step 2 then says to put the last one's weights back afterward.
+
 ### The log
 
 A job can be logged while it has a check run and suggestions, unless it's the example. A record has a
@@ -111,7 +122,8 @@ removed from there. The trial weight, and a weight that can't stay, don't count 
 | No step is listed twice, or removes a weight that's neither on the drawing nor was on at the last run. Removals come first. | Proved |
 | A new job keeps the number of holes, the meter's direction, the unit and the limit, and never borrows. It forgets every run, the blocked holes and a picked trial weight. The tray gets back the rotor's weights, unless they left with it. A picked trial weight can only leave if it stays on. | Proved |
 | Changing the number of holes keeps "Stays on", a picked trial weight and the meter's settings. It returns the drawing's weights to the tray, unblocks every hole and drops the check runs. If the trial's hole is gone, it drops the trial's reading and leaves no hole chosen. | Proved |
-| **Enter another trial** drops the old trial's reading, its mass and the check runs, and keeps its hole. Its weight is no longer picked. | Proved |
+| **Enter another trial** drops the old trial's reading, its mass and the check runs, and keeps its hole. Its weight is no longer picked. The drawing's other weights go back to the tray, and blocked holes stay blocked. | Proved |
+| If the drawing or a check run had a weight besides the trial weight, **Enter another trial** leaves the warning to take every weight off. So does changing Holes, if the job then has no trial reading. **Run a trial instead** always does. | Proved. That the warning is shown, that it comes when the trial is cleared by hand, and the weak trial's message are only tested. |
 | A job can be logged just when it has a check run and suggestions, and isn't the example. Its record has the first run, the last check run and that run's weights, whatever is on the drawing. | Proved. Recognizing the example is only tested. |
 | A record is "Balanced", and lends a response, just when its last check run is within its limit. One whose job borrowed lends what was borrowed. | Proved. What any other record lends is only tested. |
 | The page only deletes a record after a yes. | Proved. That it's the one you pressed, and that nothing else changes or loses one, is only tested. |
@@ -133,7 +145,7 @@ The rules about suggestions hold for a borrowing job too, by the same proofs.
   dragged weight is, and one that broke a rule would panic and not be shown.
 - **It takes your word for the real rotor and tray.** The tray's counts have to be right, the first run
   has to have no weights on, the trial run only the trial weight, and a check run the weights as drawn.
-  REVIEWS.md has two cases in which the page's own instructions lead you astray on that.
+  REVIEWS.md has a case in which the tray's editor leads you astray on that.
 
 These are only tested:
 - **The predictions.** They're compared with sums worked by hand, and with an imaginary rig that

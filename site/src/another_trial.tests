@@ -1,5 +1,5 @@
 // A trial only tells what its own weight did if no other is on the rotor.
-import test_tabs { BrowserTab, css }
+import test_tabs { BrowserTab, css, open_tab }
 import ./browsing {
   enter_check, enter_reading, expect_advice, hole, listed, open_job, shown_reading,
 }
@@ -113,6 +113,22 @@ test "however a trial comes to be asked for, any other weights are to come off f
     }
   )
   expect tab.has_text(css("main"), "Take every weight off") == (told is not :not_at_all)
+}
+
+test "a trial that's run again under a check run is followed by that run's weights" {
+  note = "Afterward, put back the last check run's weights. The advice goes on from there."
+  told = each(Told.by_drawing, Told.by_last_run)
+  tab = open_job(job_with_a_weight(told, false))
+  tab.type("Trial run size", "")
+  expect tab.is_visible(warning) and tab.is_visible(note) == (told is :by_last_run)
+}
+
+test "a job that an earlier version saved after it stopped borrowing still has its warning" {
+  rotor = `{"holes":["empty","empty","empty"],"kit":[],"trial_hole":0,"keeps_trial":false}`
+  tab = open_tab("/")
+  tab.store(:unsent, "job", `{"rotor":` + rotor + `,"has_dropped_loan":true}`)
+  tab.reload()
+  expect tab.is_visible(warning)
 }
 
 test "a job that's told to stop borrowing is told that its weights come off" {

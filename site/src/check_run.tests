@@ -49,10 +49,12 @@ test "another trial discards the check runs that were made with the old one" {
   tab.click("Enter another trial")
   expect tab.count(css(".checks li")) == 0
 
-  // Each gram now adds 0.75, and 2 g are still drawn in hole 7.
+  // Each gram now adds 0.75, and the 2 g has gone from hole 7.
   tab.type("Trial weight", "4")
   tab.type("Trial run size", "5")
   tab.type("Trial run angle", "36.9")
+  expect predicted(tab) == "4.00 mm/s at 0°"
+  place(tab, "2 g", 7)
   expect predicted(tab) == "2.50 mm/s at 0°"
 }
 

@@ -33,7 +33,8 @@ view InDoubt() {
   <section id="in-doubt" class="panel weak">
     <h2 role="alert">"The borrowed response may be wrong"</h2>
     <p>
-      "The check run of {reading} was far from its prediction. Run a trial on this rotor, or discard that run if it was a mistake."
+      "The check run of {reading} was far from its prediction. Run a trial on this rotor, or discard that run if it was a mistake. "
+      "For a trial, all the weights have to come off."
     </p>
     <button class="primary screen-only" on.click={run_a_trial()}>"Run a trial instead"</button>
     <button class="screen-only" on.click={bench.change(job => _ = job.checks.remove(index))}>
@@ -80,7 +81,9 @@ view WeakTrial() {
       "Advice from so small a change could make the vibration worse. The size has to change by "
       "{least_change_percent}%, or the angle by {least_turn_degrees}°."
     </p>
-    if bench.job.trial_mass is some(mass) {
+    if bench.job.has_other_weights() {
+      <p>"Take every weight off the rotor, and run again with a heavier trial weight."</p>
+    } else if bench.job.trial_mass is some(mass) {
       <p>"Take the {grams(mass)} off, and run again with a heavier trial weight."</p>
     }
     <button class="primary" on.click={start_another()}>"Enter another trial"</button>

@@ -32,8 +32,9 @@ pub data Loan is Json {
 
 // `first` is the reading with no weights on, and `second` is the one with only the trial weight.
 // `checks` are later runs, and a vibration of up to `limit` counts as balanced. A job that has a
-// `loan` has no trial at all, and keeps the loan's ring and meter.
-pub data Job is Json {
+// `loan` has no trial at all, and keeps the loan's ring and meter. `may_have_weights` is set when
+// the job drops its record of weights that may still be bolted on.
+pub data Job {
   rotor: Rotor,
   first: Entry = Entry {},
   trial_mass: Grams? = none,
@@ -43,7 +44,7 @@ pub data Job is Json {
   unit: Unit = :mm_per_second,
   direction: Direction = :with_holes,
   loan: Loan? = none,
-  has_dropped_loan: Bool = false,
+  may_have_weights: Bool = false,
 }
   where checks.all(check => check.holes.size == rotor.holes.size)
     and (rotor.tray_trial is none or rotor.tray_trial == trial_mass)
@@ -56,6 +57,8 @@ pub data Job is Json {
         and rotor.trial_hole is none
         and not rotor.keeps_trial
         and not checks.any(check => check.holes.has(:trial))))
+
+pub Job is Json { may_have_weights as "has_dropped_loan" }
 
 // The job as it is after a change. A check run's record of the rotor would be wrong if the trial
 // weight then became another, or had been in another hole.
@@ -93,6 +96,23 @@ pub fn Job.last_measured(self) -> List<Slot> {
   holes
 }
 
+// Whether the drawing or any check run has a weight besides the trial weight.
+pub fn Job.has_other_weights(self) -> Bool {
+  claim result
+    == ((any slot in @rotor.holes { slot is :weight(_) }) or any check in @checks {
+      any slot in check.holes { slot is :weight(_) }
+    })
+
+  has_weight(@rotor.holes) or @checks.any(check => has_weight(check.holes))
+}
+
+fn has_weight(holes: [Slot]) -> Bool { holes.any(slot => slot is :weight(_)) }
+
+// Whether the job lacks a trial, and knows of weights that would spoil one if they stayed on.
+pub fn Job.needs_stripping(self) -> Bool {
+  (@trial_mass is none or @second.reading() is none) and (@may_have_weights or @has_other_weights())
+}
+
 // Records a run of the rotor as it's drawn now.
 pub fn Job.add_check(edit self, reading: Reading) {
   claim @checks == old @checks + [Run { reading, holes: @rotor.holes }]
@@ -127,9 +147,16 @@ pub fn Job.type_trial(edit self, mass: Grams?) {
 // Check runs go too, since they may have had the old trial weight on.
 pub fn Job.forget_trial(edit self) {
   claim @trial_mass is none and @second == Entry {} and @checks.is_empty()
-  claim @rotor.tray_trial is none and @rotor.differs_only_in_pick(old @rotor)
+  claim @rotor.tray_trial is none and identical(@rotor.kit, old @rotor.kit)
+  claim @rotor.trial_hole == old @rotor.trial_hole and @rotor.keeps_trial == old @rotor.keeps_trial
   claim @first == old @first and @has_meter_of(old self)
 
+  // The next trial has to be run with no other weight on, as the first run was.
+  claim @rotor.has_stripped_holes_of(old @rotor)
+  claim @needs_stripping() == (old @may_have_weights or (old self).has_other_weights())
+
+  if @has_other_weights() { @may_have_weights = true }
+  @rotor.strip()
   @type_trial(none)
   (@second, @checks) = (Entry {}, [])
 }
@@ -138,18 +165,11 @@ pub fn Job.forget_trial(edit self) {
 pub fn Job.stop_borrowing(edit self) {
   claim @loan is none and @checks.is_empty() and @first == old @first and @has_meter_of(old self)
   claim @trial_mass == old @trial_mass and @second == old @second
+  claim @rotor.has_setup_of(old @rotor) and @rotor.has_stripped_holes_of(old @rotor)
+  claim if old @loan is not none { @needs_stripping() }
 
-  // Every weight goes back to the tray, and the blocked holes stay blocked.
-  claim @rotor.has_setup_of(old @rotor) and every hole, slot in old @rotor.holes {
-    @rotor.holes[hole] == if slot is :weight(_) { Slot.empty } else { slot }
-  }
-
-  var rotor = copy @rotor
-  for hole in 0..rotor.holes.size {
-    if rotor.holes[hole] is :weight(_) { rotor.clear(hole) }
-  }
-
-  self = Job { ..self, rotor, checks: [], loan: none, has_dropped_loan: true }
+  @rotor.strip()
+  self = Job { ..self, checks: [], loan: none, may_have_weights: true }
 }
 
 // The readings are kept, as it may only be that the count was wrong. But a trial's reading means
@@ -174,12 +194,16 @@ pub fn Job.set_hole_count(edit self, count: HoleCount) {
     @checks.is_empty() and every slot in @rotor.holes { slot is :empty | :trial }
   }
 
+  // If that leaves a trial to run, the weights that were on have to come off for it.
+  claim if @second.reading() is none and (old self).has_other_weights() { @needs_stripping() }
+
   if count == @rotor.holes.size { return }
   var rotor = @rotor.emptied_for_same_trial(count)
   if @rotor.trial_hole is some(hole) {
     if hole < count { rotor.move_trial(hole) } else { @second = Entry {} }
   }
 
+  if @needs_stripping() { @may_have_weights = true }
   self = Job { ..self, rotor, checks: [] }
 }
 
@@ -190,7 +214,7 @@ pub fn Job.start_over(edit self, leaves_weights: Bool) {
   // Nothing that was learned about the last rotor is used for this one.
   claim @first == Entry {} and @trial_mass is none and @second == Entry {} and @checks.is_empty()
   claim @rotor.is_bare() and @rotor.trial_hole is none and not @rotor.keeps_trial
-  claim @rotor.tray_trial is none and @loan is none
+  claim @rotor.tray_trial is none and @loan is none and not @may_have_weights
 
   // The tray gets back the last rotor's weights, unless they left with it.
   claim every mass: Grams {
@@ -210,7 +234,7 @@ pub fn Job.start_over(edit self, leaves_weights: Bool) {
     unit: @unit,
     direction: @direction,
     loan: none,
-    has_dropped_loan: false,
+    may_have_weights: false,
   }
 }
 

@@ -142,6 +142,15 @@ pub fn Rotor.clear(edit self, hole: Size) {
   if @holes[hole] is not :trial { @holes[hole] = :empty }
 }
 
+// Returns every weight to the tray, apart from the trial weight. The blocked holes stay blocked.
+pub fn Rotor.strip(edit self) {
+  claim @has_setup_of(old self) and @has_stripped_holes_of(old self)
+
+  for hole in 0..@holes.size {
+    if @holes[hole] is :weight(_) { @clear(hole) }
+  }
+}
+
 // Takes a hole's weight out of the kit, as when it leaves the lab on the rotor.
 pub fn Rotor.give_up(edit self, hole: Size) {
   require hole < @holes.size
@@ -288,6 +297,13 @@ pub spec fn Rotor.differs_only_in_pick(self, other: Rotor) -> Bool {
     and identical(@kit, other.kit)
     and @trial_hole == other.trial_hole
     and @keeps_trial == other.keeps_trial
+}
+
+// Whether the holes are as they were `before`, less every weight but the trial weight.
+pub spec fn Rotor.has_stripped_holes_of(self, before: Rotor) -> Bool {
+  @holes.size == before.holes.size and every hole, slot in before.holes {
+    @holes[hole] == if slot is :weight(_) { Slot.empty } else { slot }
+  }
 }
 
 pub spec fn Rotor.is_bare(self) -> Bool {

@@ -2,7 +2,6 @@
 import ./bench
 import ./entry { MassField, ReadingFields }
 import ./figures { each_gram, grams }
-import ./reading { Entry }
 
 // `Job.after` would refuse a change to the trial weight's mass, its hole or its pick.
 live is_trial_settled = not bench.job.checks.is_empty()
@@ -40,8 +39,11 @@ pub view TrialRun() {
       hint="with one trial weight"
       is_done={bench.response is not none}
     />
-    if bench.job.has_dropped_loan and bench.job.second == Entry {} and not @is_trial_settled {
+    if bench.job.needs_stripping() {
       <p class="alert warning" role="alert">"Take every weight off the rotor before the trial."</p>
+      if @is_trial_settled {
+        <p class="note">"Afterward, put back the last check run's weights. The advice goes on from there."</p>
+      }
     }
     <div class="pair">
       <MassField
