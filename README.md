@@ -34,6 +34,8 @@ The first visit shows an example. **New job** clears it.
 
 The arrow keys go round the holes, Enter picks up and puts down, Delete empties a hole, Escape lets
 go, and Ctrl+Z undoes. In a text field, the browser's undo and redo do nothing, so use the Undo button.
+What you type in the job during one visit to one field is one step of Undo, and that goes for a count
+in the tray's editor too. A check run only joins the job, and Undo, when it's recorded.
 
 The suggestion that you pick is saved, until a reading or the check runs change, or you start a new
 job. Picking isn't a step of Undo.
@@ -163,6 +165,7 @@ These are only tested:
   differs from the suggestion.
 - **That the browser's undo and redo keys change no other field,** and don't move the cursor. They're
   pressed in every text field, in Chromium.
+- **That a visit to a field is one step of Undo.** Every pair of fields is tried.
 - **Saving,** and tabs that share a job. Tests see that the job and the pick go in the storage that
   outlasts a crash, but killing the browser has only been tried by hand.
 - **The log's storage.** Each record has a key of its own, so no tab writes over another's. Tests cover

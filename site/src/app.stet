@@ -28,6 +28,7 @@ view Page() {
   <div
     class="app"
     on.keydown={if @listener.press(event, toolbar.commands) is some(id) { toolbar.run(id) }}
+    on.focusin={bench.end_step()}
     on.beforeinput={if is_browser_undo(event.handle) { event.prevent_default() }}
   >
     <header class="top">

@@ -10,10 +10,8 @@ import ./record { Record }
 import ./response { Response, find_response, first_stray }
 import ./rotor { Refusal, Rotor, max_sizes }
 
-// The parts of a job that are typed, for each of which a run of keys is one step of Undo.
-pub type Typed = first | trial_mass | second | limit
-
-var last_typed: Typed? = none
+// Whether the latest step of Undo was typed during this visit to a field, so that more keys join it.
+var is_step_open = false
 var history = History<Job>.new(max_steps: 200)
 
 // The forms have this as their key, so they drop what was typed whenever it goes up.
@@ -42,7 +40,7 @@ pub live can_undo = @history.can_undo()
 pub live can_redo = @history.can_redo()
 
 // Makes a change as one step of Undo. If it's refused, this says why and returns false.
-pub fn change(make_change: fn(edit Job) fails Refusal, typed_in: Typed? = none) -> ignorable Bool {
+pub fn change(make_change: fn(edit Job) fails Refusal, is_typed: Bool = false) -> ignorable Bool {
   if catch_up() { return false }
   next = @job.after(make_change) catch refusal {
     toasts.show(explain(refusal))
@@ -50,13 +48,15 @@ pub fn change(make_change: fn(edit Job) fails Refusal, typed_in: Typed? = none) 
   }
 
   if next != @job {
-    if typed_in is none or typed_in != @last_typed { @history.record(@job) }
-    @last_typed = typed_in
+    if not (is_typed and @is_step_open) { @history.record(@job) }
+    @is_step_open = is_typed
     save(next)
   }
 
   true
 }
+
+pub fn end_step() { @is_step_open = false }
 
 // Moves the trial weight, or puts it on or off, and says so if that displaces another weight.
 // If a picked trial weight goes on in place of one of its own size, the tray gains nothing.
@@ -85,14 +85,14 @@ pub fn pick(changes: Size) {
 
 pub fn undo() {
   if catch_up() { return }
-  @last_typed = none
+  end_step()
   var restored = copy @job
   if @history.undo(edit restored) { save(restored) }
 }
 
 pub fn redo() {
   if catch_up() { return }
-  @last_typed = none
+  end_step()
   var restored = copy @job
   if @history.redo(edit restored) { save(restored) }
 }
@@ -117,7 +117,7 @@ pub fn catch_up() -> Bool {
 
 fn forget_history() {
   @history.clear()
-  @last_typed = none
+  end_step()
 }
 
 fn explain(refusal: Refusal) -> Text {

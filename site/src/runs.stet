@@ -26,7 +26,7 @@ pub view FirstRun() {
       id="first-size"
       run="First run"
       entry={bench.job.first}
-      on.enter={bench.change(job => job.first = value, typed_in: :first)}
+      on.enter={bench.change(job => job.first = value, is_typed: true)}
     />
   </section>
 }
@@ -42,7 +42,9 @@ pub view TrialRun() {
     if bench.job.needs_stripping() {
       <p class="alert warning" role="alert">"Take every weight off the rotor before the trial."</p>
       if @is_trial_settled {
-        <p class="note">"Afterward, put back the last check run's weights. The advice goes on from there."</p>
+        <p class="note">
+          "Afterward, put back the last check run's weights. The advice goes on from there."
+        </p>
       }
     }
     <div class="pair">
@@ -52,7 +54,7 @@ pub view TrialRun() {
         aria-label="Trial weight"
         disabled={@is_trial_settled}
         mass={bench.job.trial_mass}
-        on.enter={bench.change(job => job.type_trial(value), typed_in: :trial_mass)}
+        on.enter={bench.change(job => job.type_trial(value), is_typed: true)}
       />
       <TrayTrial/>
       <TrialHole/>
@@ -64,7 +66,7 @@ pub view TrialRun() {
       id="trial-size"
       run="Trial run"
       entry={bench.job.second}
-      on.enter={bench.change(job => job.second = value, typed_in: :second)}
+      on.enter={bench.change(job => job.second = value, is_typed: true)}
     />
     <span id="afterward" class="caption">"Afterward, the trial weight"</span>
     <div class="segmented" role="group" aria-labelledby="afterward">

@@ -35,7 +35,7 @@ test "a mistyped number withdraws the prediction" {
   expect predicted(tab) == "4.00 mm/s at 0°"
 }
 
-test "Undo takes back all that was typed for one run" {
+test "Undo takes back all that was typed in one field" {
   tab = open_job(simple_job())
   tab.type("First run size", "12.25")
   tab.click("Undo")

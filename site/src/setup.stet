@@ -45,7 +45,7 @@ pub view Setup() {
         label="Limit"
         aria-label="Limit"
         size={bench.job.limit}
-        on.enter={bench.change(job => job.limit = value, typed_in: :limit)}
+        on.enter={bench.change(job => job.limit = value, is_typed: true)}
       />
     </div>
     if bench.is_borrowing {

@@ -80,14 +80,14 @@ view CountField(stock: Stock) {
     max={max_in_tray}
     aria-label="How many of {grams(stock.mass)}"
     value={edit @typed}
-    on.input={if @typed is some(number) { set_count(stock.mass, number) }}
+    on.input={if @typed is some(number) { set_count(stock.mass, number, is_typed: true) }}
     on.blur={@typed = stock.in_tray}
   />
 }
 
-fn set_count(mass: Grams, number: Int) {
+fn set_count(mass: Grams, number: Int, is_typed: Bool = false) {
   count = TrayCount.of(number) else return toasts.show("A count has to be from 0 to {max_in_tray}.")
-  bench.change(job => job.rotor.stock(mass, count))
+  bench.change(job => job.rotor.stock(mass, count), is_typed: is_typed)
 }
 
 view NewSize() {

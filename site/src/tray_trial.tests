@@ -1,6 +1,8 @@
 // Picking the trial weight from the tray.
 import test_tabs { BrowserTab, css, open_tab }
-import ./browsing { enter_check, expect_advice, hole, listed, log_as, logged, open_job, place, predicted }
+import ./browsing {
+  enter_check, expect_advice, hole, listed, log_as, logged, open_job, place, predicted,
+}
 import ./fixtures { small_job }
 import ./job { Job }
 import ./reading { Entry }
