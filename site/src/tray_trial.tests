@@ -269,3 +269,31 @@ test "one that stays on can leave with its rotor" {
   expect tab.is_visible("3 g, {left} in the tray")
   expect_typed(tab, "")
 }
+
+// The counts in the tray and on the rotor.
+fn row_of_3_g(tab: BrowserTab) -> (Text, Text) {
+  (tab.value("How many of 3 g"), tab.texts(css("dialog td:nth-child(3)"))[4])
+}
+
+test "the tray's editor doesn't have it counted once it's bolted on as a weight" {
+  tab = open_picked("3 g")
+  enter_trial(tab, "6.02", "48.4")
+  tab.click("Edit tray")
+  expect tab.has_text(css("dialog"), "Count the 3 g trial weight") and row_of_3_g(tab) == ("1", "0")
+  tab.click("Done")
+  if each(true, false) {
+    enter_check(tab, "4.5", "90")
+    tab.click("As suggested")
+    expect_advice(tab, "1.5", ["2.42", "0.70", "0.05"])
+    for title in tab.texts(css(".offer b")) {
+      tab.click(css(".offer b", text: title))
+      expect not listed(tab).any(step => step.starts_with("Add 3 g"))
+    }
+  } else {
+    tab.click("Fit on the drawing")
+  }
+
+  expect tab.is_visible("Hole 7, 3 g")
+  tab.click("Edit tray")
+  expect row_of_3_g(tab) == ("0", "1") and not tab.has_text(css("dialog"), "trial weight")
+}
