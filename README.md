@@ -56,6 +56,10 @@ A picked weight is still one of the tray's. On "Stays on" it's out of the tray, 
 dragged or suggested, and New job asks whether it leaves with the rotor. On "Comes off" it's back in
 the tray, and a suggestion may use it once the list has had it removed.
 
+The counts in **Edit tray** are of the tray's weights that the drawing doesn't show, wherever they are
+now. It says to count a picked trial weight only while that comes off and the drawing has none of its
+size, and says not to count one that's typed or stays on.
+
 ### Another trial
 
 A trial has to be run with no other weight on. If the drawing or any check run has one, a weak trial's
@@ -147,7 +151,6 @@ The rules about suggestions hold for a borrowing job too, by the same proofs.
   dragged weight is, and one that broke a rule would panic and not be shown.
 - **It takes your word for the real rotor and tray.** The tray's counts have to be right, the first run
   has to have no weights on, the trial run only the trial weight, and a check run the weights as drawn.
-  REVIEWS.md has a case in which the tray's editor leads you astray on that.
 
 These are only tested:
 - **The predictions.** They're compared with sums worked by hand, and with an imaginary rig that

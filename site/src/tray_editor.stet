@@ -32,8 +32,12 @@ pub view TrayEditor(on.close) {
     <h2>"What's in the tray?"</h2>
     <p>
       "Suggestions use only these weights. "
+      "The counts are of the tray's weights that the drawing doesn't show, wherever they are now. "
       if bench.rotor.tray_trial is some(mass) and not bench.rotor.keeps_trial {
-        "Count the {grams(mass)} trial weight, since it comes back to the tray."
+        // A weight of its size on the drawing may be the trial weight itself.
+        if bench.rotor.in_use(mass) == 0 {
+          "Count the {grams(mass)} trial weight, since it comes back to the tray."
+        }
       } else {
         "Don't count the trial weight."
       }
