@@ -44,6 +44,10 @@ A reload forgets Undo, and a check run that's typed but not recorded. If the sav
 the page shows the example. Tabs share the job and the pick. One that has missed another's work shows
 that work in place of making its next change, and says so.
 
+When another tab changes the job, any open question about it closes for good, with nothing done. That
+goes for **New job**, **Start from this**, a check run and **Log this rotor**. Another tab's pick
+isn't a change to the job, so the question stays, and shows the suggestion that's now picked.
+
 ### A trial weight from the tray
 
 **From the tray** offers each size that has at least one in the tray. Picking one is a step of Undo,
@@ -169,6 +173,8 @@ These are only tested:
 - **That the browser's undo and redo keys change no other field,** and don't move the cursor. They're
   pressed in every text field, in Chromium.
 - **That a visit to a field is one step of Undo.** Every pair of fields is tried.
+- **That a question closes when another tab changes its job,** and doesn't come back. Each question is
+  tried, also in a tab that missed the change.
 - **Saving,** and tabs that share a job. Tests see that the job and the pick go in the storage that
   outlasts a crash, but killing the browser has only been tried by hand.
 - **The log's storage.** Each record has a key of its own, so no tab writes over another's. Tests cover
@@ -226,7 +232,7 @@ It's all in site/src.
 |-|-|
 | The rules, with no vars or views | rotor, reading, job, response, search, advice, offers, pick, steps, placing, record |
 | Words and geometry | vector, numerals, figures, layout, plot, labels, example |
-| The state | bench (the job, the pick and Undo), hand and carry (the held piece), plan (the chosen suggestion), logbook (the records) |
+| The state | bench (the job, the pick, Undo and the open question), hand and carry (the held piece), plan (the chosen suggestion), logbook (the records) |
 | The views | app, and the rest |
 
 Of Stet's own parts it uses the look, icons, tabs, dialog, toasts, tooltips, shortcuts, data_table,

@@ -10,19 +10,23 @@ import ./record { Record }
 import ./response { Response, find_response, first_stray }
 import ./rotor { Refusal, Rotor, max_sizes }
 
-// Whether the latest step of Undo was typed during this visit to a field, so that more keys join it.
+pub type Question = weights_for_check | weights_for_new_job | where_weights_go | record_name
+
+// The question that's open. Any change to the job closes it, so an answer is never about another.
+pub var question: Question? = none
+
+// Whether the latest step of Undo was typed in this visit to a field, so that more keys join it.
 var is_step_open = false
 var history = History<Job>.new(max_steps: 200)
 
 // The forms have this as their key, so they drop what was typed whenever it goes up.
 pub var form_edition = 0
 
-// Only the :unsent area outlasts a crash of the browser. The history is forgotten because Undo
-// would otherwise erase what another tab has done.
-live store = storage.slot("job", example_job(), area: :unsent, on.outside_change: forget_history())
+// Only the :unsent area outlasts a crash of the browser.
+live store = storage.slot("job", example_job(), area: :unsent, on.outside_change: forget_old_job())
 
 // Earlier versions of the page saved the job here. It's only read.
-live earlier_store = storage.slot("job", example_job())
+live earlier_store = storage.slot("job", example_job(), on.outside_change: close_question())
 
 live pick_store = storage.slot<Pick?>("pick", none, area: :unsent)
 
@@ -83,6 +87,10 @@ pub fn pick(changes: Size) {
   if not catch_up() { @pick_store.set(Pick(changes, @job)) }
 }
 
+pub fn ask(about: Question) { @question = about }
+
+pub fn close_question() { @question = none }
+
 pub fn undo() {
   if catch_up() { return }
   end_step()
@@ -100,6 +108,7 @@ pub fn redo() {
 // A pick is dropped as soon as the runs change, so that it doesn't come back if they do.
 fn save(next: Job) {
   if @pick_store.value is some(made) and made.changes_for(next) is none { @pick_store.set(none) }
+  close_question()
   @store.set(next)
 }
 
@@ -111,13 +120,16 @@ pub fn catch_up() -> Bool {
   @pick_store.read_again()
   if (@job, @picked) == shown { return false }
   toasts.show("Another tab has changed the job. Look it over, and try again.")
+  close_question()
   @form_edition += 1
   true
 }
 
-fn forget_history() {
+// The history goes because Undo would otherwise erase what another tab has done.
+fn forget_old_job() {
   @history.clear()
   end_step()
+  close_question()
 }
 
 fn explain(refusal: Refusal) -> Text {

@@ -48,23 +48,19 @@ pub view CheckRun() {
 }
 
 view CheckForm(edit typed: Entry) {
-  var is_asking = false
-
   fn record() {
-    @is_asking = false
+    bench.close_question()
     reading = @typed.reading() else return
     if bench.change(job => job.add_check(reading)) { @typed = Entry {} }
   }
 
-  <form on.submit={if plan.differs_from_drawing { @is_asking = true } else { record() }}>
+  <form on.submit={if plan.differs_from_drawing { bench.ask(:weights_for_check) } else { record() }}>
     <ReadingFields id="check-size" run="Check run" entry={@typed} on.enter={@typed = value}/>
     <button class="screen-only" disabled={@typed.reading() is none}>
       "Record with {weights_on(bench.rotor.holes)}"
     </button>
   </form>
-  if @is_asking {
-    <WhichWeights on.settle={record()} on.cancel={@is_asking = false}/>
-  }
+  if bench.question is some(:weights_for_check) { <WhichWeights on.settle={record()}/> }
 }
 
 view Recorded(index: Size, check: Run) {

@@ -15,10 +15,8 @@ pub view LogRotor() {
 }
 
 view LogButton() {
-  var is_asking = false
-
-  <button class="screen-only" on.click={@is_asking = true}>"Log this rotor"</button>
-  if @is_asking { <NameDialog on.close={@is_asking = false}/> }
+  <button class="screen-only" on.click={bench.ask(:record_name)}>"Log this rotor"</button>
+  if bench.question is some(:record_name) { <NameDialog on.close={bench.close_question()}/> }
 }
 
 view NameDialog(on.close) {

@@ -85,3 +85,13 @@ test "no answer is applied to a job that changed without the tab hearing of it" 
   expect_nothing_done(tab, newer)
   expect tab.is_visible("Another tab has changed the job. Look it over, and try again.")
 }
+
+test "another tab's pick leaves the question open, and it shows what's now suggested" {
+  (tab, other) = (open_job(small_job()), open_tab("/"))
+  enter_check(tab, "0.4", "120")
+  before = tab.texts(css("dialog p")).last()
+  other.click(css(".offer b", text: "3 weights"))
+  expect before == "Suggested: 3 g in hole 7" and tab.texts(css("dialog p")).last() != before
+  tab.click("As suggested")
+  expect tab.texts(css(".checks small")) == ["with 3 weights on"]
+}

@@ -6,18 +6,18 @@ import ./offers { arrangement }
 import ./plan
 
 // By the time of `on.settle`, the drawing shows the real rotor.
-pub view WhichWeights(on.settle, on.cancel) {
+pub view WhichWeights(on.settle) {
   chosen = plan.chosen else return
 
-  <dialog.Dialog aria-label="Which weights" on.close={on.cancel()}>
+  <dialog.Dialog aria-label="Which weights" on.close={bench.close_question()}>
     <h2>"Which weights are on the rotor?"</h2>
     <p>"If it's neither of these, cancel and put the drawing right first."</p>
     <p><b>"Drawn: "</b>{arrangement(bench.rotor.holes, bench.job)}</p>
     <p><b>"Suggested: "</b>{arrangement(chosen.rotor.holes, bench.job)}</p>
     <footer>
-      <button class="ghost" on.click={on.cancel()}>"Cancel"</button>
-      <button on.click={on.settle()}>"As drawn"</button>
-      <button on.click={if plan.draw_chosen() { on.settle() } else { on.cancel() }}>
+      <button class="ghost" on.click={bench.close_question()}>"Cancel"</button>
+      <button on.click={if not bench.catch_up() { on.settle() }}>"As drawn"</button>
+      <button on.click={if plan.draw_chosen() { on.settle() } else { bench.close_question() }}>
         "As suggested"
       </button>
     </footer>
