@@ -48,6 +48,16 @@ When another tab changes the job, any open question about it closes for good, wi
 goes for **New job**, **Start from this**, a check run and **Log this rotor**. Another tab's pick
 isn't a change to the job, so the question stays, and shows the suggestion that's now picked.
 
+### Take care
+
+- **After "Fit on the drawing", the list no longer removes weights that were only drawn,** though you
+  may have bolted them on. Take off any that the drawing no longer shows.
+- **A record lends its response even if its job had a stray run.** It may then be far from the trial's,
+  and the record doesn't say so. Run a trial on the next rotor instead.
+- **Changing Holes forgets the weights that are bolted on,** so the list won't remove them. Take them
+  off yourself.
+- **Typing over the example keeps its trial hole and blocked holes.** Press **New job** first.
+
 ### A trial weight from the tray
 
 **From the tray** offers each size that has at least one in the tray. Picking one is a step of Undo,
