@@ -33,9 +33,9 @@ The first visit shows an example. **New job** clears it.
    balanced record, begins the next rotor of that kind with no trial run.
 
 The arrow keys go round the holes, Enter picks up and puts down, Delete empties a hole, Escape lets
-go, and Ctrl+Z undoes. In a text field, the browser's undo and redo do nothing, so use the Undo button.
-What you type in the job during one visit to one field is one step of Undo, and that goes for a count
-in the tray's editor too. A check run only joins the job, and Undo, when it's recorded.
+go, and Ctrl+Z undoes. In a text field, the browser's undo and redo do nothing, so use the Undo
+button. What you type during one visit to one field is one step of Undo, and that goes for a count in
+the tray's editor too. But a check run is no step of Undo until it's recorded.
 
 The suggestion that you pick is saved, until a reading or the check runs change, or you start a new
 job. Picking isn't a step of Undo.
@@ -80,10 +80,14 @@ A trial has to be run with no other weight on. If the drawing or any check run h
 message says to take every weight off. **Enter another trial** then returns the drawing's weights to
 the tray, in the same step of Undo.
 
-Step 2 gives that warning whenever the trial's mass or reading is missing, if the job has such weights.
-It also does once **Enter another trial** has dropped some, or changing Holes has done so and left a
-trial to run, and always after **Run a trial instead**. Those three hold until the next job. Clearing
-the trial by hand keeps the check runs, so step 2 then says to put the last one's weights back afterward.
+While the trial's mass or reading is missing, step 2 warns you to take every weight off if:
+- the drawing or a check run has such a weight, or
+- earlier in this job, **Enter another trial** dropped one, or changing Holes did so and left a trial
+  to run, or
+- you chose **Run a trial instead**.
+
+Clearing the trial by hand keeps the check runs, so step 2 then says to put the last one's weights
+back afterward.
 
 ### The log
 

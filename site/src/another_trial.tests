@@ -5,6 +5,7 @@ import ./browsing {
 }
 import ./fixtures { borrowing_job, small_job }
 import ./job { Job }
+import ./rotor { Grams, Rotor }
 import ./reading { Degrees, Entry, Reading }
 
 with test_tabs
@@ -136,4 +137,17 @@ test "a job that's told to stop borrowing is told that its weights come off" {
   job.rotor.fit(8, 2.0)
   job.add_check(Reading { size: 9.0, angle: 9.0 })
   expect open_job(job).has_text(css("#in-doubt"), "For a trial, all the weights have to come off.")
+}
+
+test "the largest rotor is stripped of all its weights" {
+  var job = Job { ..small_job(), rotor: Rotor(48), second: Entry { size: 4.1, angle: 1.0 } }
+  job.rotor.move_trial(3)
+  for size in 1..=10 { job.rotor.stock(Grams.units(100 * size), 99) }
+  for hole in 0..48 { job.rotor.fit(hole, Grams.units(100 + hole % 10 * 100)) }
+  for _ in 0..50 { job.add_check(Reading { size: 1.0, angle: 0.0 }) }
+  tab = open_job(job)
+  expect tab.count(css(".seated")) == 48
+  tab.click("Enter another trial")
+  expect tab.count(css(".seated")) == 0 and tab.is_visible("10 g, 99 in the tray")
+  expect tab.is_visible(warning)
 }
