@@ -54,7 +54,9 @@ view CheckForm(edit typed: Entry) {
     if bench.change(job => job.add_check(reading)) { @typed = Entry {} }
   }
 
-  <form on.submit={if plan.differs_from_drawing { bench.ask(:weights_for_check) } else { record() }}>
+  <form
+    on.submit={if plan.differs_from_drawing { bench.ask(:weights_for_check) } else { record() }}
+  >
     <ReadingFields id="check-size" run="Check run" entry={@typed} on.enter={@typed = value}/>
     <button class="screen-only" disabled={@typed.reading() is none}>
       "Record with {weights_on(bench.rotor.holes)}"

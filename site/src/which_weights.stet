@@ -16,7 +16,9 @@ pub view WhichWeights(on.settle) {
     <p><b>"Suggested: "</b>{arrangement(chosen.rotor.holes, bench.job)}</p>
     <footer>
       <button class="ghost" on.click={bench.close_question()}>"Cancel"</button>
-      <button on.click={if not bench.catch_up() { on.settle() }}>"As drawn"</button>
+      <button on.click={if not bench.catch_up() { on.settle() }}>
+        "As drawn"
+      </button>
       <button on.click={if plan.draw_chosen() { on.settle() } else { bench.close_question() }}>
         "As suggested"
       </button>
