@@ -1,7 +1,7 @@
 // A trial only tells what its own weight did if no other is on the rotor.
 import test_tabs { BrowserTab, css, open_tab }
 import ./browsing {
-  enter_check, enter_reading, expect_advice, hole, listed, open_job, shown_reading,
+  enter_reading, expect_advice, hole, listed, open_job, record_as_suggested, shown_reading,
 }
 import ./fixtures { borrowing_job, small_job }
 import ./job { Job }
@@ -21,8 +21,7 @@ fn open_light_trial(angle: Degrees) -> BrowserTab {
 
 fn open_with_weights_fitted() -> BrowserTab {
   tab = open_light_trial(16.0)
-  enter_check(tab, "1.34", "8.1")
-  tab.click("As suggested")
+  record_as_suggested(tab, "1.34", "8.1")
   tab
 }
 

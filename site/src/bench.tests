@@ -1,6 +1,6 @@
 import json
 import test_tabs { css, open_blank_tab }
-import ./browsing { open_job, place }
+import ./browsing { open_job, pick_offer, place }
 import ./fixtures { simple_job }
 import ./job { Job }
 import ./reading { Reading }
@@ -40,7 +40,7 @@ test "a tab that missed another's work shows it, and doesn't save over it" {
     :set_holes => tab.type("Holes", "6")
     :undo => tab.click("Undo")
     :redo => tab.click("Redo")
-    :pick => tab.click(css(".offer b", text: "1 weight"))
+    :pick => pick_offer(tab, "1 weight")
   }
 
   expect tab.stored(:unsent, "job") == json.encode(newer) and tab.stored(:unsent, "pick") is none

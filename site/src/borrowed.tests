@@ -1,5 +1,8 @@
 import test_tabs { BrowserTab, css, open_tab, role }
-import ./browsing { bin, enter_check, listed, log_as, logged, open_job, place, predicted }
+import ./browsing {
+  bin, enter_check, enter_reading, listed, log_as, logged, offer_figures, open_job, place,
+  predicted, record_as_suggested,
+}
 import ./fixtures { borrowing_job, checked_job, small_job }
 import ./job { Job }
 import ./reading { Amplitude, Entry, Reading }
@@ -8,13 +11,8 @@ with test_tabs
 
 const locked_fields: List<Text> = ["Holes", "Unit", "Angles run"]
 
-fn enter_first(tab: BrowserTab, size: Str, angle: Str) {
-  tab.type("First run size", size)
-  tab.type("First run angle", angle)
-}
-
 fn expect_first_advice(tab: BrowserTab, angle: Str) {
-  expect tab.texts(css(".offer span")) == ["2.72 mm/s", "0.47 mm/s", "0.16 mm/s"]
+  expect offer_figures(tab) == ["2.72 mm/s", "0.47 mm/s", "0.16 mm/s"]
   expect listed(tab) == ["Add 2 g to hole 9", "Add 2 g to hole 11"]
   expect tab.is_visible("That should leave 0.47 mm/s at {angle}°, within the limit.")
 }
@@ -37,7 +35,7 @@ test "a job that's started from a record takes its setup, and advises from the f
   expect tab.count("Trial weight") == 0 and tab.texts(css(".bore")).join("") == ""
   expect tab.is_visible("The speed and the sensors must be the same as they were for that rotor.")
 
-  enter_first(tab, "5", "80")
+  enter_reading(tab, "First run", "5", "80")
   expect_first_advice(tab, "9")
   tab.click("Delete T-7")
   tab.click(css("dialog .danger"))
@@ -62,7 +60,7 @@ test "angles that run against the holes are borrowed that way" {
   tab.click("Stay on the rotor")
   tab.type("Angles run", "With holes")
   tab.click("Start from this")
-  enter_first(tab, "5", "280")
+  enter_reading(tab, "First run", "5", "280")
   expect tab.value("Angles run") == "against_holes"
   expect_first_advice(tab, "351")
 }
@@ -110,7 +108,7 @@ test "a record's trial weight isn't on the next rotor, and a hole blocked since 
   log_as(tab, "A")
   tab.click("Start from this")
   tab.click("Stay on the rotor")
-  enter_first(tab, "5", "80")
+  enter_reading(tab, "First run", "5", "80")
   expect predicted(tab) == "5.00 mm/s at 80°" and listed(tab).all(it => it.starts_with("Add"))
   expect tab.is_visible("Hole 10, blocked") and tab.count(css(".seated")) == 1
   expect tab.is_visible(
@@ -120,8 +118,7 @@ test "a record's trial weight isn't on the next rotor, and a hole blocked since 
 
 test "a job that borrowed is logged with what it borrowed" {
   tab = open_job(borrowing_job())
-  enter_check(tab, "0.3", "350")
-  tab.click("As suggested")
+  record_as_suggested(tab, "0.3", "350")
   log_as(tab, "T-8")
   expect logged(tab)[4..].list() == [
     "5.00 mm/s at 80°",
@@ -133,8 +130,7 @@ test "a job that borrowed is logged with what it borrowed" {
 
 test "a borrowing job goes on from check runs that aren't stray" {
   tab = open_job(borrowing_job())
-  enter_check(tab, "2.9", "9")
-  tab.click("As suggested")
+  record_as_suggested(tab, "2.9", "9")
   expect listed(tab) == ["Add 1 g to hole 7", "Add 1 g to hole 8"]
   expect tab.has_text(css("#outcome"), "That should leave 0.20 mm/s")
   enter_check(tab, "3.5", "9")
@@ -147,21 +143,20 @@ test "a check run that's been typed isn't carried from one borrowing job to the 
   log_as(tab, "T-7")
   tab.click("Start from this")
   tab.click("Stay on the rotor")
-  enter_first(tab, "5", "80")
+  enter_reading(tab, "First run", "5", "80")
   tab.type("Check run size", "1.5")
-  enter_first(tab, "6", "81")
+  enter_reading(tab, "First run", "6", "81")
   expect tab.value("Check run size") == "1.5"
 
   tab.click("Start from this")
   tab.click("As drawn")
-  enter_first(tab, "5", "80")
+  enter_reading(tab, "First run", "5", "80")
   expect tab.value("Check run size") == ""
 }
 
 fn open_stray_job() -> BrowserTab {
   tab = open_job(borrowing_job())
-  enter_check(tab, "3", "9")
-  tab.click("As suggested")
+  record_as_suggested(tab, "3", "9")
   tab
 }
 
@@ -220,8 +215,7 @@ test "running a trial instead keeps the first run, bares the rotor, and is one s
   tab.type("Trial weight", "2")
   tab.type("In hole", "1")
   expect tab.is_visible(strip)
-  tab.type("Trial run size", "7")
-  tab.type("Trial run angle", "80")
+  enter_reading(tab, "Trial run", "7", "80")
   expect not tab.is_visible(strip) and tab.has_text(css("#response"), "1 mm/s, 80° clockwise")
 }
 
@@ -237,8 +231,7 @@ test "nothing that's pressed or typed makes a borrowing job or the log panic" {
   log_as(tab, "T-7")
   tab.click("Start from this")
   tab.click("Stay on the rotor")
-  enter_first(tab, "5", "80")
-  enter_check(tab, "2.9", "9")
-  tab.click("As suggested")
+  enter_reading(tab, "First run", "5", "80")
+  record_as_suggested(tab, "2.9", "9")
   tab.run_random_steps(100)
 }

@@ -18,10 +18,11 @@ pub fn type_small_job() -> BrowserTab {
   tab
 }
 
-pub fn enter_small_runs(tab: BrowserTab) {
+// With no hole given, it leaves "In hole" as it is.
+pub fn enter_small_runs(tab: BrowserTab, in_hole: Str? = "4") {
   enter_reading(tab, "First run", "4", "0")
   tab.type("Trial weight", "2")
-  tab.type("In hole", "4")
+  if in_hole is some(number) { tab.type("In hole", number) }
   enter_reading(tab, "Trial run", "5", "36.9")
 }
 
@@ -30,13 +31,40 @@ pub fn enter_reading(tab: BrowserTab, run: Str, size: Str, angle: Str) {
   tab.type("{run} angle", angle)
 }
 
+// If the page asks which weights are on the rotor, the caller has to answer.
+pub fn enter_check(tab: BrowserTab, size: Str, angle: Str) {
+  enter_reading(tab, "Check run", size, angle)
+  tab.press("enter")
+}
+
+pub fn record_as_suggested(tab: BrowserTab, size: Str, angle: Str) {
+  enter_check(tab, size, angle)
+  tab.click("As suggested")
+}
+
 pub fn shown_reading(tab: BrowserTab, run: Str) -> Text {
   "{tab.value("{run} size")} at {tab.value("{run} angle")}"
 }
 
+pub fn pick_offer(tab: BrowserTab, title: Str) { tab.click(css(".offer b", text: title)) }
+
+// An offer's label is its title and then its figure, as in "1 weight 0.50 mm/s".
+pub fn offer_labels(tab: BrowserTab) -> List<Text> { tab.texts(css(".offer")) }
+
+pub fn offer_titles(tab: BrowserTab) -> List<Text> { tab.texts(css(".offer b")) }
+
+pub fn offer_figures(tab: BrowserTab) -> List<Text> { tab.texts(css(".offer span")) }
+
+pub fn chosen_title(tab: BrowserTab) -> Text {
+  [title] = tab.texts(css(`[aria-selected="true"] b`)) else panic("just one offer has to be chosen")
+  title
+}
+
+pub fn listed(tab: BrowserTab) -> List<Text> { tab.texts(css(".steps .words")) }
+
 pub fn expect_advice(tab: BrowserTab, per_gram: Str, figures: [Str]) {
   expect tab.has_text(css("#response"), "Each gram adds {per_gram} mm/s")
-  expect tab.texts(css(".offer span")) == figures.map(figure => "{figure} mm/s")
+  expect offer_figures(tab) == figures.map(figure => "{figure} mm/s")
 }
 
 pub fn predicted(tab: BrowserTab) -> Text { tab.texts(css("#predicted")).join("") }
@@ -56,15 +84,6 @@ pub fn place(tab: BrowserTab, mass: Str, number: Int) {
   tab.click(bin(mass))
   tab.click(hole(number))
 }
-
-// If the page asks which weights are on the rotor, the caller has to answer.
-pub fn enter_check(tab: BrowserTab, size: Str, angle: Str) {
-  tab.type("Check run size", size)
-  tab.type("Check run angle", angle)
-  tab.press("enter")
-}
-
-pub fn listed(tab: BrowserTab) -> List<Text> { tab.texts(css(".steps .words")) }
 
 pub fn log_as(tab: BrowserTab, name: Str) {
   tab.click("Log this rotor")

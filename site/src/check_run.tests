@@ -1,5 +1,8 @@
 import test_tabs { BrowserTab, css }
-import ./browsing { hole, listed, open_job, place, predicted }
+import ./browsing {
+  chosen_title, enter_check, enter_reading, hole, listed, offer_labels, offer_titles, open_job,
+  pick_offer, place, predicted,
+}
 import ./fixtures { simple_job }
 import ./job { Job }
 import ./reading { Entry, Reading }
@@ -22,7 +25,7 @@ test "the advice goes on from a check run, and leaves the fitted weight alone" {
   tab = open_checked_job()
   expect tab.texts(css(".checks b")) == ["1.50 mm/s at 90°"]
   expect predicted(tab) == "1.50 mm/s at 90°"
-  expect tab.texts(css(".offer b")) == ["1 change"] and listed(tab) == ["Add 1 g to hole 10"]
+  expect offer_titles(tab) == ["1 change"] and listed(tab) == ["Add 1 g to hole 10"]
   expect tab.value("Check run size") == "" and tab.is_disabled("Record with 1 weight on")
 }
 
@@ -43,16 +46,14 @@ test "a trial weight that was off for the check run has to go back on" {
 
 test "another trial discards the check runs that were made with the old one" {
   tab = open_checked_job()
-  tab.type("Trial run size", "4")
-  tab.type("Trial run angle", "0")
+  enter_reading(tab, "Trial run", "4", "0")
   expect tab.count(css(".checks li")) == 1
   tab.click("Enter another trial")
   expect tab.count(css(".checks li")) == 0
 
   // Each gram now adds 0.75, and the 2 g has gone from hole 7.
   tab.type("Trial weight", "4")
-  tab.type("Trial run size", "5")
-  tab.type("Trial run angle", "36.9")
+  enter_reading(tab, "Trial run", "5", "36.9")
   expect predicted(tab) == "4.00 mm/s at 0°"
   place(tab, "2 g", 7)
   expect predicted(tab) == "2.50 mm/s at 0°"
@@ -66,7 +67,7 @@ test "a weight that can't stay is listed for removal, and isn't counted as a cha
 
   // Without the 2 g it's 3.35 at 27°, and 2 g in hole 8 takes off 3 at 30°.
   tab.type("Limit", "0.5")
-  expect tab.texts(css(`[aria-selected="true"] b`)) == ["1 change"]
+  expect chosen_title(tab) == "1 change"
   expect listed(tab) == ["Remove 2 g from hole 7", "Add 2 g to hole 8"]
 }
 
@@ -83,13 +84,11 @@ test "the check run that's discarded is the one that was pressed" {
 
 test "a check run that meets the limit goes back to the recommendation, which is to stop" {
   tab = open_job(Job { ..simple_job(), limit: 0.9 })
-  tab.click(css(".offer b", text: "1 weight"))
+  pick_offer(tab, "1 weight")
   tab.click("Fit on the drawing")
-  tab.type("Check run size", "0.9")
-  tab.type("Check run angle", "90")
-  tab.press("enter")
-  expect tab.texts(css(".offer b"))[..2] == ["No changes", "1 change"]
-  expect tab.texts(css(`[aria-selected="true"] b`)) == ["No changes"] and listed(tab).is_empty()
+  enter_check(tab, "0.9", "90")
+  expect offer_titles(tab)[..2] == ["No changes", "1 change"]
+  expect chosen_title(tab) == "No changes" and listed(tab).is_empty()
 }
 
 test "a check run that's just over the limit isn't called balanced" {
@@ -118,8 +117,7 @@ test "when one of two like weights is lost, the other is left where it is" {
 
 test "a check run that's been typed outlasts a correction to an earlier run" {
   tab = open_job(simple_job())
-  tab.type("Check run size", "1.5")
-  tab.type("Check run angle", "90")
+  enter_reading(tab, "Check run", "1.5", "90")
   field =
     each("First run size", "First run angle", "Trial weight", "Trial run size", "Trial run angle")
   tab.type(field, "")
@@ -143,19 +141,19 @@ test "the first suggestion is only called No changes if it has no work in it" {
   job.add_check(Reading { size: 0.9, angle: 0.0 })
 
   tab = open_job(job)
-  expect tab.texts(css(".offer"))[0] == "No changes 0.90 mm/s"
+  expect offer_labels(tab)[0] == "No changes 0.90 mm/s"
   place(tab, "1 g", 2)
-  expect tab.texts(css(".offer"))[0] == "No changes 0.90 mm/s"
+  expect offer_labels(tab)[0] == "No changes 0.90 mm/s"
   tab.click("Undo")
 
   tab.click("Stays on")
-  expect tab.texts(css(".offer"))[0] == "Required only 3.13 mm/s"
+  expect offer_labels(tab)[0] == "Required only 3.13 mm/s"
   expect listed(tab) == ["Add the 2 g trial weight to hole 4"]
   tab.click("Undo")
 
   tab.press_in(hole(7), "delete")
   tab.click("Block a hole")
   tab.click(hole(7))
-  expect tab.texts(css(".offer"))[0] == "Required only 3.90 mm/s"
+  expect offer_labels(tab)[0] == "Required only 3.90 mm/s"
   expect listed(tab) == ["Remove 2 g from hole 7"]
 }

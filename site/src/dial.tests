@@ -1,5 +1,5 @@
 import test_tabs { BrowserTab, css, open_tab }
-import ./browsing { enter_check, open_job, points_to, predicted }
+import ./browsing { open_job, points_to, predicted, record_as_suggested }
 import ./fixtures { simple_job }
 import ./job { Job }
 import ./reading { Entry }
@@ -77,8 +77,7 @@ fn expect_clear_figures(tab: BrowserTab) {
 test "after a check run on the example, no label covers a ring's figure" {
   tab = open_tab("/")
   tab.resize(each(340, 1280), 800)
-  enter_check(tab, "12", "100")
-  tab.click("As suggested")
+  record_as_suggested(tab, "12", "100")
   expect tab.texts(css(".ring-size")) == ["5", "10", "15", "20"]
   expect_clear_figures(tab)
 }

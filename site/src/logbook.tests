@@ -1,6 +1,6 @@
 import json
 import test_tabs { BrowserTab, css, open_tab }
-import ./browsing { enter_check, listed, log_as, logged, open_job, place }
+import ./browsing { listed, log_as, logged, offer_labels, open_job, place, record_as_suggested }
 import ./fixtures { checked_job, record_of, small_job }
 import ./job { Job }
 import ./reading { Reading }
@@ -12,8 +12,7 @@ fn names(tab: BrowserTab) -> List<Text> { tab.texts(css("#log td b")) }
 test "a record has what was measured, and outlasts Undo and a reload" {
   tab = open_job(small_job())
   expect tab.count("Log this rotor") == 0
-  enter_check(tab, "0.4", "120")
-  tab.click("As suggested")
+  record_as_suggested(tab, "0.4", "120")
   place(tab, "1 g", 2)
   for name in ["   ", "x".repeat(41)] {
     log_as(tab, name)
@@ -73,8 +72,7 @@ test "a record lists the trial weight if that was on for the run" {
 
 test "the example can't be logged" {
   tab = open_tab("/")
-  enter_check(tab, "12", "100")
-  tab.click("As suggested")
+  record_as_suggested(tab, "12", "100")
   expect tab.count("Log this rotor") == 0 and tab.is_visible("The example can't be logged.")
 }
 
@@ -166,7 +164,7 @@ test "a job from before there was a log opens with the same advice, and an empty
   tab = open_tab("/")
   tab.store(:unsent, "job", saved.join(""))
   tab.reload()
-  expect tab.texts(css(".offer")) == ["1 change 1.08 mils", "2 changes 0.92 mils"]
+  expect offer_labels(tab) == ["1 change 1.08 mils", "2 changes 0.92 mils"]
   expect listed(tab) == ["Add 0.5 g to hole 4", "Add 0.5 g to hole 6"]
   expect tab.has_text(css("#log"), "No rotors are logged yet.")
 }

@@ -1,5 +1,5 @@
 import test_tabs { css, open_tab }
-import ./browsing { listed, open_job, place }
+import ./browsing { enter_small_runs, listed, open_job, place }
 import ./example { example_job }
 import ./fixtures { simple_job }
 import ./job { Job }
@@ -32,12 +32,7 @@ test "the next rotor is read with the same meter" {
   tab = open_job(Job { ..simple_job(), direction: :against_holes, unit: :mils, limit: 1.0 })
   tab.click("New job")
   tab.click("As drawn")
-  tab.type("First run size", "4")
-  tab.type("First run angle", "0")
-  tab.type("Trial weight", "2")
-  tab.type("In hole", "1")
-  tab.type("Trial run size", "5")
-  tab.type("Trial run angle", "36.9")
+  enter_small_runs(tab, in_hole: "1")
 
   // The trial weight in hole 1 added 3 at 90°, so the weight goes 90° from there, the meter's way.
   expect listed(tab) == ["Remove the 2 g trial weight from hole 1", "Add 2 g to hole 10"]

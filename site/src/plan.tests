@@ -1,14 +1,12 @@
 import json
 import test_tabs { BrowserTab, css, open_tab }
-import ./browsing { listed }
+import ./browsing { chosen_title, listed, offer_titles, pick_offer, record_as_suggested }
 import ./example { example_job }
 import ./job { Job }
 import ./pick { Pick }
 import ./reading { Entry }
 
 with test_tabs
-
-fn pick_offer(tab: BrowserTab, title: Str) { tab.click(css(".offer b", text: title)) }
 
 test "a pick outlasts a reload, so the check run is recorded with its weights" {
   tab = open_tab("/")
@@ -21,10 +19,7 @@ test "a pick outlasts a reload, so the check run is recorded with its weights" {
     "Add 2 g to hole 15",
   ]
 
-  tab.type("Check run size", "0.7")
-  tab.type("Check run angle", "90")
-  tab.press("enter")
-  tab.click("As suggested")
+  record_as_suggested(tab, "0.7", "90")
   expect tab.texts(css(".checks li")) == ["0.70 mm/s at 90° with 3 weights on"]
   expect listed(tab) == ["Add 0.5 g to hole 14"]
   tab.reload()
@@ -32,8 +27,8 @@ test "a pick outlasts a reload, so the check run is recorded with its weights" {
 }
 
 fn is_on_one(tab: BrowserTab) -> Bool {
-  expect tab.texts(css(".offer b")).any(title => title.starts_with("1 "))
-  tab.texts(css(`[aria-selected="true"] b`))[0].starts_with("1 ")
+  expect offer_titles(tab).any(title => title.starts_with("1 "))
+  chosen_title(tab).starts_with("1 ")
 }
 
 // What may be done after a pick.
@@ -51,13 +46,6 @@ table Sequel     | keeps_pick: Bool {
   check          | false
   check_and_drop | false
   new_and_undo   | false
-}
-
-fn record_check(tab: BrowserTab) {
-  tab.type("Check run size", "2.7")
-  tab.type("Check run angle", "90")
-  tab.press("enter")
-  tab.click("As suggested")
 }
 
 test "a pick lasts until a run changes, and no reload, tab or later visit alters the advice" {
@@ -84,9 +72,9 @@ test "a pick lasts until a run changes, and no reload, tab or later visit alters
       tab.type("Trial run angle", "30")
       tab.click("Undo")
     }
-    :check => record_check(tab)
+    :check => record_as_suggested(tab, "2.7", "90")
     :check_and_drop => {
-      record_check(tab)
+      record_as_suggested(tab, "2.7", "90")
       tab.click("Discard check run 1")
     }
     :new_and_undo => {
@@ -121,7 +109,7 @@ test "picking is no step of Undo, in its own tab or another" {
 test "a tab that missed another's pick doesn't record a check run by its own" {
   tab = open_tab("/")
   tab.store(:unsent, "pick", json.encode(Pick(1, example_job())), is_heard: false)
-  record_check(tab)
+  record_as_suggested(tab, "2.7", "90")
   expect tab.is_visible("Another tab has changed the job. Look it over, and try again.")
   expect tab.count(css(".checks li")) == 0 and is_on_one(tab)
 }

@@ -1,7 +1,9 @@
 // A question is about the job as it was when it was asked.
 import json
 import test_tabs { BrowserTab, css, open_tab }
-import ./browsing { enter_check, enter_reading, enter_small_runs, log_as, open_job, shown_reading }
+import ./browsing {
+  enter_check, enter_reading, enter_small_runs, log_as, open_job, pick_offer, shown_reading,
+}
 import ./fixtures { checked_job, small_job }
 import ./job { Job }
 
@@ -90,7 +92,7 @@ test "another tab's pick leaves the question open, and it shows what's now sugge
   (tab, other) = (open_job(small_job()), open_tab("/"))
   enter_check(tab, "0.4", "120")
   before = tab.texts(css("dialog p")).last()
-  other.click(css(".offer b", text: "3 weights"))
+  pick_offer(other, "3 weights")
   expect before == "Suggested: 3 g in hole 7" and tab.texts(css("dialog p")).last() != before
   tab.click("As suggested")
   expect tab.texts(css(".checks small")) == ["with 3 weights on"]

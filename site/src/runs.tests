@@ -1,5 +1,5 @@
 import test_tabs { css }
-import ./browsing { hole, open_job, place, predicted }
+import ./browsing { enter_reading, hole, open_job, place, predicted }
 import ./fixtures { simple_job }
 import ./job { Job }
 
@@ -44,16 +44,14 @@ test "Undo takes back all that was typed in one field" {
 
 test "a weak trial asks for another" {
   tab = open_job(simple_job())
-  tab.type("Trial run size", "4.2")
-  tab.type("Trial run angle", "355")
+  enter_reading(tab, "Trial run", "4.2", "355")
   expect tab.is_visible("The trial barely changed the reading") and predicted(tab) == ""
   expect tab.has_text(css(".weak"), "The size has to change by 25%, or the angle by 15°.")
   tab.click("Enter another trial")
   expect tab.is_focused("Trial weight") and tab.value("Trial run size") == ""
 
   tab.type("Trial weight", "4")
-  tab.type("Trial run size", "5")
-  tab.type("Trial run angle", "36.9")
+  enter_reading(tab, "Trial run", "5", "36.9")
   expect tab.texts(css("#response"))[0].starts_with("Each gram adds 0.751 mm/s")
 }
 

@@ -1,7 +1,7 @@
 // Check runs that are far from their predictions.
 import test_tabs { css, open_tab }
 import ./advice { suggest }
-import ./browsing { enter_check }
+import ./browsing { offer_figures, record_as_suggested }
 import ./fixtures { borrowing_job, is_about, simple_job }
 import ./job { Job }
 import ./reading { Amplitude, Degrees, Entry, Reading }
@@ -11,10 +11,9 @@ test "a job with its own trial marks a stray run, and goes on advising with a wa
     with test_tabs {
   tab = open_tab("/")
   expect tab.count(css("#stray")) == 0
-  enter_check(tab, "12", "100")
-  tab.click("As suggested")
+  record_as_suggested(tab, "12", "100")
   expect tab.texts(css(".stray")) == ["Stray The prediction was 0.23 mm/s at 32°."]
-  expect tab.texts(css(".offer span")) == ["3.39 mm/s", "2.69 mm/s", "1.42 mm/s"]
+  expect offer_figures(tab) == ["3.39 mm/s", "2.69 mm/s", "1.42 mm/s"]
   expect tab.has_text(
     css(`#stray:has(+ [aria-label="Suggestions"])`),
     "check the holes that the weights are in, the speed, and “Angles run”.",

@@ -1,5 +1,7 @@
 import test_tabs { BrowserTab, css, role }
-import ./browsing { hole, listed, open_job, place, predicted }
+import ./browsing {
+  chosen_title, hole, listed, offer_figures, offer_titles, open_job, pick_offer, place, predicted,
+}
 import ./fixtures { simple_job }
 import ./job { Job }
 import ./reading { Entry }
@@ -17,8 +19,8 @@ fn fine_job() -> Job {
 
 test "the fewest weights that meet the limit are chosen, and fitting them does what was said" {
   tab = open_job(fine_job())
-  expect tab.texts(css(".offer b")) == ["1 weight", "2 weights", "3 weights"]
-  expect tab.texts(css(".offer span")) == ["1.00 mm/s", "0.51 mm/s", "0.25 mm/s"]
+  expect offer_titles(tab) == ["1 weight", "2 weights", "3 weights"]
+  expect offer_figures(tab) == ["1.00 mm/s", "0.51 mm/s", "0.25 mm/s"]
   expect listed(tab) == [
     "Remove the 2 g trial weight from hole 4",
     "Add 0.5 g to hole 5",
@@ -39,7 +41,7 @@ test "the fewest weights that meet the limit are chosen, and fitting them does w
 
 test "a simpler suggestion can be picked, and is the default if it's good enough" {
   tab = open_job(fine_job())
-  tab.click(css(".offer b", text: "1 weight"))
+  pick_offer(tab, "1 weight")
   expect listed(tab) == ["Remove the 2 g trial weight from hole 4", "Add 2 g to hole 7"]
   expect tab.is_visible("That should leave 1.00 mm/s at 0°, over the limit.")
   expect listed(open_job(Job { ..fine_job(), limit: 1.0 })).size == 2
@@ -76,7 +78,7 @@ test "with an empty tray it says so, and still deals with the trial weight" {
 
 test "a rotor that's already within the limit needs no weights" {
   tab = open_job(Job { ..simple_job(), limit: 4.0 })
-  expect tab.texts(css(`[aria-selected="true"] b`)) == ["No weights"]
+  expect chosen_title(tab) == "No weights"
 }
 
 test "there's no advice after a weak trial" {
@@ -88,10 +90,10 @@ test "there's no advice after a weak trial" {
 
 test "a new reading goes back to the recommended suggestion" {
   tab = open_job(fine_job())
-  tab.click(css(".offer b", text: "1 weight"))
+  pick_offer(tab, "1 weight")
   (field, number) = each(("Trial run angle", "37"), ("First run angle", "0.1"))
   tab.type(field, number)
-  expect tab.texts(css(`[aria-selected="true"] b`)) == ["3 weights"]
+  expect chosen_title(tab) == "3 weights"
 }
 
 test "if no suggestion meets the limit, the closest is shown with what else to try" {
@@ -112,7 +114,7 @@ test "a weight whose gain the meter can't show isn't listed" {
   for mass in job.rotor.sizes() { job.rotor.stock(mass, 0) }
   job.rotor.stock(0.5, 1)
   tab = open_job(job)
-  expect tab.texts(css(`[aria-selected="true"] b`)) == ["No weights"]
+  expect chosen_title(tab) == "No weights"
   expect listed(tab) == ["Remove the 500 g trial weight from hole 4"]
 }
 

@@ -1,7 +1,8 @@
 // Picking the trial weight from the tray.
 import test_tabs { BrowserTab, css, open_tab }
 import ./browsing {
-  enter_check, expect_advice, hole, listed, log_as, logged, open_job, place, predicted,
+  enter_check, enter_reading, expect_advice, hole, listed, log_as, logged, offer_titles, open_job,
+  pick_offer, place, predicted, record_as_suggested,
 }
 import ./fixtures { small_job }
 import ./job { Job }
@@ -19,14 +20,9 @@ fn open_untried() -> BrowserTab {
 fn open_picked(size: Str) -> BrowserTab {
   tab = open_untried()
   tab.type("From the tray", size)
-  enter_trial(tab, "5", "36.9")
+  enter_reading(tab, "Trial run", "5", "36.9")
   tab.type("In hole", "4")
   tab
-}
-
-fn enter_trial(tab: BrowserTab, size: Str, angle: Str) {
-  tab.type("Trial run size", size)
-  tab.type("Trial run angle", angle)
 }
 
 fn offered(tab: BrowserTab) -> List<Text> { tab.texts(css("#tray-trial option:not([disabled])")) }
@@ -52,7 +48,7 @@ test "a picked weight is the trial weight, and outlasts a reload" {
   expect offered(tab) == ["0.25 g", "0.5 g", "1 g", "2 g", "3 g", "5 g"]
   tab.type("From the tray", "2 g")
   expect_picked(tab, "2")
-  enter_trial(tab, "5", "36.9")
+  enter_reading(tab, "Trial run", "5", "36.9")
   expect tab.value("In hole") == "" and predicted(tab) == "" and listed(tab).is_empty()
   tab.type("In hole", "4")
   expect_advice_from_2_g(tab)
@@ -98,7 +94,7 @@ test "another trial drops the pick, and keeps the hole" {
   tab = open_untried()
   tab.type("From the tray", "0.25 g")
   tab.type("In hole", "4")
-  enter_trial(tab, "4.02", "5.4")
+  enter_reading(tab, "Trial run", "4.02", "5.4")
   tab.click("Enter another trial")
   expect_typed(tab, "")
   expect tab.value("In hole") == "3"
@@ -106,8 +102,7 @@ test "another trial drops the pick, and keeps the hole" {
 
 test "a check run settles the pick, and a job that borrows has none" {
   tab = open_picked("2 g")
-  enter_check(tab, "0.4", "120")
-  tab.click("As suggested")
+  record_as_suggested(tab, "0.4", "120")
   expect tab.is_disabled("From the tray")
   expect_picked(tab, "2")
   log_as(tab, "T-7")
@@ -186,19 +181,19 @@ test "a weight can be picked by keyboard" {
 test "the tray's only 3 g is suggested if it comes off, and not if it stays on" {
   // The trial weight cancels half the vibration, and the tray is left with nothing better.
   tab = open_picked("3 g")
-  enter_trial(tab, "2", "0")
+  enter_reading(tab, "Trial run", "2", "0")
   tab.click("Edit tray")
   for size in ["1 g", "2 g", "5 g"] { tab.type("How many of {size}", "0") }
   tab.click("Done")
-  tab.click(css(".offer b", text: "1 weight"))
+  pick_offer(tab, "1 weight")
   expect listed(tab) == ["Remove the 3 g trial weight from hole 4", "Add 3 g to hole 4"]
   expect tab.is_visible("3 g, 1 in the tray")
 
   tab.click("Stays on")
   expect tab.is_disabled("3 g, 0 in the tray") and not offered(tab).has("3 g")
   expect_picked(tab, "3")
-  for title in tab.texts(css(".offer b")) {
-    tab.click(css(".offer b", text: title))
+  for title in offer_titles(tab) {
+    pick_offer(tab, title)
     expect not listed(tab).any(step => step.starts_with("Add 3 g"))
   }
 
@@ -249,8 +244,7 @@ test "the tray's editor says whether to count it, and has it on the rotor while 
 
 test "one that has come off is still the trial weight when the tray no longer has its size" {
   tab = open_picked("2 g")
-  enter_check(tab, "0.4", "120")
-  tab.click("As suggested")
+  record_as_suggested(tab, "0.4", "120")
   tab.click("Edit tray")
   tab.click("Remove the 2 g size")
   tab.reload()
@@ -277,16 +271,15 @@ fn row_of_3_g(tab: BrowserTab) -> (Text, Text) {
 
 test "the tray's editor doesn't have it counted once it's bolted on as a weight" {
   tab = open_picked("3 g")
-  enter_trial(tab, "6.02", "48.4")
+  enter_reading(tab, "Trial run", "6.02", "48.4")
   tab.click("Edit tray")
   expect tab.has_text(css("dialog"), "Count the 3 g trial weight") and row_of_3_g(tab) == ("1", "0")
   tab.click("Done")
   if each(true, false) {
-    enter_check(tab, "4.5", "90")
-    tab.click("As suggested")
+    record_as_suggested(tab, "4.5", "90")
     expect_advice(tab, "1.5", ["2.42", "0.70", "0.05"])
-    for title in tab.texts(css(".offer b")) {
-      tab.click(css(".offer b", text: title))
+    for title in offer_titles(tab) {
+      pick_offer(tab, title)
       expect not listed(tab).any(step => step.starts_with("Add 3 g"))
     }
   } else {

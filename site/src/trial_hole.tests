@@ -1,16 +1,8 @@
 // The trial's hole has to be chosen, since all the advice turns with it.
 import test_tabs { BrowserTab, css, open_tab, role }
-import ./browsing { hole, listed, predicted }
+import ./browsing { enter_reading, enter_small_runs, hole, listed, predicted }
 
 with test_tabs
-
-fn enter_runs(tab: BrowserTab) {
-  tab.type("First run size", "4")
-  tab.type("First run angle", "0")
-  tab.type("Trial weight", "2")
-  tab.type("Trial run size", "5")
-  tab.type("Trial run angle", "36.9")
-}
 
 fn expect_to_be_asked_for_the_hole(tab: BrowserTab) {
   expect predicted(tab) == "" and listed(tab).is_empty() and tab.count(role(:tab)) == 0
@@ -23,7 +15,7 @@ test "a new job gives no advice until the trial's hole is chosen" {
   tab.click("New job")
   tab.click("Block a hole")
   tab.click(hole(1))
-  enter_runs(tab)
+  enter_small_runs(tab, in_hole: none)
   expect_to_be_asked_for_the_hole(tab)
   tab.reload()
   expect_to_be_asked_for_the_hole(tab)
@@ -42,15 +34,14 @@ test "a trial weight that stays on is nowhere until its hole is chosen, or once 
   tab.click("New job")
   tab.click("Stays on")
   expect tab.count(css(".seated")) == 0
-  enter_runs(tab)
+  enter_small_runs(tab, in_hole: none)
   tab.type("In hole", "5")
   expect listed(tab)
     == ["Leave the 2 g trial weight in hole 5", "Add 0.5 g to hole 8", "Add 3 g to hole 11"]
   expect tab.has_text(css("#outcome"), "That should leave 0.16 mm/s")
 
   tab.type("Holes", "4")
-  tab.type("Trial run size", "5")
-  tab.type("Trial run angle", "36.9")
+  enter_reading(tab, "Trial run", "5", "36.9")
   expect_to_be_asked_for_the_hole(tab)
   expect tab.count(css(".seated")) == 0
 }
@@ -60,7 +51,7 @@ test "a job from before the hole could be unchosen keeps its hole, even hole 1" 
   tab = open_tab("/")
   tab.store(:unsent, "job", `{"rotor":` + rotor + `}`)
   tab.reload()
-  enter_runs(tab)
+  enter_small_runs(tab, in_hole: none)
   expect tab.count(css(".hole")) == 3
   expect listed(tab) == ["Remove the 2 g trial weight from hole 1"]
 }
@@ -110,14 +101,13 @@ test "whatever is done, the page only ever uses the hole that was chosen" (acts:
         tab.click(if stays_on { "Stays on" } else { "Comes off" })
       }
       :another_trial => if chosen is not none {
-        tab.type("Trial run size", "4")
-        tab.type("Trial run angle", "0")
+        enter_reading(tab, "Trial run", "4", "0")
         tab.click("Enter another trial")
       }
       :reload => tab.reload()
     }
 
-    if tab.value("Trial run size") == "" { enter_runs(tab) }
+    if tab.value("Trial run size") == "" { enter_small_runs(tab, in_hole: none) }
     expect tab.count(css(".seated")) == if stays_on and chosen is not none { 1 } else { 0 }
     number = chosen else {
       expect_to_be_asked_for_the_hole(tab)

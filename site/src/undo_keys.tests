@@ -1,7 +1,7 @@
 // The browser has one undo history for all the fields of a page, which its keys would reach into.
 import test_tabs { BrowserTab, css }
 import ./browsing {
-  enter_check, enter_reading, expect_advice, log_as, shown_reading, type_small_job,
+  enter_reading, expect_advice, log_as, record_as_suggested, shown_reading, type_small_job,
 }
 
 with test_tabs
@@ -16,8 +16,7 @@ fn open_in_chromium() -> BrowserTab {
 test "Ctrl+Z after “Run a trial instead” leaves the first run alone" {
   set_time_limit(120s)
   tab = open_in_chromium()
-  enter_check(tab, "0.4", "120")
-  tab.click("As suggested")
+  record_as_suggested(tab, "0.4", "120")
   log_as(tab, "T-7")
   tab.click("Start from this")
   tab.click("Back in the tray")
@@ -38,8 +37,7 @@ test "the undo keys in an empty field leave the trial and the check runs alone" 
   (field, check_count) = each(("Check run size", 0), ("Name", 1))
   tab = open_in_chromium()
   if field == "Name" {
-    enter_check(tab, "0.4", "120")
-    tab.click("As suggested")
+    record_as_suggested(tab, "0.4", "120")
     tab.click("Log this rotor")
   }
 
@@ -71,8 +69,7 @@ test "no undo or redo key moves the cursor, or changes a field that the cursor i
     each((none, 8), (some("Edit tray"), 7), (some("Log this rotor"), 1), (some("New job"), 0))
 
   tab = open_in_chromium()
-  enter_check(tab, "0.4", "120")
-  tab.click("As suggested")
+  record_as_suggested(tab, "0.4", "120")
   if opener is none { tab.click("Discard check run 1") }
   tab.type("Limit", "0.6")
   behind = find_fields(tab)

@@ -1,13 +1,13 @@
 // What's typed during one visit to one field is one step of Undo.
 import test_tabs { css }
-import ./browsing { expect_advice, open_job, shown_reading, type_small_job }
+import ./browsing { expect_advice, open_job, pick_offer, shown_reading, type_small_job }
 import ./fixtures { small_job }
 
 with test_tabs
 
 test "Undo brings back a reading that was typed over" {
   tab = type_small_job()
-  if each(true, false) { tab.click(css(".offer b", text: "3 weights")) }
+  if each(true, false) { pick_offer(tab, "3 weights") }
   tab.type("Trial run size", "0.4")
   tab.click("Undo")
   expect shown_reading(tab, "Trial run") == "5 at 36.9"

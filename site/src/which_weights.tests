@@ -1,5 +1,5 @@
 import test_tabs { BrowserTab, css }
-import ./browsing { listed, open_job, place }
+import ./browsing { enter_check, listed, open_job, place, record_as_suggested }
 import ./fixtures { simple_job }
 import ./job { Job }
 
@@ -8,10 +8,7 @@ with test_tabs
 test "after the list is followed at the rig alone, its weight and hole aren't advised again" {
   tab = open_job(Job { ..simple_job(), limit: 1.0 })
   expect listed(tab).last() == "Add 2 g to hole 7"
-  tab.type("Check run size", "3")
-  tab.type("Check run angle", "0")
-  tab.press("enter")
-  tab.click("As suggested")
+  record_as_suggested(tab, "3", "0")
   expect listed(tab) == ["Add 1 g to hole 6", "Add 1 g to hole 8"]
 
   // The prediction was 0.998, so the run missed it by just over half of the first.
@@ -24,9 +21,7 @@ type Reliance = check_run | new_job
 
 fn begin(tab: BrowserTab, step: Reliance) {
   if step is :new_job { return tab.click("New job") }
-  tab.type("Check run size", "3")
-  tab.type("Check run angle", "0")
-  tab.press("enter")
+  enter_check(tab, "3", "0")
 }
 
 test "the page never guesses whether the drawing or the list was followed" {
