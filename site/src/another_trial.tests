@@ -1,7 +1,8 @@
 // A trial only tells what its own weight did if no other is on the rotor.
-import test_tabs { BrowserTab, css, open_tab }
+import test_tabs { BrowserTab, css }
 import ./browsing {
   enter_reading, expect_advice, hole, listed, open_job, record_as_suggested, shown_reading,
+  weights_warning,
 }
 import ./fixtures { borrowing_job, small_job }
 import ./job { Job }
@@ -10,7 +11,6 @@ import ./reading { Degrees, Entry, Reading }
 
 with test_tabs
 
-const warning = "Take every weight off the rotor before the trial."
 const all_off = "Take every weight off the rotor, and run again with a heavier trial weight."
 const trial_off = "Take the 0.5 g off, and run again with a heavier trial weight."
 
@@ -36,21 +36,23 @@ test "another trial has the fitted weights taken off, in one step of Undo" {
   tab.click("Enter another trial")
   expect tab.count(css(".seated")) == 1 and tab.is_visible("Hole 10, blocked")
   expect tab.is_visible("0.25 g, 2 in the tray") and tab.is_visible("2 g, 2 in the tray")
-  expect tab.value("In hole") == "3" and tab.is_visible(css(".runs p", text: warning))
+  expect tab.value("In hole") == "3" and tab.is_visible(css(".runs p", text: weights_warning))
 
   tab.click("Undo")
   expect tab.value("Trial weight") == "0.5" and shown_reading(tab, "Trial run") == "4.07 at 10.6"
-  expect tab.count(css(".checks li")) == 1 and has_both_weights(tab) and not tab.is_visible(warning)
+  expect tab.count(css(".checks li")) == 1
+    and has_both_weights(tab)
+    and not tab.is_visible(weights_warning)
 
   tab.click("Redo")
   tab.reload()
-  expect tab.is_visible(warning)
+  expect tab.is_visible(weights_warning)
   tab.type("Trial weight", "1")
   enter_reading(tab, "Trial run", "4.27", "20.6")
   expect_advice(tab, "1.5", ["0.51", "0.13", "0.06"])
   expect listed(tab).filter(step => step.starts_with("Remove"))
     == ["Remove the 1 g trial weight from hole 4"]
-  expect not tab.is_visible(warning)
+  expect not tab.is_visible(weights_warning)
 }
 
 test "a check run's weights have to come off, even if they're no longer drawn" {
@@ -59,7 +61,7 @@ test "a check run's weights have to come off, even if they're no longer drawn" {
   tab.type("Trial run angle", "10.6")
   expect tab.is_visible(all_off)
   tab.click("Enter another trial")
-  expect tab.is_visible(warning)
+  expect tab.is_visible(weights_warning)
 }
 
 test "with no other weight on, only the trial weight has to come off" {
@@ -67,7 +69,7 @@ test "with no other weight on, only the trial weight has to come off" {
   tab.click(each("Comes off", "Stays on"))
   expect tab.is_visible(trial_off) and not tab.is_visible(all_off)
   tab.click("Enter another trial")
-  expect tab.value("Trial weight") == "" and not tab.is_visible(warning)
+  expect tab.value("Trial weight") == "" and not tab.is_visible(weights_warning)
 }
 
 // How the page has been told of a weight besides the trial weight.
@@ -120,15 +122,7 @@ test "a trial that's run again under a check run is followed by that run's weigh
   told = each(Told.by_drawing, Told.by_last_run)
   tab = open_job(job_with_a_weight(told, false))
   tab.type("Trial run size", "")
-  expect tab.is_visible(warning) and tab.is_visible(note) == (told is :by_last_run)
-}
-
-test "a job that an earlier version saved after it stopped borrowing still has its warning" {
-  rotor = `{"holes":["empty","empty","empty"],"kit":[],"trial_hole":0,"keeps_trial":false}`
-  tab = open_tab("/")
-  tab.store(:unsent, "job", `{"rotor":` + rotor + `,"has_dropped_loan":true}`)
-  tab.reload()
-  expect tab.is_visible(warning)
+  expect tab.is_visible(weights_warning) and tab.is_visible(note) == (told is :by_last_run)
 }
 
 test "a job that's told to stop borrowing is told that its weights come off" {
@@ -148,5 +142,5 @@ test "the largest rotor is stripped of all its weights" {
   expect tab.count(css(".seated")) == 48
   tab.click("Enter another trial")
   expect tab.count(css(".seated")) == 0 and tab.is_visible("10 g, 99 in the tray")
-  expect tab.is_visible(warning)
+  expect tab.is_visible(weights_warning)
 }

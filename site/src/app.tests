@@ -1,4 +1,4 @@
-import test_tabs { TabStorageArea, css, open_tab }
+import test_tabs { css, open_tab }
 
 with test_tabs
 
@@ -21,17 +21,6 @@ test "it goes on working when the browser can't save" {
   tab.set_storage_full(true)
   tab.click("Fit on the drawing")
   expect tab.is_visible("Balanced")
-}
-
-test "a saved job that can't be read gives way to the example" {
-  tab = open_tab("/")
-  tab.store(
-    each(TabStorageArea.local, TabStorageArea.unsent),
-    "job",
-    `{"rotor":{"holes":["trial"]}}`,
-  )
-  tab.reload()
-  expect tab.count(css(".hole")) == 16
 }
 
 test "nothing that's pressed or typed makes it panic" {

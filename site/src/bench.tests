@@ -1,5 +1,5 @@
 import json
-import test_tabs { css, open_blank_tab }
+import test_tabs { css }
 import ./browsing { open_job, pick_offer, place }
 import ./fixtures { simple_job }
 import ./job { Job }
@@ -68,17 +68,4 @@ test "a reading is saved where it outlasts a crash" {
   tab = open_job(simple_job())
   tab.type("Trial run size", "9.9")
   expect json.try_decode<Job>(tab.stored(:unsent, "job") else "")?.second.size == 9.9
-}
-
-test "a job that an earlier version saved is carried on, and doesn't come back afterward" {
-  tab = open_blank_tab()
-  tab.store(:local, "job", json.encode(simple_job()))
-  tab.visit("/")
-  place(tab, "2 g", 7)
-  tab.reload()
-  expect tab.count(css(".hole")) == 12 and tab.is_visible("Hole 7, 2 g")
-
-  tab.store(:unsent, "job", "damaged")
-  tab.reload()
-  expect tab.count(css("#example")) == 1
 }

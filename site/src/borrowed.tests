@@ -1,7 +1,7 @@
-import test_tabs { BrowserTab, css, open_tab, role }
+import test_tabs { BrowserTab, css, role }
 import ./browsing {
   bin, enter_check, enter_reading, listed, log_as, logged, offer_figures, open_job, place,
-  predicted, record_as_suggested,
+  predicted, record_as_suggested, weights_warning,
 }
 import ./fixtures { borrowing_job, checked_job, small_job }
 import ./job { Job }
@@ -195,28 +195,28 @@ test "it's the stray run that's discarded, and not the last" {
 }
 
 test "running a trial instead keeps the first run, bares the rotor, and is one step of Undo" {
-  strip = "Take every weight off the rotor before the trial."
   tab = open_stray_job()
   tab.click(css("{each("#in-doubt", ".runs")} button", text: "Run a trial instead"))
   expect tab.value("First run size") == "5" and tab.value("First run angle") == "80"
   expect tab.is_visible("2 g, 2 in the tray") and tab.is_visible("Hole 10, blocked")
   expect tab.count(css(".seated")) == 1 and tab.count(css(".checks li")) == 0
   expect tab.value("In hole") == "" and locked_fields.all(field => tab.is_enabled(field))
-  expect tab.is_visible(strip) and predicted(tab) == "" and tab.is_focused("Trial weight")
+  expect tab.is_visible(weights_warning) and predicted(tab) == "" and tab.is_focused("Trial weight")
 
   tab.click("Undo")
   expect_no_advice(tab)
   expect tab.is_visible(css("#lender")) and tab.is_visible("Hole 9, 2 g")
-  expect not tab.is_visible(strip)
+  expect not tab.is_visible(weights_warning)
 
   // The reminder lasts until the trial has been run.
   tab.click("Redo")
   tab.reload()
   tab.type("Trial weight", "2")
   tab.type("In hole", "1")
-  expect tab.is_visible(strip)
+  expect tab.is_visible(weights_warning)
   enter_reading(tab, "Trial run", "7", "80")
-  expect not tab.is_visible(strip) and tab.has_text(css("#response"), "1 mm/s, 80° clockwise")
+  expect not tab.is_visible(weights_warning)
+    and tab.has_text(css("#response"), "1 mm/s, 80° clockwise")
 }
 
 test "a trial is on offer even before the first run, or while all is well" {

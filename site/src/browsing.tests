@@ -3,11 +3,32 @@ import json
 import test_tabs { BrowserTab, css, open_tab }
 import ./fixtures { small_job }
 import ./job { Job }
+import ./reading { Entry }
 
-pub fn open_job(job: Job) -> BrowserTab {
+pub const weights_warning = "Take every weight off the rotor before the trial."
+
+pub fn open_job(job: Job) -> BrowserTab { open_saved(json.encode(job)) }
+
+pub fn open_saved(job_text: Str) -> BrowserTab {
   tab = open_tab("/")
-  tab.store(:unsent, "job", json.encode(job))
+  tab.store(:unsent, "job", job_text)
   tab.reload()
+  tab
+}
+
+// The small job, before its trial.
+pub fn open_untried() -> BrowserTab {
+  var rotor = small_job().rotor.emptied(12)
+  rotor.block(9)
+  open_job(Job { rotor, first: Entry { size: 4.0, angle: 0.0 }, limit: 0.5 })
+}
+
+// The small job, with one of the tray's weights as its trial weight.
+pub fn open_tray_trial(size: Str) -> BrowserTab {
+  tab = open_untried()
+  tab.type("From the tray", size)
+  enter_reading(tab, "Trial run", "5", "36.9")
+  tab.type("In hole", "4")
   tab
 }
 
@@ -46,6 +67,17 @@ pub fn shown_reading(tab: BrowserTab, run: Str) -> Text {
   "{tab.value("{run} size")} at {tab.value("{run} angle")}"
 }
 
+pub fn expect_tray_trial(tab: BrowserTab, mass: Str) {
+  expect tab.value("Trial weight") == mass
+  expect tab.value("From the tray").to_float() == mass.to_float()
+  expect tab.texts(css("#trial-source")) == ["The {mass} g trial weight is from the tray."]
+}
+
+pub fn expect_typed_trial(tab: BrowserTab, mass: Str) {
+  expect tab.value("Trial weight") == mass and tab.value("From the tray") == ""
+  expect tab.count(css("#trial-source")) == 0
+}
+
 pub fn pick_offer(tab: BrowserTab, title: Str) { tab.click(css(".offer b", text: title)) }
 
 // An offer's label is its title and then its figure, as in "1 weight 0.50 mm/s".
@@ -65,6 +97,12 @@ pub fn listed(tab: BrowserTab) -> List<Text> { tab.texts(css(".steps .words")) }
 pub fn expect_advice(tab: BrowserTab, per_gram: Str, figures: [Str]) {
   expect tab.has_text(css("#response"), "Each gram adds {per_gram} mm/s")
   expect offer_figures(tab) == figures.map(figure => "{figure} mm/s")
+}
+
+// This is what the small job advises.
+pub fn expect_advice_from_2_g(tab: BrowserTab) {
+  expect_advice(tab, "1.5", ["0.50", "0.13", "0.06"])
+  expect listed(tab) == ["Remove the 2 g trial weight from hole 4", "Add 3 g to hole 7"]
 }
 
 pub fn predicted(tab: BrowserTab) -> Text { tab.texts(css("#predicted")).join("") }

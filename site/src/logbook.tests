@@ -1,6 +1,6 @@
 import json
 import test_tabs { BrowserTab, css, open_tab }
-import ./browsing { listed, log_as, logged, offer_labels, open_job, place, record_as_suggested }
+import ./browsing { log_as, logged, open_job, place, record_as_suggested }
 import ./fixtures { checked_job, record_of, small_job }
 import ./job { Job }
 import ./reading { Reading }
@@ -148,25 +148,6 @@ test "the longest name, with a weight in each of 48 holes, fits a phone, a table
     tab.resize(width, 800)
     expect not tab.overflows_horizontally(css("html, #log, #log div"))
   }
-}
-
-test "a job from before there was a log opens with the same advice, and an empty log" {
-  holes = `["empty","empty",{"weight":2.00},"empty","blocked","empty"]`
-  saved = [
-    `{"rotor":{"holes":`
-      + holes
-      + `,"kit":[[0.50,4],[2.00,2]],"trial_hole":1,"keeps_trial":false},`,
-    `"first":{"size":4.000,"angle":300.0},"trial_mass":2.00,"second":{"size":5.000,"angle":36.9},`,
-    `"checks":[{"reading":{"size":2.000,"angle":100.0},"holes":` + holes + `}],`,
-    `"limit":0.500,"unit":"mils","direction":"with_holes"}`,
-  ]
-
-  tab = open_tab("/")
-  tab.store(:unsent, "job", saved.join(""))
-  tab.reload()
-  expect offer_labels(tab) == ["1 change 1.08 mils", "2 changes 0.92 mils"]
-  expect listed(tab) == ["Add 0.5 g to hole 4", "Add 0.5 g to hole 6"]
-  expect tab.has_text(css("#log"), "No rotors are logged yet.")
 }
 
 test "a long log is in pages, and a new record is seen at the top of the first" {

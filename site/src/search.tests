@@ -1,5 +1,5 @@
 import ./response { unbalance }
-import ./rotor { HoleCount, Slot }
+import ./rotor { HoleCount }
 
 type SmallMass = Int where 1 <= it <= 5
 type SmallCount = Int where 0 <= it <= 2

@@ -1,5 +1,8 @@
-import test_tabs { css }
-import ./browsing { listed, open_job, place }
+import test_tabs { BrowserTab, css }
+import ./browsing {
+  enter_reading, expect_advice, listed, offer_titles, open_job, open_tray_trial, pick_offer, place,
+  record_as_suggested,
+}
 import ./fixtures { simple_job }
 import ./job { Job }
 
@@ -65,4 +68,45 @@ test "wherever the trial weight is, the editor has each of the tray's weights co
   expect words.contains("Count the 2 g trial weight") == is_surely_loose
   expect words.contains("Don't count the trial weight.") == is_never_loose
   expect words.contains("the tray's weights that the drawing doesn't show, wherever they are now")
+}
+
+test "a trial weight from the tray is counted there, or on the rotor while it stays on" {
+  tab = open_tray_trial("3 g")
+  tab.click("Edit tray")
+  expect tab.has_text(css("dialog"), "Count the 3 g trial weight, since it comes back to the tray.")
+  tab.click("Done")
+  tab.click("Stays on")
+  tab.click("Edit tray")
+  expect tab.has_text(css("dialog"), "Don't count the trial weight.")
+  expect tab.texts(css("dialog td:nth-child(3)")) == ["0", "0", "0", "0", "1", "0"]
+  expect tab.value("How many of 3 g") == "0"
+  tab.click("Remove the 3 g size")
+  expect tab.is_visible("Take the weights of that size off the rotor first.")
+}
+
+// The counts in the tray and on the rotor.
+fn row_of_3_g(tab: BrowserTab) -> (Text, Text) {
+  (tab.value("How many of 3 g"), tab.texts(css("dialog td:nth-child(3)"))[4])
+}
+
+test "a trial weight from the tray isn't counted once it's bolted on as a weight" {
+  tab = open_tray_trial("3 g")
+  enter_reading(tab, "Trial run", "6.02", "48.4")
+  tab.click("Edit tray")
+  expect tab.has_text(css("dialog"), "Count the 3 g trial weight") and row_of_3_g(tab) == ("1", "0")
+  tab.click("Done")
+  if each(true, false) {
+    record_as_suggested(tab, "4.5", "90")
+    expect_advice(tab, "1.5", ["2.42", "0.70", "0.05"])
+    for title in offer_titles(tab) {
+      pick_offer(tab, title)
+      expect not listed(tab).any(step => step.starts_with("Add 3 g"))
+    }
+  } else {
+    tab.click("Fit on the drawing")
+  }
+
+  expect tab.is_visible("Hole 7, 3 g")
+  tab.click("Edit tray")
+  expect row_of_3_g(tab) == ("0", "1") and not tab.has_text(css("dialog"), "trial weight")
 }

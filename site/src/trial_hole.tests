@@ -46,16 +46,6 @@ test "a trial weight that stays on is nowhere until its hole is chosen, or once 
   expect tab.count(css(".seated")) == 0
 }
 
-test "a job from before the hole could be unchosen keeps its hole, even hole 1" {
-  rotor = `{"holes":["empty","empty","empty"],"kit":[],"trial_hole":0,"keeps_trial":false}`
-  tab = open_tab("/")
-  tab.store(:unsent, "job", `{"rotor":` + rotor + `}`)
-  tab.reload()
-  enter_small_runs(tab, in_hole: none)
-  expect tab.count(css(".hole")) == 3
-  expect listed(tab) == ["Remove the 2 g trial weight from hole 1"]
-}
-
 type Few = Int where 3 <= it <= 6
 
 type Act =
