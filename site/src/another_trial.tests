@@ -1,7 +1,7 @@
 // A trial only tells what its own weight did if no other is on the rotor.
 import test_tabs { BrowserTab, css }
 import ./browsing {
-  enter_reading, expect_advice, hole, listed, open_job, record_as_suggested, shown_reading,
+  enter_reading, expect_advice, hole, listed, open_job, place, record_as_suggested, shown_reading,
   weights_warning,
 }
 import ./fixtures { borrowing_job, small_job }
@@ -70,6 +70,35 @@ test "with no other weight on, only the trial weight has to come off" {
   expect tab.is_visible(trial_off) and not tab.is_visible(all_off)
   tab.click("Enter another trial")
   expect tab.value("Trial weight") == "" and not tab.is_visible(weights_warning)
+}
+
+test "once weights have been taken off, the warning comes back for each trial of that job" {
+  tab = open_light_trial(10.6)
+  place(tab, "1 g", 1)
+  tab.click("Enter another trial")
+  expect tab.is_visible(weights_warning)
+  tab.type("Trial weight", "0.5")
+  enter_reading(tab, "Trial run", "4.07", "10.6")
+  expect not tab.is_visible(weights_warning) and tab.is_visible(trial_off)
+  tab.click("Enter another trial")
+  expect tab.is_visible(weights_warning)
+  tab.click("New job")
+  expect not tab.is_visible(weights_warning)
+}
+
+test "changing Holes only leaves the warning if it leaves a trial to run" {
+  (count, notice, warns) = each(
+    ("3", "The trial's hole is gone, so its reading was cleared. Undo brings it back.", true),
+    ("16", "The holes were cleared for the new ring. Undo brings them back.", false),
+  )
+
+  tab = open_job(small_job())
+  record_as_suggested(tab, "1.4", "120")
+  tab.type("Holes", count)
+  expect tab.count(css(".checks li")) == 0 and tab.is_visible(notice)
+  expect tab.is_visible(weights_warning) == warns
+  tab.type("Trial run size", "")
+  expect tab.is_visible(weights_warning) == warns
 }
 
 // How the page has been told of a weight besides the trial weight.

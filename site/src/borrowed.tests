@@ -86,6 +86,28 @@ test "starting asks New job's questions and is one step of Undo, and New job nev
   expect tab.count(css("#lender")) == 0 and locked_fields.all(field => tab.is_enabled(field))
 }
 
+test "New job doesn't borrow from a record whose question was closed" {
+  tab = open_job(small_job())
+  record_as_suggested(tab, "0.4", "120")
+  log_as(tab, "T-7")
+  tab.click("Start from this")
+  tab.press("escape")
+  tab.click("New job")
+  tab.click("Back in the tray")
+  expect tab.count(css("#lender")) == 0 and tab.texts(css(".runs h2"))[1] == "Trial run"
+}
+
+test "the record isn't lost between the questions, though the first answer changes the drawing" {
+  tab = open_job(checked_job())
+  log_as(tab, "T-7")
+  place(tab, "1 g", 2)
+  tab.click("Start from this")
+  tab.click("As suggested")
+  tab.click("Stay on the rotor")
+  expect tab.has_text(css("#lender"), "From T-7") and tab.count(css("dialog")) == 0
+  expect tab.is_visible("1 g, 3 in the tray") and tab.is_visible("3 g, 0 in the tray")
+}
+
 test "only a balanced record can be started from" {
   tab = open_job(checked_job())
   for limit in ["0.39", "", "0.4"] {

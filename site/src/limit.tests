@@ -1,9 +1,7 @@
 // If three changes can meet the limit, the page has to offer some that do.
 import test_tabs { BrowserTab, css, open_tab }
 import ./advice { suggest }
-import ./browsing {
-  chosen_title, enter_check, enter_reading, listed, offer_figures, offer_labels, open_job,
-}
+import ./browsing { chosen_title, enter_check, enter_reading, listed, offer_figures, offer_labels, open_job }
 import ./figures { Meter }
 import ./fixtures { record_of, response_of, simple_job }
 import ./job { Job }

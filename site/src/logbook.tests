@@ -1,6 +1,6 @@
 import json
 import test_tabs { BrowserTab, css, open_tab }
-import ./browsing { log_as, logged, open_job, place, record_as_suggested }
+import ./browsing { log_as, logged, open_job, pick_offer, place, record_as_suggested }
 import ./fixtures { checked_job, record_of, small_job }
 import ./job { Job }
 import ./reading { Reading }
@@ -53,6 +53,19 @@ test "a record is over the limit by its reading, and has no verdict without a li
   log_as(tab, "A")
   expect logged(tab)[3..].list()
     == [shown, "4.00 mm/s at 0°", "0.60 mm/s at 120.5°", "3 g in hole 7", verdict]
+}
+
+test "a record's sizes have the decimals that its own runs need, and not the trial's" {
+  (trial, check, in_job, first_logged, check_logged) =
+    each(("5.001", "0.4", "0.400", "4.00", "0.40"), ("5", "0.405", "0.405", "4.000", "0.405"))
+
+  tab = open_job(small_job())
+  tab.type("Trial run size", trial)
+  pick_offer(tab, "1 weight")
+  record_as_suggested(tab, check, "120")
+  log_as(tab, "A")
+  expect tab.texts(css(".checks b")) == ["{in_job} mm/s at 120°"]
+  expect logged(tab)[4..6].list() == ["{first_logged} mm/s at 0°", "{check_logged} mm/s at 120°"]
 }
 
 test "a record lists the trial weight if that was on for the run" {

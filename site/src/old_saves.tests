@@ -2,8 +2,8 @@
 import json
 import test_tabs { TabStorageArea, css, open_blank_tab, open_tab }
 import ./browsing {
-  enter_small_runs, expect_advice_from_2_g, expect_typed_trial, listed, offer_labels, open_saved,
-  place, weights_warning,
+  chosen_title, enter_small_runs, expect_advice, expect_advice_from_2_g, expect_tray_trial,
+  expect_typed_trial, listed, offer_labels, open_saved, place, weights_warning,
 }
 import ./fixtures { simple_job }
 
@@ -80,4 +80,26 @@ test "a saved job that can't be read gives way to the example" {
   )
   tab.reload()
   expect tab.count(css(".hole")) == 16
+}
+
+test "a job with a trial weight from the tray opens on the suggestion that was picked" {
+  job = [
+    `{"rotor":{"holes":["empty","empty","empty","trial","empty","empty","empty","empty","empty",`,
+    `"blocked","empty","empty"],"kit":[[0.25,2],[0.50,4],[1.00,3],[2.00,2],[3.00,1],[5.00,1]],`,
+    `"trial_hole":3,"keeps_trial":true,"tray_trial":3.00},"first":{"size":4.000,"angle":0.0},`,
+    `"trial_mass":3.00,"second":{"size":6.020,"angle":48.4},"checks":[],"limit":0.500,`,
+    `"unit":"mm_per_second","direction":"with_holes","has_dropped_loan":false}`,
+  ]
+  pick = [
+    `{"changes":1,"first":{"size":4.000,"angle":0.0},"second":{"size":6.020,"angle":48.4},`,
+    `"checks":[]}`,
+  ]
+
+  tab = open_saved(job.join(""))
+  tab.store(:unsent, "pick", pick.join(""))
+  tab.reload()
+  expect_tray_trial(tab, "3")
+  expect_advice(tab, "1.5", ["2.01", "0.41", "0.12"])
+  expect tab.is_visible("3 g, 0 in the tray") and chosen_title(tab) == "1 weight"
+  expect listed(tab) == ["Leave the 3 g trial weight in hole 4", "Add 5 g to hole 9"]
 }

@@ -1,8 +1,9 @@
 import test_tabs { BrowserTab, css, role }
 import ./browsing {
-  chosen_title, hole, listed, offer_figures, offer_titles, open_job, pick_offer, place, predicted,
+  chosen_title, enter_reading, hole, listed, offer_figures, offer_labels, offer_titles, open_job,
+  pick_offer, place, predicted,
 }
-import ./fixtures { simple_job }
+import ./fixtures { simple_job, small_job }
 import ./job { Job }
 import ./reading { Entry }
 import ./rotor { HoleCount }
@@ -79,6 +80,17 @@ test "with an empty tray it says so, and still deals with the trial weight" {
 test "a rotor that's already within the limit needs no weights" {
   tab = open_job(Job { ..simple_job(), limit: 4.0 })
   expect chosen_title(tab) == "No weights"
+}
+
+test "a rotor that was still only has its trial weight removed" {
+  tab = open_job(small_job())
+  expect tab.is_visible("Same as the first run") and tab.count(css("#ideal")) == 1
+  enter_reading(tab, "First run", "0", "0")
+  enter_reading(tab, "Trial run", "3", "90")
+  expect tab.is_visible("The first run was still") and tab.count(css("#ideal")) == 0
+  expect offer_labels(tab) == ["No weights 0.000 mm/s"]
+  expect listed(tab) == ["Remove the 2 g trial weight from hole 4"]
+  expect tab.is_visible("That should leave 0.000 mm/s, within the limit.")
 }
 
 test "there's no advice after a weak trial" {

@@ -3,7 +3,7 @@ import ./browsing {
   enter_reading, expect_advice, listed, offer_titles, open_job, open_tray_trial, pick_offer, place,
   record_as_suggested,
 }
-import ./fixtures { simple_job }
+import ./fixtures { simple_job, small_job }
 import ./job { Job }
 
 with test_tabs
@@ -46,6 +46,21 @@ test "a size that's on the rotor can't be removed, and a count can't be negative
   tab.type("Another weight", "1")
   tab.press("enter")
   expect tab.value("How many of 1 g") == "2"
+}
+
+test "an eleventh size is refused, and is no step of Undo" {
+  tab = open_job(small_job())
+  tab.click("Edit tray")
+  for mass in ["4", "6", "7", "8", "9"] {
+    expect not tab.is_visible("The tray has room for 10 sizes.")
+    tab.type("Another weight", mass)
+    tab.click("Add")
+  }
+
+  expect tab.is_visible("The tray has room for 10 sizes.")
+  tab.click("Done")
+  tab.click("Undo")
+  expect tab.texts(css(".bin b"))[5..].list() == ["4 g", "5 g", "6 g", "7 g", "Block"]
 }
 
 test "wherever the trial weight is, the editor has each of the tray's weights counted once" {

@@ -1,8 +1,10 @@
 // The browser has one undo history for all the fields of a page, which its keys would reach into.
 import test_tabs { BrowserTab, css }
 import ./browsing {
-  enter_reading, expect_advice, log_as, record_as_suggested, shown_reading, type_small_job,
+  enter_reading, expect_advice, log_as, open_job, place, predicted, record_as_suggested,
+  shown_reading, type_small_job,
 }
+import ./fixtures { small_job }
 
 with test_tabs
 
@@ -11,6 +13,15 @@ fn open_in_chromium() -> BrowserTab {
   tab = type_small_job()
   _ = tab.bounding_box("Undo")
   tab
+}
+
+test "outside a field, Ctrl+Z is Undo and Ctrl+Shift+Z is Redo" {
+  tab = open_job(small_job())
+  place(tab, "3 g", 7)
+  tab.press("ctrl+z")
+  expect predicted(tab) == "4.00 mm/s at 0°"
+  tab.press("ctrl+shift+z")
+  expect predicted(tab) == "0.50 mm/s at 180°"
 }
 
 test "Ctrl+Z after “Run a trial instead” leaves the first run alone" {
