@@ -3,7 +3,7 @@ import locale
 import ./bench
 import ./figures { each_gram }
 import ./job { Loan }
-import ./runs { RunHeading }
+import ./run_heading { RunHeading }
 
 pub view Borrowed(loan: Loan) {
   <section class="panel" aria-label="Borrowed response">

@@ -8,7 +8,7 @@ import ./plan
 import ./reading { Entry }
 import ./response { missed_prediction }
 import ./rotor { Slot }
-import ./runs { RunHeading }
+import ./run_heading { RunHeading }
 import ./which_weights { WhichWeights }
 
 pub view CheckRun() {

@@ -9,8 +9,7 @@ import ./layout { coordinates, hole_center, hole_width, point_at }
 import ./piece { Piece, tone }
 import ./placing { Held }
 import ./plan
-import ./response { hole_degrees }
-import ./rotor { Slot }
+import ./rotor { Slot, hole_degrees }
 
 pub view Disc() {
   var is_zoomed = false

@@ -1,6 +1,6 @@
 // Where things are in the rotor's drawing. Its origin is the shaft, the first hole is at the top,
 // and the holes are numbered clockwise.
-import ./response { hole_degrees }
+import ./rotor { hole_degrees }
 import ./vector { Vector }
 
 pub const width = 640.0

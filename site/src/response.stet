@@ -2,7 +2,7 @@
 // linear in unbalance, so what one trial weight did tells us what any weight will do in any hole.
 import ./job { Job, Run }
 import ./reading { Direction, in_units, is_clear_change }
-import ./rotor { Grams, Slot }
+import ./rotor { Grams, Slot, hole_degrees }
 import ./vector { Vector }
 
 // `per_gram` is the vibration that a gram in the first hole adds, and `bare` is the vibration with
@@ -119,8 +119,6 @@ pub fn first_stray(job: Job) -> Size? {
 pub spec fn has_stray_run(job: Job) -> Bool {
   any index in 0..job.checks.size { missed_prediction(job, index) is not none }
 }
-
-pub fn hole_degrees(hole: Int, hole_count: Int) -> F64 { 360.0 * F64(hole) / F64(hole_count) }
 
 pub fn in_grams(mass: Grams) -> F64 { F64(mass.units) / 100.0 }
 

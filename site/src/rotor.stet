@@ -60,6 +60,9 @@ pub fn Slot.has_mass(self) -> Bool {
   self is :trial | :weight(_)
 }
 
+// How far round the ring a hole is from the first.
+pub fn hole_degrees(hole: Int, hole_count: Int) -> F64 { 360.0 * F64(hole) / F64(hole_count) }
+
 fn count_of(holes: [Slot], mass: Grams) -> Int { holes.count(slot => slot == :weight(mass)) }
 
 pub fn Rotor.new(hole_count: HoleCount) -> Rotor {

@@ -2,17 +2,10 @@
 import ./bench
 import ./entry { MassField, ReadingFields }
 import ./figures { each_gram, grams }
+import ./run_heading { RunHeading }
 
 // `Job.after` would refuse a change to the trial weight's mass, its hole or its pick.
 live is_trial_settled = not bench.job.checks.is_empty()
-
-pub view RunHeading(number: Int, title: Str, hint: Str, is_done: Bool) {
-  <header class="run-heading">
-    <span class="step-number" class.done={is_done} aria-hidden="true">"{number}"</span>
-    <h2>{title}</h2>
-    <small>{hint}</small>
-  </header>
-}
 
 pub view FirstRun() {
   <section class="panel" aria-label="First run">

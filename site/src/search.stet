@@ -1,7 +1,7 @@
 // Looks for the few moves that best cancel an unbalance. It only proposes them. They're then made
 // on a Rotor, which would refuse one that broke a rule.
-import ./response { hole_degrees, in_grams }
-import ./rotor { Grams, Rotor }
+import ./response { in_grams }
+import ./rotor { Grams, Rotor, hole_degrees }
 import ./vector { Vector }
 
 // No weight has exactly its stamped mass or sits exactly in its place, so each gram that's moved
