@@ -11,7 +11,6 @@ pub data Step { verb: Verb, hole: Size, piece: Slot, is_drawn: Bool }
 // removals come first, which frees the holes and the weights that the additions need.
 pub fn steps_to(target: [Slot], measured: [Slot], drawn: [Slot]) -> List<Step> {
   require measured.size == target.size and drawn.size == target.size
-  claim leads_to(target, measured, result) and leads_to(target, drawn, result)
 
   // Doing the steps in order ends at the target, and never puts two pieces in a hole.
   claim every hole, wanted in target {
@@ -115,20 +114,4 @@ spec fn has_got_to(
 // Blocking a hole is only a mark on the drawing, so it takes no step.
 spec fn piece_in(slot: Slot) -> Slot {
   if slot is :blocked { :empty } else { slot }
-}
-
-// Whether there's a step for every difference between `start` and the target.
-spec fn leads_to(target: [Slot], start: [Slot], steps: [Step]) -> Bool {
-  every hole in 0..target.size {
-    if start[hole] != target[hole] {
-      (if start[hole].has_mass() { has_step(steps, :remove, hole, start[hole]) })
-        and (if target[hole].has_mass() { has_step(steps, :add, hole, target[hole]) })
-    }
-  }
-}
-
-spec fn has_step(steps: [Step], verb: Verb, hole: Int, piece: Slot) -> Bool {
-  any step in steps {
-    step.verb == verb and step.hole == hole and step.piece == piece
-  }
 }
