@@ -1,6 +1,6 @@
 // Turns a job into suggestions. The brief's rules for them are the claims on `suggest`.
-import ./figures { Meter }
 import ./job { Job }
+import ./meter { Meter }
 import ./reading { is_clear_change }
 import ./response { Response, find_response, has_stray_run }
 import ./rotor { Grams, Rotor, Slot }
@@ -54,7 +54,7 @@ pub fn suggest(job: Job) -> List<Suggestion> {
   suggestions = best_for_each_count(start, response)
 
   // Light weights are only preferred while that doesn't cost meeting the limit.
-  meter = Meter(job)
+  meter = Meter.of_job(job)
   if suggestions.any(it => meter.is_within_limit(it.vibration)) { return suggestions }
   enough = best_within_limit(start, response, meter) else return suggestions
   ending_with(enough, suggestions)

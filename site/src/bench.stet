@@ -3,8 +3,9 @@ import storage
 import extra/undo { History }
 import widgets/toasts
 import ./example { example_job }
-import ./figures { Meter, grams }
+import ./figures { grams }
 import ./job { Job }
+import ./meter { Meter }
 import ./pick { Pick }
 import ./record { Record }
 import ./response { Response, find_response, first_stray }
@@ -36,7 +37,7 @@ pub live job = if @has_saved { @store.value } else { @earlier_store.value }
 pub live picked: Size? = @pick_store.value?.changes_for(@job)
 pub live rotor = @job.rotor
 pub live is_borrowing = @job.loan is not none
-pub live meter = Meter(@job)
+pub live meter = Meter.of_job(@job)
 pub live finding = find_response(@job)
 pub live response: Response? = if @finding is :known(known) { known } else { none }
 pub live stray = first_stray(@job)

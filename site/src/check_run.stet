@@ -66,13 +66,11 @@ view CheckForm(edit typed: Entry) {
 }
 
 view Recorded(index: Size, check: Run) {
-  live vibration = check.reading.vector(bench.job.direction)
+  live is_within = bench.meter.is_within_limit(check.reading.vector(bench.job.direction))
 
   <li>
     <div>
-      <b class.success={bench.meter.is_within_limit(@vibration)}>
-        {bench.meter.reading(@vibration)}
-      </b>
+      <b class.success={@is_within}>{bench.meter.measured(check.reading)}</b>
       <small class="muted">" with {weights_on(check.holes)}"</small>
       if missed_prediction(bench.job, index) is some(predicted) {
         <p class="stray note">

@@ -1,5 +1,8 @@
 import test_tabs { BrowserTab, css }
-import ./browsing { chosen_title, enter_check, enter_reading, hole, listed, offer_labels, offer_titles, open_job, pick_offer, place, predicted }
+import ./browsing {
+  chosen_title, enter_check, enter_reading, hole, listed, offer_labels, offer_titles, open_job,
+  pick_offer, place, predicted,
+}
 import ./fixtures { simple_job }
 import ./job { Job }
 import ./reading { Entry, Reading }

@@ -123,7 +123,7 @@ view Advised(hole: Size) {
       for step in steps key step.verb {
         :weight(mass) = step.piece else continue
         <span class="tag {tone(step.piece)}" class.minus={step.verb is :remove}>
-          "{if step.verb is :remove { "−" } else { "+" }}{trimmed("{mass}")}"
+          "{if step.verb is :remove { "−" } else { "+" }}{trimmed(mass)}"
         </span>
       }
     </span>

@@ -6,17 +6,16 @@ import ./reading { Amplitude, Entry }
 import ./rotor { Grams }
 
 // Text that isn't a valid number is reported as none, so that nothing is advised from an old value.
-view NumberField<T: Equal + Copy + Owned>(
+view NumberField<T: Equal + Copy + Owned + Shown>(
   label: Str,
   unit: Str,
   rule: Str,
   number: T?,
   read: fn(Str) -> T?,
-  write: fn(T) -> Text,
   on.enter: T?,
   ...input,
 ) {
-  live written = number.map(it => write(it)) else ""
+  live written = number.map(it => trimmed(it)) else ""
   var typed = @written
   live is_wrong = not @typed.is_blank() and read(@typed) is none
 
@@ -51,7 +50,6 @@ pub view SizeField(label: Str, size: Amplitude?, on.enter: Amplitude?, ...Number
     rule="0 to 99999, with up to 3 decimals"
     number={size}
     read={read_amplitude}
-    write={it => trimmed("{it}")}
     on.enter={on.enter(value)}
     ...
   />
@@ -64,7 +62,6 @@ pub view MassField(label: Str, mass: Grams?, on.enter: Grams?, ...NumberField) {
     rule="0.01 to 999.99, with up to 2 decimals"
     number={mass}
     read={read_grams}
-    write={it => trimmed("{it}")}
     on.enter={on.enter(value)}
     ...
   />
@@ -86,7 +83,6 @@ pub view ReadingFields(id: HtmlName, run: Str, entry: Entry, on.enter: Entry) {
       rule="-360 to 360, with up to 1 decimal"
       number={entry.angle}
       read={read_degrees}
-      write={it => trimmed("{it}")}
       on.enter={on.enter(Entry { ..entry, angle: value })}
     />
   </div>

@@ -1,11 +1,10 @@
 // What a record shows.
 import locale
-import ./figures { Meter, each_gram, trimmed }
-import ./job { Job }
-import ./offers { arrangement }
-import ./reading { Entry, Reading }
+import ./figures { each_gram, trimmed }
+import ./meter { Meter }
+import ./reading { Reading }
 import ./record { Record }
-import ./rotor { Rotor }
+import ./wording { arrangement }
 
 pub table Fact | label: Str {
   rotor        | "Name"
@@ -24,13 +23,13 @@ pub view FactOf(record: Record, fact: Fact) {
     :logged_at => "{locale.date_time(record.logged_at)}"
     :holes => "{record.check.holes.size}"
     :limit => if record.limit is some(limit) {
-      "{trimmed("{limit}")} {record.unit.symbol}"
+      "{trimmed(limit)} {record.unit.symbol}"
     } else {
       "None"
     }
     :first => "{as_measured(record.first, record)}"
     :check => "{as_measured(record.check.reading, record)}"
-    :weights => "{arrangement(record.check.holes, job_of(record))}"
+    :weights => "{arrangement(record.check.holes, record.trial_mass)}"
     :verdict => <Verdict record={record}/>
   }
 }
@@ -46,21 +45,11 @@ view Verdict(record: Record) {
   </div>
 }
 
-// The angle is as it was typed, since the record is all that's kept of it.
+// The angle is as it was typed, since the record is all that's kept of it. A record has no trial
+// run, so its sizes may have fewer decimals than the job showed.
 fn as_measured(reading: Reading, record: Record) -> Text {
-  size = Meter(job_of(record)).size(reading.vector(record.direction))
-  "{size} at {trimmed("{reading.angle}")}°"
-}
-
-// As much of the job as it takes to write the record's figures as the job did.
-fn job_of(record: Record) -> Job {
-  Job {
-    rotor: Rotor(record.check.holes.size),
-    first: Entry { size: record.first.size, angle: record.first.angle },
-    trial_mass: record.trial_mass,
-    checks: [record.check],
-    limit: record.limit,
-    unit: record.unit,
-    direction: record.direction,
-  }
+  check_size = record.check.reading.size
+  meter = Meter(record.unit, record.direction, record.limit, record.first.size, [check_size])
+  size = meter.size(reading.vector(record.direction))
+  "{size} at {trimmed(reading.angle)}°"
 }

@@ -28,7 +28,7 @@ view StrayWarning() {
 
 view InDoubt() {
   index = bench.stray else return
-  reading = bench.meter.reading(bench.job.checks[index].reading.vector(bench.job.direction))
+  reading = bench.meter.measured(bench.job.checks[index].reading)
 
   <section id="in-doubt" class="panel weak">
     <h2 role="alert">"The borrowed response may be wrong"</h2>

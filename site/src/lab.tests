@@ -1,12 +1,13 @@
 // Balances the imaginary rig over several runs, while things go wrong between them. The lab keeps
 // its own account of the holes and the weights, and never asks the page what they are.
 import ./advice { suggest }
-import ./figures { Meter }
 import ./job { Job }
-import ./offers { choose, title, worth_offering }
+import ./meter { Meter }
+import ./offers { choose, worth_offering }
 import ./rig { Angle, Rig, trial_mass }
 import ./rotor { Grams, HoleCount, Refusal, Rotor, Slot }
 import ./steps { Step, steps_to }
+import ./wording { title }
 
 table Kind | mass: Grams {
   light    | 0.5
@@ -218,8 +219,8 @@ test "the advice holds when holes, the tray and the trial weight change between 
 
   for round in rounds {
     for event in round.events { lab.report(event, edit job.rotor) }
-    offers = worth_offering(suggest(job), Meter(job))
-    chosen = choose(offers, round.picked.map(it => Size(it)), Meter(job))
+    offers = worth_offering(suggest(job), Meter.of_job(job))
+    chosen = choose(offers, round.picked.map(it => Size(it)), Meter.of_job(job))
       else panic("the trial was refused")
     (displaced, surplus) = lab.must_remove()
     last_reading = rig.vibration(lab.holes)
@@ -235,7 +236,8 @@ test "the advice holds when holes, the tray and the trial weight change between 
 
     // After a check run, the title says if there's work even though none of it is by choice.
     if chosen.changes == 0 and not job.checks.is_empty() {
-      expect title(chosen, job) == if moved.is_empty() { "No changes" } else { "Required only" }
+      expect title(chosen, job.checks.last())
+        == if moved.is_empty() { "No changes" } else { "Required only" }
     }
 
     // The meter rounds to a tenth of a degree. That's worth up to 0.1% of the last reading, and

@@ -1,10 +1,12 @@
 // If three changes can meet the limit, the page has to offer some that do.
 import test_tabs { BrowserTab, css, open_tab }
 import ./advice { suggest }
-import ./browsing { chosen_title, enter_check, enter_reading, listed, offer_figures, offer_labels, open_job }
-import ./figures { Meter }
+import ./browsing {
+  chosen_title, enter_check, enter_reading, listed, offer_figures, offer_labels, open_job,
+}
 import ./fixtures { record_of, response_of, simple_job }
 import ./job { Job }
+import ./meter { Meter }
 import ./offers { choose, worth_offering }
 import ./reading { Amplitude, Degrees, Entry, Reading }
 import ./response { first_stray }
@@ -116,7 +118,7 @@ fn arrangements_from(start: Rotor) -> List<Arrangement> {
 }
 
 fn expect_limit_to_be_met(job: Job, arrangements: [Arrangement]) {
-  (meter, response) = (Meter(job), response_of(job))
+  (meter, response) = (Meter.of_job(job), response_of(job))
   (usual, suggestions) = (suggest(Job { ..job, limit: none }), suggest(job))
   enough = arrangements.filter(it => meter.is_within_limit(response.predict(it.holes)))
   shown = choose(worth_offering(suggestions, meter), none, meter) else panic("there's no advice")

@@ -3,8 +3,8 @@ import widgets/dialog
 import ./bench
 import ./example { is_example }
 import ./logbook
-import ./offers { arrangement }
 import ./record { can_be_logged, longest_name, read_name }
+import ./wording { arrangement }
 
 pub view LogRotor() {
   if can_be_logged(bench.job) {
@@ -39,8 +39,8 @@ view NameDialog(on.close) {
   <dialog.Dialog aria-label="Name the record" on.close={on.close()}>
     <h2>"Log this rotor"</h2>
     <p>
-      "Its last check run read {bench.meter.reading(check.reading.vector(bench.job.direction))}, "
-      "with {arrangement(check.holes, bench.job)}."
+      "Its last check run read {bench.meter.measured(check.reading)}, "
+      "with {arrangement(check.holes, bench.job.trial_mass)}."
     </p>
     <form style.margin-top="12px" on.submit={submit()}>
       <label>

@@ -1,5 +1,6 @@
 import ./fixtures { simple_job }
 import ./reading { Amplitude }
+import ./vector { Vector }
 
 // Each size is what's left after one more change. The meter shows two decimal places.
 fn offered(sizes: [F64], limit: Amplitude?, picked: Size? = none) -> Text {
@@ -10,8 +11,8 @@ fn offered(sizes: [F64], limit: Amplitude?, picked: Size? = none) -> Text {
     vibration: Vector { x: sizes[changes] },
   })
 
-  offers = worth_offering(suggestions, Meter(job))
-  chosen = choose(offers, picked, Meter(job))?.changes
+  offers = worth_offering(suggestions, Meter.of_job(job))
+  chosen = choose(offers, picked, Meter.of_job(job))?.changes
   offers.map(it => if it.changes == chosen { "[{it.changes}]" } else { "{it.changes}" }).join(" ")
 }
 

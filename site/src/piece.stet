@@ -24,7 +24,7 @@ pub view Piece(slot: Slot, ...svg) {
         <path class="cross" d="M -7 -7 L 7 7 M 7 -7 L -7 7"/>
       }
       :trial => <Head stamp="T"/>
-      :weight(mass) => <Head stamp={trimmed("{mass}")}/>
+      :weight(mass) => <Head stamp={trimmed(mass)}/>
     }
   </svg>
 }

@@ -1,7 +1,9 @@
 // A question is about the job as it was when it was asked.
 import json
 import test_tabs { BrowserTab, css, open_tab }
-import ./browsing { enter_check, enter_reading, enter_small_runs, log_as, open_job, pick_offer, shown_reading }
+import ./browsing {
+  enter_check, enter_reading, enter_small_runs, log_as, open_job, pick_offer, shown_reading,
+}
 import ./fixtures { checked_job, small_job }
 import ./job { Job }
 

@@ -35,7 +35,7 @@ view Prediction(before: Vector, now: Vector) {
       <span id="comparison">{comparison(before.size(), now.size())}</span>
       if bench.job.limit is some(limit) {
         <b id="verdict">
-          if @is_within { "Balanced" } else { "Over the {trimmed("{limit}")} limit" }
+          if @is_within { "Balanced" } else { "Over the {trimmed(limit)} limit" }
         </b>
       }
     </p>

@@ -3,11 +3,11 @@ import icons { Icon }
 import widgets/tabs
 import ./advice { Suggestion }
 import ./bench
-import ./offers { ideal_weight, instruction, name, title }
 import ./piece { Piece }
 import ./plan
 import ./response { Response }
 import ./steps { Step }
+import ./wording { ideal_weight, instruction, piece_name, title }
 
 pub view Suggestions(response: Response) {
   chosen = plan.chosen else return
@@ -49,7 +49,7 @@ pub view Suggestions(response: Response) {
 
 view Offer(offer: Suggestion) {
   <span class="offer">
-    <b>{title(offer, bench.job)}</b>
+    <b>{title(offer, bench.job.checks.last())}</b>
     " "
     <span class.success={bench.meter.is_within_limit(offer.vibration)}>
       {bench.meter.size(offer.vibration)}
@@ -63,10 +63,14 @@ view StepList() {
         and not plan.to_do.any(step => step.piece is :trial) {
       <li>
         <Piece class="token" slot={:trial}/>
-        <span class="words">"Leave {name(:trial, bench.job)} in hole {hole + 1}"</span>
+        <span class="words">
+          "Leave {piece_name(:trial, bench.job.trial_mass)} in hole {hole + 1}"
+        </span>
       </li>
     }
-    for step in plan.to_do key (step.hole, instruction(step, bench.job)) { <StepRow step={step}/> }
+    for step in plan.to_do key (step.hole, instruction(step, bench.job.trial_mass)) {
+      <StepRow step={step}/>
+    }
   </ol>
 }
 
@@ -75,7 +79,7 @@ view StepList() {
 view StepRow(step: Step) {
   <li class.removal={step.verb is :remove}>
     <Piece class="token" slot={step.piece}/>
-    <span class="words">{instruction(step, bench.job)}</span>
+    <span class="words">{instruction(step, bench.job.trial_mass)}</span>
     if step.is_drawn and step.piece is not :trial {
       <small class="drawn success screen-only"><Icon name={icons.check}/>"drawn"</small>
     }

@@ -1,6 +1,10 @@
 // Picking the trial weight from the tray.
 import test_tabs { BrowserTab, css, open_tab }
-import ./browsing { enter_check, enter_reading, expect_advice, expect_advice_from_2_g, expect_tray_trial, expect_typed_trial, hole, listed, log_as, logged, offer_titles, open_tray_trial, open_untried, pick_offer, place, predicted, record_as_suggested }
+import ./browsing {
+  enter_check, enter_reading, expect_advice, expect_advice_from_2_g, expect_tray_trial,
+  expect_typed_trial, hole, listed, log_as, logged, offer_titles, open_tray_trial, open_untried,
+  pick_offer, place, predicted, record_as_suggested,
+}
 
 with test_tabs
 

@@ -2,8 +2,8 @@
 // asks which was fitted, before the drawing is taken for the real rotor.
 import widgets/dialog
 import ./bench
-import ./offers { arrangement }
 import ./plan
+import ./wording { arrangement }
 
 // By the time of `on.settle`, the drawing shows the real rotor.
 pub view WhichWeights(on.settle) {
@@ -12,8 +12,8 @@ pub view WhichWeights(on.settle) {
   <dialog.Dialog aria-label="Which weights" on.close={bench.close_question()}>
     <h2>"Which weights are on the rotor?"</h2>
     <p>"If it's neither of these, cancel and put the drawing right first."</p>
-    <p><b>"Drawn: "</b>{arrangement(bench.rotor.holes, bench.job)}</p>
-    <p><b>"Suggested: "</b>{arrangement(chosen.rotor.holes, bench.job)}</p>
+    <p><b>"Drawn: "</b>{arrangement(bench.rotor.holes, bench.job.trial_mass)}</p>
+    <p><b>"Suggested: "</b>{arrangement(chosen.rotor.holes, bench.job.trial_mass)}</p>
     <footer>
       <button class="ghost" on.click={bench.close_question()}>"Cancel"</button>
       <button on.click={if not bench.catch_up() { on.settle() }}>
