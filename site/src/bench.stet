@@ -64,7 +64,7 @@ pub fn change(make_change: fn(edit Job) fails Refusal, is_typed: Bool = false) -
 pub fn end_step() { @is_step_open = false }
 
 // Moves the trial weight, or puts it on or off, and says so if that displaces another weight.
-// If a picked trial weight goes on in place of one of its own size, the tray gains nothing.
+// If a trial weight from the tray goes on in place of one of its own size, the tray gains nothing.
 pub fn change_trial(make_change: fn(edit Rotor) fails Refusal) {
   before = copy @rotor
   if not change(job => make_change(edit job.rotor)) { return }

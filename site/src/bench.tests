@@ -11,7 +11,7 @@ type Act =
   | place
   | fit
   | weigh_trial
-  | pick_trial
+  | take_tray_trial
   | move_trial
   | set_limit
   | set_holes
@@ -34,7 +34,7 @@ test "a tab that missed another's work shows it, and doesn't save over it" {
     :place => place(tab, "2 g", 3)
     :fit => tab.click("Fit on the drawing")
     :weigh_trial => tab.type("Trial weight", "3")
-    :pick_trial => tab.type("From the tray", "1 g")
+    :take_tray_trial => tab.type("From the tray", "1 g")
     :move_trial => tab.type("In hole", "12")
     :set_limit => tab.type("Limit", "1")
     :set_holes => tab.type("Holes", "6")

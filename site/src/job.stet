@@ -34,6 +34,12 @@ pub data Loan is Json {
 // `checks` are later runs, and a vibration of up to `limit` counts as balanced. A job that has a
 // `loan` has no trial at all, and keeps the loan's ring and meter. `may_have_weights` is set when
 // the job drops its record of weights that may still be bolted on.
+//
+// `trial_mass` is what the arithmetic uses, wherever the trial weight came from. If that's the
+// tray, `rotor.tray_trial` has the mass too, since a Rotor has to count its own weights and can't
+// see the job. Keeping it only there would change the saved layout, which a tab that's still
+// running an earlier page would misread. So `take_tray_trial` and `type_trial` set the two
+// together.
 pub data Job {
   rotor: Rotor,
   first: Entry = Entry {},
@@ -71,12 +77,21 @@ pub fn Job.after(self, make_change: fn(edit Job) fails Refusal) -> Job {
 
   var next = copy self
   make_change(edit next)
-  if not next.checks.is_empty() and next.trial() != @trial() { fail Refusal.trial_is_settled }
+  if not next.checks.is_empty() and next.trial_weight() != @trial_weight() {
+    fail Refusal.trial_is_settled
+  }
+
   next
 }
 
-fn Job.trial(self) -> (Grams?, Size?, Grams?) {
-  (@trial_mass, @rotor.trial_hole, @rotor.tray_trial)
+data TrialWeight { mass: Grams?, hole: Size?, is_from_tray: Bool }
+
+fn Job.trial_weight(self) -> TrialWeight {
+  TrialWeight {
+    mass: @trial_mass,
+    hole: @rotor.trial_hole,
+    is_from_tray: @rotor.tray_trial is not none,
+  }
 }
 
 // What was on the real rotor when it was last run.
@@ -122,7 +137,7 @@ pub fn Job.add_check(edit self, reading: Reading) {
 }
 
 // Makes one of the tray's weights the trial weight.
-pub fn Job.pick_trial(edit self, mass: Grams) {
+pub fn Job.take_tray_trial(edit self, mass: Grams) {
   claim succeeds == ((old @rotor).in_tray(mass) > 0)
   claim if fails {
     identical(self, old self)
@@ -131,7 +146,7 @@ pub fn Job.pick_trial(edit self, mass: Grams) {
   }
 
   var rotor = copy @rotor
-  rotor.pick_trial(mass)
+  rotor.take_tray_trial(mass)
   self = Job { ..self, rotor, trial_mass: mass }
 }
 
@@ -140,7 +155,7 @@ pub fn Job.type_trial(edit self, mass: Grams?) {
   claim succeeds and @trial_mass == mass and @rotor.tray_trial is none
   claim @has_only_swapped_trial(old self)
 
-  @rotor.pick_trial(none)
+  @rotor.return_tray_trial()
   @trial_mass = mass
 }
 
@@ -240,7 +255,7 @@ pub fn Job.start_over(edit self, leaves_weights: Bool) {
 
 // Whether this is `before` with nothing changed but which weight is the trial weight.
 spec fn Job.has_only_swapped_trial(self, before: Job) -> Bool {
-  @rotor.differs_only_in_pick(before.rotor)
+  @rotor.differs_only_in_tray_trial(before.rotor)
     and identical(self, Job { ..before, rotor: @rotor, trial_mass: @trial_mass })
 }
 

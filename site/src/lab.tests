@@ -17,8 +17,8 @@ table Kind | mass: Grams {
   heavy    | 5.0
 }
 
-// Each number picks a hole. `strip_used` picks among those that have weights, so that it often
-// matters.
+// Each number stands for a hole. That of `strip_used` is among those that have weights, so that it
+// often matters.
 type Event =
   | strip(u8)
   | strip_used(u8)
@@ -38,13 +38,13 @@ data Round { events: Events, picked: Pick?, new_flaw_angle: Angle? }
 type Rounds = List<Round> where 2 <= it.size <= 4
 
 // `holes` is the real rotor, and `owned` is every weight that's fit to use, wherever it is. That
-// includes the trial weight if it `is_picked`.
+// includes the trial weight if it `is_from_tray`.
 data Lab {
   holes: List<Slot>,
   stripped: List<Bool>,
   owned: List<Grams>,
   trial_hole: Size,
-  is_picked: Bool,
+  is_from_tray: Bool,
   stays_on: Bool = false,
 }
 
@@ -52,7 +52,7 @@ data Lab {
 fn Lab.size_of(self, piece: Slot) -> Grams? {
   match piece {
     :weight(mass) => mass
-    :trial if @is_picked => trial_mass
+    :trial if @is_from_tray => trial_mass
     else => none
   }
 }
@@ -62,7 +62,7 @@ fn Lab.fitted(self, mass: Grams) -> Int { @holes.count(slot => @size_of(slot) ==
 // The weights that are owned, apart from a trial weight that's to stay on.
 fn Lab.spare(self) -> List<Grams> {
   var spare = copy @owned
-  if @is_picked and @stays_on {
+  if @is_from_tray and @stays_on {
     _ = spare.remove(spare.find(trial_mass) else panic("the trial weight isn't owned"))
   }
 
@@ -107,7 +107,7 @@ fn Lab.switch_trial(edit self, edit drawing: Rotor) {
   elsewhere = List
     .filled_by(@holes.size, hole => hole)
     .filter(hole => hole != @trial_hole and drawing.holes[hole] == piece)
-  if @is_picked and not @stays_on and elsewhere.size == @owns(trial_mass) {
+  if @is_from_tray and not @stays_on and elsewhere.size == @owns(trial_mass) {
     expect drawing.keep_trial(true) fails Refusal.none_left_for_trial
     drawing.clear(elsewhere.first() else return)
   }
@@ -189,7 +189,7 @@ test "the advice holds when holes, the tray and the trial weight change between 
   first_rig: Rig,
   hole_count: HoleCount,
   trial_at: u8,
-  is_picked: Bool,
+  is_from_tray: Bool,
   rounds: Rounds,
 ) {
   set_time_limit(120s)
@@ -199,10 +199,10 @@ test "the advice holds when holes, the tray and the trial weight change between 
     stripped: List.filled(hole_count, false),
     owned: [0.5, 0.5, 1.0, 2.0, 2.0, 5.0],
     trial_hole: Int(trial_at) % hole_count,
-    is_picked,
+    is_from_tray,
   }
 
-  if is_picked { lab.owned.push(trial_mass) }
+  if is_from_tray { lab.owned.push(trial_mass) }
 
   var job = Job {
     rotor: Rotor(hole_count),
@@ -212,7 +212,7 @@ test "the advice holds when holes, the tray and the trial weight change between 
   }
 
   for mass in lab.owned { job.rotor.stock(mass, lab.owns(mass)) }
-  if is_picked { job.pick_trial(trial_mass) }
+  if is_from_tray { job.take_tray_trial(trial_mass) }
   job.rotor.move_trial(lab.trial_hole)
   lab.holes[lab.trial_hole] = :trial
   job.second = rig.meter(lab.holes)

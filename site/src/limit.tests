@@ -143,7 +143,7 @@ type Setup =
   | fit(u8, Kind)
   | block(u8)
   | switch_trial
-  | pick_trial(Kind)
+  | take_tray_trial(Kind)
   | check(u8, u8)
 
 type Setups = List<Setup> where it.size <= 8
@@ -170,7 +170,7 @@ fn after_steps(take start: Job, steps: [Setup]) -> Job {
       :fit(hole, kind) => job.rotor.fit(Int(hole) % hole_count, masses[kind])
       :block(hole) => job.rotor.block(Int(hole) % hole_count)
       :switch_trial => job.rotor.keep_trial(not job.rotor.keeps_trial)
-      :pick_trial(kind) => job.pick_trial(masses[kind])
+      :take_tray_trial(kind) => job.take_tray_trial(masses[kind])
       :check(size, angle) =>
         job.add_check(Reading { size: Amplitude.units(Int(size) * 30), angle: degrees(angle) })
     } catch _ {
@@ -202,7 +202,7 @@ test "a job that borrows meets the limit in the same way" (
   (job.first, job.limit) = (Entry { size: 7.0, angle: 45.0 }, none)
 
   // A job that borrows has no trial weight, and no advice until its stray runs are gone.
-  job = after_steps(job, steps.filter(step => not (step is :switch_trial | :pick_trial(_))))
+  job = after_steps(job, steps.filter(step => not (step is :switch_trial | :take_tray_trial(_))))
   while first_stray(job) is some(index) { _ = job.checks.remove(index) }
   expect_closest_limits_to_be_met(job)
 }

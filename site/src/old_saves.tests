@@ -53,7 +53,7 @@ test "a job that an earlier version saved after it stopped borrowing still has i
   expect tab.is_visible(weights_warning)
 }
 
-test "a job from before there was picking has a typed trial weight, and the same advice" {
+test "a job from before “From the tray” has a typed trial weight, and the same advice" {
   holes = List.filled_by(12, hole => if hole == 9 { `"blocked"` } else { `"empty"` }).join(",")
   saved = [
     `{"rotor":{"holes":[` + holes + `],`,

@@ -44,15 +44,16 @@ pub fn find_response(job: Job) -> Finding {
   :known(response.after(job.checks, job.direction))
 }
 
-// A picked trial weight gives the same response as a typed one of that mass, whatever the tray and
-// the drawing have.
-pub proof fn picking_is_like_typing(picked: Job, typed: Job) {
-  require picked.trial_mass == typed.trial_mass
-    and picked.rotor.trial_hole == typed.rotor.trial_hole
-  require picked.rotor.holes.size == typed.rotor.holes.size and picked.direction == typed.direction
-  require picked.first == typed.first and picked.second == typed.second
-  require picked.loan is none and typed.loan is none
-  claim if find_response(picked) returns one and find_response(typed) returns other {
+// A trial weight from the tray gives the same response as a typed one of that mass, whatever the
+// tray and the drawing have.
+pub proof fn tray_trial_is_like_typed(from_tray: Job, typed: Job) {
+  require from_tray.trial_mass == typed.trial_mass
+    and from_tray.rotor.trial_hole == typed.rotor.trial_hole
+  require from_tray.rotor.holes.size == typed.rotor.holes.size
+    and from_tray.direction == typed.direction
+  require from_tray.first == typed.first and from_tray.second == typed.second
+  require from_tray.loan is none and typed.loan is none
+  claim if find_response(from_tray) returns one and find_response(typed) returns other {
     match (one, other) {
       (:known(a), :known(b)) => identical(a.per_gram, b.per_gram)
       else => identical(one, other)

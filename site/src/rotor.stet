@@ -12,7 +12,7 @@ pub type Grams = Decimal(2) where 0.01 <= it <= 999.99, "must be from 0.01 to 99
 pub type TrayCount = Int where 0 <= it <= max_in_tray, "must be from 0 to 99"
 
 // A hole has just one of these, so it can't have two weights, or a weight while it's blocked. The
-// trial weight is `trial` even if it was picked from the tray.
+// trial weight is `trial` even if it's from the tray.
 pub type Slot = empty | blocked | trial | weight(Grams)
 pub Slot is Json
 
@@ -26,8 +26,8 @@ pub type Refusal =
   | trial_is_settled
 
 // `kit` says how many weights there are of each mass, on the rotor and in the tray together.
-// `trial_hole` is none until someone has chosen it. `tray_trial` is the trial weight's mass if it's
-// one of the kit, and none if it's a piece of its own.
+// `trial_hole` is none until someone has chosen it. `tray_trial` is the size of the kit that the
+// trial weight is from, and none if it's a piece of its own.
 pub type Rotor {
   pub readonly holes: List<Slot>,
   pub readonly kit: Map<Grams, Int>,
@@ -96,8 +96,8 @@ pub fn Rotor.sizes(self) -> List<Grams> {
   @kit.keys().sorted()
 }
 
-// How many of the kit's weights of a mass are out of the tray. A trial weight that was picked from
-// there is out for as long as it stays on, even before it has a hole.
+// How many of the kit's weights of a mass are out of the tray. A trial weight from the tray is out
+// for as long as it stays on, even before it has a hole.
 pub fn Rotor.in_use(self, mass: Grams) -> Int {
   claim result
     == @holes.count(slot => slot == :weight(mass))
@@ -181,14 +181,21 @@ pub fn Rotor.give_up_trial(edit self) {
   }
 }
 
-// Makes one of the tray's weights the trial weight. With none, that's a piece of its own.
-pub fn Rotor.pick_trial(edit self, mass: Grams?) {
-  claim fails == (mass is some(size) and (old self).in_tray(size) <= 0)
-  claim @tray_trial == (if fails { old @tray_trial } else { mass })
-  claim @differs_only_in_pick(old self)
+// Makes one of the tray's weights the trial weight.
+pub fn Rotor.take_tray_trial(edit self, mass: Grams) {
+  claim fails == ((old self).in_tray(mass) <= 0)
+  claim @tray_trial == (if fails { old @tray_trial } else { some(mass) })
+  claim @differs_only_in_tray_trial(old self)
 
-  if mass is some(size) and @in_tray(size) <= 0 { fail Refusal.none_left }
+  if @in_tray(mass) <= 0 { fail Refusal.none_left }
   @tray_trial = mass
+}
+
+// Makes the trial weight a piece of its own. If it was from the tray, that one goes back.
+pub fn Rotor.return_tray_trial(edit self) {
+  claim succeeds and @tray_trial is none and @differs_only_in_tray_trial(old self)
+
+  @tray_trial = none
 }
 
 // Says whether the trial weight stays on. If another weight has its hole, that goes back to the
@@ -295,7 +302,7 @@ spec fn Rotor.has_only_restocked(self, before: Rotor, mass: Grams) -> Bool {
 }
 
 // Whether the two are the same, apart from whether the trial weight is from the tray, and which.
-pub spec fn Rotor.differs_only_in_pick(self, other: Rotor) -> Bool {
+pub spec fn Rotor.differs_only_in_tray_trial(self, other: Rotor) -> Bool {
   @holes == other.holes
     and identical(@kit, other.kit)
     and @trial_hole == other.trial_hole

@@ -46,8 +46,8 @@ test "a trial weight that stays on has its hole to itself" {
 
 test "a trial weight from the tray is out of it just while it stays on" {
   var rotor = small_rotor()
-  expect rotor.pick_trial(3.0) fails Refusal.none_left
-  rotor.pick_trial(1.0)
+  expect rotor.take_tray_trial(3.0) fails Refusal.none_left
+  rotor.take_tray_trial(1.0)
   expect rotor.in_tray(1.0) == 2
   rotor.keep_trial(true)
   expect rotor.in_tray(1.0) == 1
@@ -60,7 +60,7 @@ test "a trial weight from the tray is out of it just while it stays on" {
 
 test "a trial weight from the tray can't stay on while all its size are in other holes" {
   var rotor = small_rotor()
-  rotor.pick_trial(1.0)
+  rotor.take_tray_trial(1.0)
   rotor.move_trial(0)
   rotor.fit(1, 1.0)
   rotor.fit(2, 1.0)
@@ -70,9 +70,9 @@ test "a trial weight from the tray can't stay on while all its size are in other
   expect rotor.holes[..3] == [:empty, :weight(1.0), :trial] and rotor.in_tray(1.0) == 0
 }
 
-test "counting the tray leaves a trial weight that was picked from it" {
+test "counting the tray leaves a trial weight that was taken from it" {
   var rotor = small_rotor()
-  rotor.pick_trial(1.0)
+  rotor.take_tray_trial(1.0)
   rotor.keep_trial(true)
   rotor.stock(1.0, 0)
   expect rotor.in_tray(1.0) == 0

@@ -4,7 +4,7 @@ import ./entry { MassField, ReadingFields }
 import ./figures { each_gram, grams }
 import ./run_heading { RunHeading }
 
-// `Job.after` would refuse a change to the trial weight's mass, its hole or its pick.
+// `Job.after` would refuse a change to the trial weight's mass, its hole or where it's from.
 live is_trial_settled = not bench.job.checks.is_empty()
 
 pub view FirstRun() {
@@ -75,7 +75,7 @@ pub view TrialRun() {
   </section>
 }
 
-// The picked size stays in the list once the tray has run out of it, so that the field can show it.
+// The trial weight's size stays listed once the tray has run out of it, so the field can show it.
 view TrayTrial() {
   live offered = bench.rotor.sizes().filter(mass => bench.rotor.in_tray(mass) > 0)
   live listed = match bench.rotor.tray_trial {
@@ -89,7 +89,7 @@ view TrayTrial() {
       id="tray-trial"
       disabled={@is_trial_settled or @offered.is_empty()}
       value={bench.rotor.tray_trial}
-      on.change={if value is some(mass) { bench.change(job => job.pick_trial(mass)) }}
+      on.change={if value is some(mass) { bench.change(job => job.take_tray_trial(mass)) }}
     >
       <option value="" disabled>"Not picked"</option>
       for mass in @listed key mass {

@@ -146,7 +146,7 @@ fn Search.try_additions(
 fn Search.keep_if_best(edit self, left: F64, doubt: F64, is_enough: fn([Move]) -> Bool) {
   cost = left + doubt
 
-  // Without this margin, rounding would pick between answers that are equally good.
+  // Without this margin, rounding would decide between answers that are equally good.
   if cost < @best_cost - 1e-9 and left <= @most_left and is_enough(@path) {
     (@best, @best_cost) = (@path, cost)
   }

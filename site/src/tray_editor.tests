@@ -65,10 +65,10 @@ test "an eleventh size is refused, and is no step of Undo" {
 
 test "wherever the trial weight is, the editor has each of the tray's weights counted once" {
   set_time_limit(120s)
-  (is_picked, stays_on, drawn) = (each(false, true), each(false, true), each(0..3))
+  (is_from_tray, stays_on, drawn) = (each(false, true), each(false, true), each(0..3))
   var job = simple_job()
   job.rotor.stock(2.0, each(1, 2, 3))
-  if is_picked { job.pick_trial(2.0) }
+  if is_from_tray { job.take_tray_trial(2.0) }
   job.rotor.keep_trial(stays_on)
   if drawn > job.rotor.in_tray(2.0) { return }
   for hole in 0..drawn { job.rotor.fit(hole, 2.0) }
@@ -77,9 +77,9 @@ test "wherever the trial weight is, the editor has each of the tray's weights co
   tab.click("Edit tray")
   words = tab.texts(css("dialog p")).join(" ")
 
-  // A picked one that comes off may be any of the 2 g weights that are drawn, or none of them.
-  is_surely_loose = is_picked and not stays_on and drawn == 0
-  is_never_loose = not is_picked or stays_on
+  // If it's from the tray and comes off, it may be any of the 2 g that are drawn, or none of them.
+  is_surely_loose = is_from_tray and not stays_on and drawn == 0
+  is_never_loose = not is_from_tray or stays_on
   expect words.contains("Count the 2 g trial weight") == is_surely_loose
   expect words.contains("Don't count the trial weight.") == is_never_loose
   expect words.contains("the tray's weights that the drawing doesn't show, wherever they are now")

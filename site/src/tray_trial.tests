@@ -1,4 +1,4 @@
-// Picking the trial weight from the tray.
+// Taking the trial weight from the tray.
 import test_tabs { BrowserTab, css, open_tab }
 import ./browsing {
   enter_check, enter_reading, expect_advice, expect_advice_from_2_g, expect_tray_trial,
@@ -10,7 +10,7 @@ with test_tabs
 
 fn offered(tab: BrowserTab) -> List<Text> { tab.texts(css("#tray-trial option:not([disabled])")) }
 
-test "a picked weight is the trial weight, and outlasts a reload" {
+test "a weight from the tray is the trial weight, and outlasts a reload" {
   tab = open_untried()
   expect offered(tab) == ["0.25 g", "0.5 g", "1 g", "2 g", "3 g", "5 g"]
   tab.type("From the tray", "2 g")
@@ -24,7 +24,7 @@ test "a picked weight is the trial weight, and outlasts a reload" {
   expect_advice_from_2_g(tab)
 }
 
-test "picking another keeps the trial's reading and hole, and is one step of Undo" {
+test "taking another keeps the trial's reading and hole, and is one step of Undo" {
   tab = open_tray_trial("2 g")
   tab.type("From the tray", "1 g")
   expect_tray_trial(tab, "1")
@@ -36,7 +36,7 @@ test "picking another keeps the trial's reading and hole, and is one step of Und
   expect_advice_from_2_g(tab)
 }
 
-test "typing a mass drops the pick, even if the tray has that mass" {
+test "typing a mass makes it a piece of its own, even if the tray has that mass" {
   tab = open_tray_trial("2 g")
   tab.type("Trial weight", "2.5")
   expect_typed_trial(tab, "2.5")
@@ -46,7 +46,7 @@ test "typing a mass drops the pick, even if the tray has that mass" {
   expect_advice_from_2_g(tab)
 }
 
-test "so does any other key in the field, and picking again puts the field right" {
+test "so does any other key in the field, and taking one again puts the field right" {
   typed = each("", "2", "2x")
   tab = open_tray_trial("2 g")
   tab.type("Trial weight", typed)
@@ -57,7 +57,7 @@ test "so does any other key in the field, and picking again puts the field right
   expect tab.count(css("#trial-source")) == 0
 }
 
-test "another trial drops the pick, and keeps the hole" {
+test "another trial gives it back to the tray, and keeps the hole" {
   tab = open_untried()
   tab.type("From the tray", "0.25 g")
   tab.type("In hole", "4")
@@ -67,7 +67,7 @@ test "another trial drops the pick, and keeps the hole" {
   expect tab.value("In hole") == "3"
 }
 
-test "a check run settles the pick, and a job that borrows has none" {
+test "a check run settles it, and a job that borrows has none" {
   tab = open_tray_trial("2 g")
   record_as_suggested(tab, "0.4", "120")
   expect tab.is_disabled("From the tray")
@@ -83,7 +83,7 @@ test "a check run settles the pick, and a job that borrows has none" {
   expect not tab.is_disabled("From the tray")
 }
 
-test "a new job drops the pick" {
+test "a new job gives it back to the tray" {
   tab = open_tray_trial("2 g")
   tab.click("New job")
   tab.click("As drawn")
@@ -113,7 +113,7 @@ test "only the sizes that are in the tray are offered" {
 
 test "the example's trial weight is typed" { expect_typed_trial(open_tab("/"), "2.5") }
 
-test "a weight can be picked by keyboard" {
+test "a weight can be taken by keyboard" {
   tab = open_untried()
   tab.press_in("Trial weight", "tab")
   expect tab.is_focused("From the tray")
