@@ -3,6 +3,7 @@ import ./bench
 import ./borrowed { run_a_trial }
 import ./figures { grams }
 import ./reading { least_change_percent, least_turn_degrees }
+import ./stripping { has_other_weights }
 import ./suggestions { Suggestions }
 
 pub view Guidance() {
@@ -71,7 +72,7 @@ view MissingReading() {
 
 view WeakTrial() {
   fn start_another() {
-    bench.change(job => job.forget_trial())
+    bench.change(job => job.strip_for_another_trial())
     Window.focus("trial-mass")
   }
 
@@ -81,7 +82,7 @@ view WeakTrial() {
       "Advice from so small a change could make the vibration worse. The size has to change by "
       "{least_change_percent}%, or the angle by {least_turn_degrees}°."
     </p>
-    if bench.job.has_other_weights() {
+    if has_other_weights(bench.job) {
       <p>"Take every weight off the rotor, and run again with a heavier trial weight."</p>
     } else if bench.job.trial_mass is some(mass) {
       <p>"Take the {grams(mass)} off, and run again with a heavier trial weight."</p>

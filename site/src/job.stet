@@ -2,6 +2,7 @@
 import json { Json }
 import ./reading { Amplitude, Direction, Entry, Reading }
 import ./rotor { Grams, HoleCount, Refusal, Rotor, Slot }
+import ./stripping { forget_weights, has_other_weights, needs_stripping }
 import ./vector { Vector }
 
 pub table Unit      | symbol: Str {
@@ -32,8 +33,8 @@ pub data Loan is Json {
 
 // `first` is the reading with no weights on, and `second` is the one with only the trial weight.
 // `checks` are later runs, and a vibration of up to `limit` counts as balanced. A job that has a
-// `loan` has no trial at all, and keeps the loan's ring and meter. `may_have_weights` is set when
-// the job drops its record of weights that may still be bolted on.
+// `loan` has no trial at all, and keeps the loan's ring and meter. `has_standing_warning` is
+// explained in stripping.stet, which alone sets it.
 //
 // `trial_mass` is what the arithmetic uses, wherever the trial weight came from. If that's the
 // tray, `rotor.tray_trial` has the mass too, since a Rotor has to count its own weights and can't
@@ -50,7 +51,7 @@ pub data Job {
   unit: Unit = :mm_per_second,
   direction: Direction = :with_holes,
   loan: Loan? = none,
-  may_have_weights: Bool = false,
+  has_standing_warning: Bool = false,
 }
   where checks.all(check => check.holes.size == rotor.holes.size)
     and (rotor.tray_trial is none or rotor.tray_trial == trial_mass)
@@ -64,7 +65,8 @@ pub data Job {
         and not rotor.keeps_trial
         and not checks.any(check => check.holes.has(:trial))))
 
-pub Job is Json { may_have_weights as "has_dropped_loan" }
+// The field was first saved when only dropping a loan set it, and those saves still have to open.
+pub Job is Json { has_standing_warning as "has_dropped_loan" }
 
 // The job as it is after a change. A check run's record of the rotor would be wrong if the trial
 // weight then became another, or had been in another hole.
@@ -111,23 +113,6 @@ pub fn Job.last_measured(self) -> List<Slot> {
   holes
 }
 
-// Whether the drawing or any check run has a weight besides the trial weight.
-pub fn Job.has_other_weights(self) -> Bool {
-  claim result
-    == ((any slot in @rotor.holes { slot is :weight(_) }) or any check in @checks {
-      any slot in check.holes { slot is :weight(_) }
-    })
-
-  has_weight(@rotor.holes) or @checks.any(check => has_weight(check.holes))
-}
-
-fn has_weight(holes: [Slot]) -> Bool { holes.any(slot => slot is :weight(_)) }
-
-// Whether the job lacks a trial, and knows of weights that would spoil one if they stayed on.
-pub fn Job.needs_stripping(self) -> Bool {
-  (@trial_mass is none or @second.reading() is none) and (@may_have_weights or @has_other_weights())
-}
-
 // Records a run of the rotor as it's drawn now.
 pub fn Job.add_check(edit self, reading: Reading) {
   claim @checks == old @checks + [Run { reading, holes: @rotor.holes }]
@@ -159,8 +144,9 @@ pub fn Job.type_trial(edit self, mass: Grams?) {
   @trial_mass = mass
 }
 
-// Check runs go too, since they may have had the old trial weight on.
-pub fn Job.forget_trial(edit self) {
+// Forgets the trial but for its hole, and takes the other weights off the drawing. Check runs go
+// too, since they may have had the old trial weight on.
+pub fn Job.strip_for_another_trial(edit self) {
   claim @trial_mass is none and @second == Entry {} and @checks.is_empty()
   claim @rotor.tray_trial is none and identical(@rotor.kit, old @rotor.kit)
   claim @rotor.trial_hole == old @rotor.trial_hole and @rotor.keeps_trial == old @rotor.keeps_trial
@@ -168,12 +154,11 @@ pub fn Job.forget_trial(edit self) {
 
   // The next trial has to be run with no other weight on, as the first run was.
   claim @rotor.has_stripped_holes_of(old @rotor)
-  claim @needs_stripping() == (old @may_have_weights or (old self).has_other_weights())
+  claim needs_stripping(self) == (old @has_standing_warning or has_other_weights(old self))
 
-  if @has_other_weights() { @may_have_weights = true }
-  @rotor.strip()
   @type_trial(none)
-  (@second, @checks) = (Entry {}, [])
+  @second = Entry {}
+  forget_weights(edit self)
 }
 
 // The trial that follows has to be run on the bare rotor, as the first run was.
@@ -181,10 +166,10 @@ pub fn Job.stop_borrowing(edit self) {
   claim @loan is none and @checks.is_empty() and @first == old @first and @has_meter_of(old self)
   claim @trial_mass == old @trial_mass and @second == old @second
   claim @rotor.has_setup_of(old @rotor) and @rotor.has_stripped_holes_of(old @rotor)
-  claim if old @loan is not none { @needs_stripping() }
+  claim if old @loan is not none { needs_stripping(self) }
 
-  @rotor.strip()
-  self = Job { ..self, checks: [], loan: none, may_have_weights: true }
+  forget_weights(edit self)
+  @loan = none
 }
 
 // The readings are kept, as it may only be that the count was wrong. But a trial's reading means
@@ -210,7 +195,7 @@ pub fn Job.set_hole_count(edit self, count: HoleCount) {
   }
 
   // If that leaves a trial to run, the weights that were on have to come off for it.
-  claim if @second.reading() is none and (old self).has_other_weights() { @needs_stripping() }
+  claim if @second.reading() is none and has_other_weights(old self) { needs_stripping(self) }
 
   if count == @rotor.holes.size { return }
   var rotor = @rotor.emptied_for_same_trial(count)
@@ -218,8 +203,8 @@ pub fn Job.set_hole_count(edit self, count: HoleCount) {
     if hole < count { rotor.move_trial(hole) } else { @second = Entry {} }
   }
 
-  if @needs_stripping() { @may_have_weights = true }
-  self = Job { ..self, rotor, checks: [] }
+  forget_weights(edit self)
+  @rotor = rotor
 }
 
 // Begins on another rotor with the same ring of holes, the same meter and the same tray.
@@ -229,7 +214,7 @@ pub fn Job.start_over(edit self, leaves_weights: Bool) {
   // Nothing that was learned about the last rotor is used for this one.
   claim @first == Entry {} and @trial_mass is none and @second == Entry {} and @checks.is_empty()
   claim @rotor.is_bare() and @rotor.trial_hole is none and not @rotor.keeps_trial
-  claim @rotor.tray_trial is none and @loan is none and not @may_have_weights
+  claim @rotor.tray_trial is none and @loan is none and not @has_standing_warning
 
   // The tray gets back the last rotor's weights, unless they left with it.
   claim every mass: Grams {
@@ -249,7 +234,7 @@ pub fn Job.start_over(edit self, leaves_weights: Bool) {
     unit: @unit,
     direction: @direction,
     loan: none,
-    may_have_weights: false,
+    has_standing_warning: false,
   }
 }
 

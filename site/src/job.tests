@@ -13,10 +13,10 @@ fn tray_trial_job(stays_on: Bool) -> Job {
 test "a trial weight from the tray goes back there when another takes its place" {
   var job = tray_trial_job(true)
   expect job.rotor.in_tray(3.0) == 0
-  match each("take", "type", "forget") {
+  match each("take", "type", "strip") {
     "take" => job.take_tray_trial(5.0)
     "type" => job.type_trial(3.0)
-    else => job.forget_trial()
+    else => job.strip_for_another_trial()
   }
 
   expect job.rotor.in_tray(3.0) == 1 and job.rotor.holes[3] is :trial
@@ -48,7 +48,7 @@ test "a check run settles the trial weight's mass, its hole and where it's from"
 
   expect job.after(it => it.rotor.keep_trial(true)).rotor.keeps_trial
   expect job.after(it => it.rotor.drop_size(3.0)).rotor.tray_trial == 3.0
-  expect job.after(it => it.forget_trial()).trial_mass is none
+  expect job.after(it => it.strip_for_another_trial()).trial_mass is none
 }
 
 test "a saved job isn't read if its trial weight from the tray has another mass, or is used twice" {

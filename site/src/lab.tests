@@ -17,11 +17,11 @@ table Kind | mass: Grams {
   heavy    | 5.0
 }
 
-// Each number stands for a hole. That of `strip_used` is among those that have weights, so that it
+// Each number stands for a hole. That of `damage_used` is among those that have weights, so that it
 // often matters.
 type Event =
-  | strip(u8)
-  | strip_used(u8)
+  | damage(u8)
+  | damage_used(u8)
   | mend(u8)
   | buy(Kind)
   | lose(Kind)
@@ -41,7 +41,7 @@ type Rounds = List<Round> where 2 <= it.size <= 4
 // includes the trial weight if it `is_from_tray`.
 data Lab {
   holes: List<Slot>,
-  stripped: List<Bool>,
+  damaged: List<Bool>,
   owned: List<Grams>,
   trial_hole: Size,
   is_from_tray: Bool,
@@ -72,16 +72,18 @@ fn Lab.spare(self) -> List<Grams> {
 fn Lab.owns(self, mass: Grams) -> Int { @owned.count(other => other == mass) }
 
 fn Lab.can_hold_weight(self, hole: Size) -> Bool {
-  not @stripped[hole] and not (@stays_on and hole == @trial_hole)
+  not @damaged[hole] and not (@stays_on and hole == @trial_hole)
 }
 
 // Something happens in the lab, and the technician tells the page. The real rotor isn't touched.
 fn Lab.report(edit self, event: Event, edit drawing: Rotor) {
   match event {
-    :strip(number) => @strip(Int(number) % @holes.size, edit drawing)
-    :strip_used(number) => if used_hole(@holes, number) is some(hole) { @strip(hole, edit drawing) }
-    :mend(number) => if nth_where(@stripped, number) is some(hole) {
-      @stripped[hole] = false
+    :damage(number) => @damage(Int(number) % @holes.size, edit drawing)
+    :damage_used(number) => if used_hole(@holes, number) is some(hole) {
+      @damage(hole, edit drawing)
+    }
+    :mend(number) => if nth_where(@damaged, number) is some(hole) {
+      @damaged[hole] = false
       drawing.clear(hole)
     }
     :buy(kind) => {
@@ -96,7 +98,7 @@ fn Lab.report(edit self, event: Event, edit drawing: Rotor) {
 
       drawing.stock(kind.mass, drawing.in_tray(kind.mass) - 1)
     }
-    :switch_trial => if not @stripped[@trial_hole] { @switch_trial(edit drawing) }
+    :switch_trial => if not @damaged[@trial_hole] { @switch_trial(edit drawing) }
     :sketch(number, kind) => drawing.fit(Int(number) % @holes.size, kind.mass) catch _ { return }
     :erase(number) => if used_hole(drawing.holes, number) is some(hole) { drawing.clear(hole) }
   }
@@ -116,9 +118,9 @@ fn Lab.switch_trial(edit self, edit drawing: Rotor) {
   drawing.keep_trial(@stays_on)
 }
 
-fn Lab.strip(edit self, hole: Size, edit drawing: Rotor) {
+fn Lab.damage(edit self, hole: Size, edit drawing: Rotor) {
   if not @can_hold_weight(hole) { return }
-  @stripped[hole] = true
+  @damaged[hole] = true
   drawing.clear(hole)
   drawing.block(hole)
 }
@@ -144,7 +146,7 @@ fn Lab.follow(edit self, steps: [Step], drawn: [Slot]) -> List<Slot> {
     }
 
     if step.verb is :add {
-      expect @holes[step.hole] is :empty and not @stripped[step.hole]
+      expect @holes[step.hole] is :empty and not @damaged[step.hole]
       if @size_of(step.piece) is some(mass) { expect @fitted(mass) < @owns(mass) }
     }
 
@@ -196,7 +198,7 @@ test "the advice holds when holes, the tray and the trial weight change between 
   var rig = first_rig
   var lab = Lab {
     holes: List.filled(hole_count, Slot.empty),
-    stripped: List.filled(hole_count, false),
+    damaged: List.filled(hole_count, false),
     owned: [0.5, 0.5, 1.0, 2.0, 2.0, 5.0],
     trial_hole: Int(trial_at) % hole_count,
     is_from_tray,

@@ -3,6 +3,7 @@ import ./bench
 import ./entry { MassField, ReadingFields }
 import ./figures { each_gram, grams }
 import ./run_heading { RunHeading }
+import ./stripping { needs_stripping }
 
 // `Job.after` would refuse a change to the trial weight's mass, its hole or where it's from.
 live is_trial_settled = not bench.job.checks.is_empty()
@@ -32,7 +33,7 @@ pub view TrialRun() {
       hint="with one trial weight"
       is_done={bench.response is not none}
     />
-    if bench.job.needs_stripping() {
+    if needs_stripping(bench.job) {
       <p class="alert warning" role="alert">"Take every weight off the rotor before the trial."</p>
       if @is_trial_settled {
         <p class="note">
