@@ -7,14 +7,9 @@ import ./figures { grams }
 import ./job { Job }
 import ./meter { Meter }
 import ./pick { Pick }
-import ./record { Record }
+import ./question
 import ./response { Response, find_response, first_stray }
 import ./rotor { Refusal, Rotor, max_sizes }
-
-pub type Question = weights_for_check | weights_for_new_job | where_weights_go | record_name
-
-// The question that's open. Any change to the job closes it, so an answer is never about another.
-pub var question: Question? = none
 
 // Whether the latest step of Undo was typed in this visit to a field, so that more keys join it.
 var is_step_open = false
@@ -27,7 +22,7 @@ pub var form_edition = 0
 live store = storage.slot("job", example_job(), area: :unsent, on.outside_change: forget_old_job())
 
 // Earlier versions of the page saved the job here. It's only read.
-live earlier_store = storage.slot("job", example_job(), on.outside_change: close_question())
+live earlier_store = storage.slot("job", example_job(), on.outside_change: question.close())
 
 live pick_store = storage.slot<Pick?>("pick", none, area: :unsent)
 
@@ -61,6 +56,8 @@ pub fn change(make_change: fn(edit Job) fails Refusal, is_typed: Bool = false) -
   true
 }
 
+pub fn reset_forms() { @form_edition += 1 }
+
 pub fn end_step() { @is_step_open = false }
 
 // Moves the trial weight, or puts it on or off, and says so if that displaces another weight.
@@ -75,22 +72,9 @@ pub fn change_trial(make_change: fn(edit Rotor) fails Refusal) {
   }
 }
 
-pub fn start_over(leaves_weights: Bool, lender: Record?) {
-  has_started = change(job => match lender {
-    some(record) => record.begin_next(edit job, leaves_weights)
-    none => job.start_over(leaves_weights)
-  })
-
-  if has_started { @form_edition += 1 }
-}
-
 pub fn pick(changes: Size) {
   if not catch_up() { @pick_store.set(Pick(changes, @job)) }
 }
-
-pub fn ask(about: Question) { @question = about }
-
-pub fn close_question() { @question = none }
 
 pub fn undo() {
   if catch_up() { return }
@@ -109,7 +93,7 @@ pub fn redo() {
 // A pick is dropped as soon as the runs change, so that it doesn't come back if they do.
 fn save(next: Job) {
   if @pick_store.value is some(made) and made.changes_for(next) is none { @pick_store.set(none) }
-  close_question()
+  question.close()
   @store.set(next)
 }
 
@@ -121,7 +105,7 @@ pub fn catch_up() -> Bool {
   @pick_store.read_again()
   if (@job, @picked) == shown { return false }
   toasts.show("Another tab has changed the job. Look it over, and try again.")
-  close_question()
+  question.close()
   @form_edition += 1
   true
 }
@@ -130,7 +114,7 @@ pub fn catch_up() -> Bool {
 fn forget_old_job() {
   @history.clear()
   end_step()
-  close_question()
+  question.close()
 }
 
 fn explain(refusal: Refusal) -> Text {

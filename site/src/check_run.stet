@@ -5,6 +5,7 @@ import ./entry { ReadingFields }
 import ./job { Run }
 import ./log_rotor { LogRotor }
 import ./plan
+import ./question
 import ./reading { Entry }
 import ./response { missed_prediction }
 import ./rotor { Slot }
@@ -49,20 +50,19 @@ pub view CheckRun() {
 
 view CheckForm(edit typed: Entry) {
   fn record() {
-    bench.close_question()
     reading = @typed.reading() else return
     if bench.change(job => job.add_check(reading)) { @typed = Entry {} }
   }
 
   <form
-    on.submit={if plan.differs_from_drawing { bench.ask(:weights_for_check) } else { record() }}
+    on.submit={if plan.differs_from_drawing { question.ask(:weights_for_check) } else { record() }}
   >
     <ReadingFields id="check-size" run="Check run" entry={@typed} on.enter={@typed = value}/>
     <button class="screen-only" disabled={@typed.reading() is none}>
       "Record with {weights_on(bench.rotor.holes)}"
     </button>
   </form>
-  if bench.question is some(:weights_for_check) { <WhichWeights on.settle={record()}/> }
+  if question.current is some(:weights_for_check) { <WhichWeights on.settle={record()}/> }
 }
 
 view Recorded(index: Size, check: Run) {

@@ -1,8 +1,8 @@
 // The button that logs the job, and the question about its name.
-import widgets/dialog
 import ./bench
 import ./example { is_example }
 import ./logbook
+import ./question { CancelButton, QuestionDialog }
 import ./record { can_be_logged, longest_name, read_name }
 import ./wording { arrangement }
 
@@ -15,11 +15,11 @@ pub view LogRotor() {
 }
 
 view LogButton() {
-  <button class="screen-only" on.click={bench.ask(:record_name)}>"Log this rotor"</button>
-  if bench.question is some(:record_name) { <NameDialog on.close={bench.close_question()}/> }
+  <button class="screen-only" on.click={question.ask(:record_name)}>"Log this rotor"</button>
+  if question.current is some(:record_name) { <NameDialog/> }
 }
 
-view NameDialog(on.close) {
+view NameDialog() {
   var typed = ""
   var was_refused = false
   live is_wrong = @was_refused and read_name(@typed) is none
@@ -31,12 +31,14 @@ view NameDialog(on.close) {
     }
 
     if logbook.add(name) { Window.focus("log") }
-    on.close()
+
+    // Logging doesn't change the job, so nothing else would close this question.
+    question.close()
   }
 
   check = bench.job.checks.last() else return
 
-  <dialog.Dialog aria-label="Name the record" on.close={on.close()}>
+  <QuestionDialog label="Name the record">
     <h2>"Log this rotor"</h2>
     <p>
       "Its last check run read {bench.meter.measured(check.reading)}, "
@@ -51,9 +53,9 @@ view NameDialog(on.close) {
         }
       </label>
       <footer>
-        <button type="button" class="ghost" on.click={on.close()}>"Cancel"</button>
+        <CancelButton/>
         <button class="primary">"Log it"</button>
       </footer>
     </form>
-  </dialog.Dialog>
+  </QuestionDialog>
 }

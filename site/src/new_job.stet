@@ -1,30 +1,35 @@
 // Starting on another rotor.
 import icons { Icon }
-import widgets/dialog
 import ./bench
 import ./example { is_example }
 import ./plan
+import ./question { CancelButton, QuestionDialog }
 import ./record { Record }
 import ./which_weights { WhichWeights }
 
-// The record that the next job will borrow from, once the questions are answered.
-var lender: Record? = none
-
 live fitted = bench.rotor.sizes().sum(mass => bench.rotor.in_use(mass))
 
-pub fn begin(from: Record?) {
-  @lender = from
-  if is_example(bench.job) { return start(false) }
-  if plan.differs_from_drawing { bench.ask(:weights_for_new_job) } else { see_to_weights() }
+// The new job borrows its response from `lender`, if there's one.
+pub fn begin(lender: Record?) {
+  if is_example(bench.job) { return start(false, lender) }
+  if plan.differs_from_drawing {
+    question.ask(:weights_for_new_job(lender))
+  } else {
+    see_to_weights(lender)
+  }
 }
 
-fn see_to_weights() {
-  if @fitted > 0 { bench.ask(:where_weights_go) } else { start(false) }
+fn see_to_weights(lender: Record?) {
+  if @fitted > 0 { question.ask(:where_weights_go(lender)) } else { start(false, lender) }
 }
 
-fn start(leaves_weights: Bool) {
-  bench.close_question()
-  bench.start_over(leaves_weights, @lender)
+fn start(leaves_weights: Bool, lender: Record?) {
+  has_started = bench.change(job => match lender {
+    some(record) => record.begin_next(edit job, leaves_weights)
+    none => job.start_over(leaves_weights)
+  })
+
+  if has_started { bench.reset_forms() }
   Window.focus("first-size")
 }
 
@@ -32,20 +37,20 @@ pub view NewJob() {
   <button on.click={begin(none)}>
     <Icon class="wide-only" name={icons.plus}/>"New job"
   </button>
-  if bench.question is some(:weights_for_new_job) {
-    <WhichWeights on.settle={see_to_weights()}/>
+  if question.current is some(:weights_for_new_job(lender)) {
+    <WhichWeights on.settle={see_to_weights(lender)}/>
   }
-  if bench.question is some(:where_weights_go) {
-    <dialog.Dialog aria-label="New job" on.close={bench.close_question()}>
+  if question.current is some(:where_weights_go(lender)) {
+    <QuestionDialog label="New job">
       <h2>"What happens to the weights?"</h2>
       <p>
         "This rotor has {@fitted.with_noun("weight", "weights")} from the tray. Any that stay on it can't be suggested for the next one."
       </p>
       <footer>
-        <button class="ghost" on.click={bench.close_question()}>"Cancel"</button>
-        <button on.click={start(false)}>"Back in the tray"</button>
-        <button class="primary" on.click={start(true)}>"Stay on the rotor"</button>
+        <CancelButton/>
+        <button on.click={start(false, lender)}>"Back in the tray"</button>
+        <button class="primary" on.click={start(true, lender)}>"Stay on the rotor"</button>
       </footer>
-    </dialog.Dialog>
+    </QuestionDialog>
   }
 }

@@ -1,27 +1,27 @@
 // Someone may follow the list at the rig, and never touch the drawing. So if the two differ, this
 // asks which was fitted, before the drawing is taken for the real rotor.
-import widgets/dialog
 import ./bench
 import ./plan
+import ./question { CancelButton, QuestionDialog }
 import ./wording { arrangement }
 
 // By the time of `on.settle`, the drawing shows the real rotor.
 pub view WhichWeights(on.settle) {
   chosen = plan.chosen else return
 
-  <dialog.Dialog aria-label="Which weights" on.close={bench.close_question()}>
+  <QuestionDialog label="Which weights">
     <h2>"Which weights are on the rotor?"</h2>
     <p>"If it's neither of these, cancel and put the drawing right first."</p>
     <p><b>"Drawn: "</b>{arrangement(bench.rotor.holes, bench.job.trial_mass)}</p>
     <p><b>"Suggested: "</b>{arrangement(chosen.rotor.holes, bench.job.trial_mass)}</p>
     <footer>
-      <button class="ghost" on.click={bench.close_question()}>"Cancel"</button>
+      <CancelButton/>
       <button on.click={if not bench.catch_up() { on.settle() }}>
         "As drawn"
       </button>
-      <button on.click={if plan.draw_chosen() { on.settle() } else { bench.close_question() }}>
+      <button on.click={if plan.draw_chosen() { on.settle() }}>
         "As suggested"
       </button>
     </footer>
-  </dialog.Dialog>
+  </QuestionDialog>
 }
