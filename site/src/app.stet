@@ -9,6 +9,7 @@ import ./carry { CarriedPiece }
 import ./check_run { CheckRun }
 import ./disc { Disc }
 import ./example { has_example_reading }
+import ./forms
 import ./guidance { Guidance }
 import ./hand
 import ./log_table { LogTable }
@@ -18,6 +19,7 @@ import ./runs { FirstRun, TrialRun }
 import ./setup { Setup }
 import ./toolbar { Toolbar }
 import ./tray { Tray }
+import ./undo_steps
 
 // A record is only deleted once someone has said yes.
 claim before logbook.delete(_) { dialog.confirm returned true }
@@ -28,7 +30,7 @@ view Page() {
   <div
     class="app"
     on.keydown={if @listener.press(event, toolbar.commands) is some(id) { toolbar.run(id) }}
-    on.focusin={bench.end_step()}
+    on.focusin={undo_steps.end_step()}
     on.beforeinput={if is_browser_undo(event.handle) { event.prevent_default() }}
   >
     <header class="top">
@@ -47,7 +49,7 @@ view Page() {
         <Guidance/>
         <CheckRun/>
       </div>
-      <div class="runs" key={bench.form_edition}>
+      <div class="runs" key={forms.edition}>
         <FirstRun/>
         if bench.job.loan is some(loan) { <Borrowed loan={loan}/> } else { <TrialRun/> }
         <Setup/>

@@ -4,6 +4,7 @@ import storage
 import uuid
 import ./bench
 import ./record { Name, Record }
+import ./saves
 
 live store = storage.records<Record>("log")
 
@@ -18,7 +19,7 @@ pub live has_failed = @store.has_failed
 
 // Logs the job on the bench, and returns whether it did.
 pub fn add(name: Name) -> Bool {
-  if bench.catch_up() { return false }
+  if not saves.confirm_up_to_date() { return false }
   now = Clock.now()
   record = Record.of_job(bench.job, name, now) else return false
   newest = uuid.parse(@newest_first.first() else "")

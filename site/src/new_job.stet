@@ -2,6 +2,7 @@
 import icons { Icon }
 import ./bench
 import ./example { is_example }
+import ./forms
 import ./plan
 import ./question { CancelButton, QuestionDialog }
 import ./record { Record }
@@ -29,7 +30,7 @@ fn start(leaves_weights: Bool, lender: Record?) {
     none => job.start_over(leaves_weights)
   })
 
-  if has_started { bench.reset_forms() }
+  if has_started { forms.reset() }
   Window.focus("first-size")
 }
 

@@ -1,7 +1,9 @@
 // The forms for the first run and the trial run.
+import widgets/toasts
 import ./bench
 import ./entry { MassField, ReadingFields }
 import ./figures { each_gram, grams }
+import ./rotor { Refusal, Rotor }
 import ./run_heading { RunHeading }
 import ./stripping { needs_stripping }
 
@@ -107,7 +109,7 @@ view TrialHole() {
       id="trial-hole"
       disabled={@is_trial_settled}
       value={bench.rotor.trial_hole}
-      on.change={if value is some(hole) { bench.change_trial(rotor => rotor.move_trial(hole)) }}
+      on.change={if value is some(hole) { change_trial(rotor => rotor.move_trial(hole)) }}
     >
       <option value="" disabled>"Not chosen"</option>
       for hole, slot in bench.rotor.holes key hole {
@@ -120,8 +122,20 @@ view TrialHole() {
 view TrialChoice(label: Str, stays_on: Bool) {
   <button
     aria-pressed={bench.rotor.keeps_trial == stays_on}
-    on.click={bench.change_trial(rotor => rotor.keep_trial(stays_on))}
+    on.click={change_trial(rotor => rotor.keep_trial(stays_on))}
   >
     {label}
   </button>
+}
+
+// Moves the trial weight, or puts it on or off, and says so if that displaces another weight.
+// If a trial weight from the tray goes on in place of one of its own size, the tray gains nothing.
+fn change_trial(make_change: fn(edit Rotor) fails Refusal) {
+  before = copy bench.rotor
+  if not bench.change(job => make_change(edit job.rotor)) { return }
+  if bench.rotor.holes.find(:trial) is some(hole)
+      and before.holes[hole] is :weight(mass)
+      and bench.rotor.in_tray(mass) > before.in_tray(mass) {
+    toasts.show("The trial weight needs that hole, so {grams(mass)} went back to the tray.")
+  }
 }

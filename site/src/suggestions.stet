@@ -20,7 +20,7 @@ pub view Suggestions(response: Response) {
       aria-label="Suggestions"
       items={plan.choices.map(offer => offer.changes)}
       selected={chosen.changes}
-      on.select={bench.pick(value)}
+      on.select={plan.pick(value)}
     >
       view label(changes) {
         if plan.choices.first_where(offer => offer.changes == changes) is some(offer) {

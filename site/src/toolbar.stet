@@ -4,6 +4,7 @@ import widgets/shortcuts { Command }
 import ./bench
 import ./hand
 import ./new_job { NewJob }
+import ./undo_steps
 
 pub type Shortcut = undo | redo | let_go
 
@@ -15,8 +16,8 @@ pub live commands: List<Command<Shortcut>> = [
 
 pub fn run(shortcut: Shortcut) {
   match shortcut {
-    :undo => bench.undo()
-    :redo => bench.redo()
+    :undo => bench.retrace(:undo)
+    :redo => bench.retrace(:redo)
     :let_go => hand.let_go()
   }
 }
@@ -27,8 +28,8 @@ pub view Toolbar() {
       class="ghost icon"
       aria-label="Undo"
       data-tip="Undo"
-      disabled={not bench.can_undo}
-      on.click={bench.undo()}
+      disabled={not undo_steps.can_undo}
+      on.click={bench.retrace(:undo)}
     >
       <Icon name={icons.undo_2}/>
     </button>
@@ -36,8 +37,8 @@ pub view Toolbar() {
       class="ghost icon"
       aria-label="Redo"
       data-tip="Redo"
-      disabled={not bench.can_redo}
-      on.click={bench.redo()}
+      disabled={not undo_steps.can_redo}
+      on.click={bench.retrace(:redo)}
     >
       <Icon name={icons.redo_2}/>
     </button>

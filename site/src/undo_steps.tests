@@ -1,4 +1,3 @@
-// What's typed during one visit to one field is one step of Undo.
 import test_tabs
 import ./browsing { expect_advice, open_job, pick_offer, shown_reading, type_small_job }
 import ./fixtures { small_job }

@@ -3,10 +3,17 @@
 import ./bench
 import ./plan
 import ./question { CancelButton, QuestionDialog }
+import ./saves
 import ./wording { arrangement }
 
 // By the time of `on.settle`, the drawing shows the real rotor.
 pub view WhichWeights(on.settle) {
+  // This answer changes nothing, so it has to look for another tab's saves itself. New job would
+  // otherwise ask its next question about a drawing that's out of date.
+  fn keep_drawing() {
+    if saves.confirm_up_to_date() { on.settle() }
+  }
+
   chosen = plan.chosen else return
 
   <QuestionDialog label="Which weights">
@@ -16,9 +23,7 @@ pub view WhichWeights(on.settle) {
     <p><b>"Suggested: "</b>{arrangement(chosen.rotor.holes, bench.job.trial_mass)}</p>
     <footer>
       <CancelButton/>
-      <button on.click={if not bench.catch_up() { on.settle() }}>
-        "As drawn"
-      </button>
+      <button on.click={keep_drawing()}>"As drawn"</button>
       <button on.click={if plan.draw_chosen() { on.settle() }}>
         "As suggested"
       </button>

@@ -1,8 +1,8 @@
-// The page's words for suggestions, steps and weights.
+// The page's words for suggestions, steps, weights and refusals.
 import ./advice { Suggestion }
 import ./figures { grams, three_figures }
 import ./job { Run }
-import ./rotor { Grams, Slot }
+import ./rotor { Grams, Refusal, Slot, max_sizes }
 import ./steps { Step, steps_to }
 import ./vector { Vector }
 
@@ -63,6 +63,19 @@ pub fn arrangement(holes: [Slot], trial_mass: Grams?) -> Text {
   }
 
   if parts.is_empty() { "no weights" } else { parts.join(", ") }
+}
+
+pub fn explain(refusal: Refusal) -> Text {
+  match refusal {
+    :hole_is_blocked => "That hole is blocked."
+    :hole_is_taken => "That hole already has a weight."
+    :none_left => "There are none of those left in the tray."
+    :none_left_for_trial =>
+      "The tray has none of the trial weight's size left, so it can't stay on."
+    :size_is_in_use => "Take the weights of that size off the rotor first."
+    :too_many_sizes => "The tray has room for {max_sizes} sizes."
+    :trial_is_settled => "Discard the check runs to change the trial weight."
+  }
 }
 
 // Says where one weight of any mass would have to go, if it didn't need a hole.
