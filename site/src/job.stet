@@ -168,7 +168,7 @@ pub fn Job.stop_borrowing(edit self) {
   claim @rotor.has_setup_of(old @rotor) and @rotor.has_stripped_holes_of(old @rotor)
   claim if old @loan is not none { needs_stripping(self) }
 
-  forget_weights(edit self)
+  forget_weights(edit self, must_warn: true)
   @loan = none
 }
 

@@ -10,15 +10,16 @@ pub fn needs_stripping(job: Job) -> Bool {
 }
 
 // Returns the drawing's weights to the tray, and drops the check runs. The real weights don't come
-// off with that, so a warning that was due now stands for the rest of the job. One is always due in
-// a job that borrows, whose advice may have been followed without a weight being drawn.
-pub fn forget_weights(edit job: Job) {
+// off with that, so a warning that was due now stands for the rest of the job. `must_warn` makes it
+// stand even if the job knows of no weights. Only ceasing to borrow asks for that. A caller that
+// also clears the trial does that first, since no warning is due while the job has one.
+pub fn forget_weights(edit job: Job, must_warn: Bool = false) {
   claim job.checks.is_empty()
   claim job.rotor.has_setup_of(old job.rotor) and job.rotor.has_stripped_holes_of(old job.rotor)
   claim job.has_standing_warning
-    == (old job.has_standing_warning or needs_stripping(old job) or old job.loan is not none)
+    == (old job.has_standing_warning or needs_stripping(old job) or must_warn)
 
-  if needs_stripping(job) or job.loan is not none { job.has_standing_warning = true }
+  if needs_stripping(job) or must_warn { job.has_standing_warning = true }
   job.rotor.strip()
   job.checks = []
 }
