@@ -102,9 +102,9 @@ the trial's hole once you've chosen it, but the weight is only drawn there if it
 - **Checked:** While there's a check run, the trial weight's mass, hole and source can't change.
 - **Proved:** **Enter another trial** drops the trial's weight and reading, and the check runs. It
   returns the drawing's weights to the tray, and keeps the trial's hole and the blocked holes.
-- A trial has to be run with no other weight on. So if the drawing or a check run has one, the page says
-  to take every weight off whenever the trial is too weak, or lacks its mass or reading. If check runs
-  remain when a trial is cleared, it says to put the last one's weights back afterward.
+- A trial has to be run with no other weight on. So if the drawing or a check run has one, the page
+  says to take every weight off whenever the trial is too weak, or lacks its mass or reading. If check
+  runs remain when a trial is cleared, it says to put the last one's weights back afterward.
 - **Proved:** That warning outlasts the weights if **Enter another trial** drops them, or if **Holes**
   does and leaves no trial reading. **Run a trial instead** always leaves it. It's only tested that it
   then comes back whenever that job lacks a trial, and that Holes doesn't leave it otherwise.
@@ -123,22 +123,23 @@ and nor does a weight that can't stay, so a list can have more steps than change
 - **Proved:** A suggestion has at most three changes. Each has more than the one before, and is
   predicted to leave less vibration. When heavier weights are offered to meet the limit, that last part
   is checked on every call instead.
-- The best suggestion leaves the least unbalance, plus 3% of the mass that's moved, so light weights win
-  over heavy ones that pull against each other. But if none of those meets the limit and some three
-  changes can, the best that do are offered, in place of any suggestion with as many changes or more.
+- The best suggestion leaves the least unbalance, plus 3% of the mass that's moved, so light weights
+  win over heavy ones that pull against each other. But if none of those meets the limit and some
+  three changes can, the best that do are offered, in place of any suggestion with as many changes or
+  more.
 - **Proved:** A suggestion is only hidden if one with fewer changes shows the same figure, or if it
   changes nothing and doesn't meet the limit.
-- **Proved:** The page starts on the suggestion with the fewest changes that meets the limit, or else on
-  the last. If you **pick** another, that only applies to the readings and check runs that it was picked
-  for. It's only tested that the pick stays forgotten if they come back.
+- **Proved:** The page starts on the suggestion with the fewest changes that meets the limit, or else
+  on the last. If you **pick** another, that only applies to the readings and check runs that it was
+  picked for. It's only tested that the pick stays forgotten if they come back.
 - The limit is judged by the figure that's shown, which has at least as many decimals as any size that
   was typed.
-- **Proved:** "No changes" leaves the rotor as it was at the last check run. If there's work that doesn't
-  count as a change, the title is "Required only". The count in any other title is only tested, and only
-  while no size has run short.
+- **Proved:** "No changes" leaves the rotor as it was at the last check run. If there's work that
+  doesn't count as a change, the title is "Required only". The count in any other title is only
+  tested, and only while no size has run short.
 - **Proved:** Doing the listed steps in order, and skipping any that's done, ends at the suggestion,
-  whether the rotor is as last run or as drawn. Removals come first, and no step is listed twice, puts a
-  second weight in a hole, or removes one that's neither drawn nor was on at the last run.
+  whether the rotor is as last run or as drawn. Removals come first, and no step is listed twice, puts
+  a second weight in a hole, or removes one that's neither drawn nor was on at the last run.
 
 ### Check runs
 
@@ -170,9 +171,10 @@ record that couldn't be saved stays listed, but is lost with the page unless a l
   if the weights combine to less than half the trial's mass.
 - **Proved:** **Start from this** leaves the tray as New job would. The job borrows a copy of the
   record's response, and takes its holes, blocked holes, unit, direction and limit.
-- **Checked:** A job that borrows has no trial weight, and keeps its number of holes, unit and direction.
-- **Proved:** Such a job has a prediction just when it has its first run, and no check run is found to be
-  stray. It's only tested that a stray run also stops further check runs.
+- **Checked:** A job that borrows has no trial weight, and keeps its number of holes, unit and
+  direction.
+- **Proved:** Such a job has a prediction just when it has its first run, and no check run is found to
+  be stray. It's only tested that a stray run also stops further check runs.
 - **Proved:** **Run a trial instead** drops the borrowed response and the check runs, and returns the
   drawing's weights to the tray. It keeps the first run, the blocked holes and the meter's settings.
 
@@ -185,8 +187,8 @@ record that couldn't be saved stays listed, but is lost with the page unless a l
   saved job can't be read, the page shows the example.
 - Tabs share the job, the pick and the log. One that has missed another's change to the job or the pick
   shows that in place of making its own, and says so.
-- When another tab changes the job, any open question about it closes for good. Another tab's pick leaves
-  the question open, and it shows the new pick.
+- When another tab changes the job, any open question about it closes for good. Another tab's pick
+  leaves the question open, and it shows the new pick.
 
 ### How it's tested
 
